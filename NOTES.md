@@ -1,0 +1,23 @@
+# Notes
+
+## Open questions
+- **Does the fill value stand in for a missing input, or for the result?** Here it stands in for the
+  input, so sales of 5 with no target and a fill of 0 give 5 - 0. Each array has its own fill, since
+  their cells may be of different types.
+- **What if only one of two arrays has an axis?** The other's cells are repeated along it. So arrays
+  with no axis in common give every pairing of their cells.
+- **Does "the original array" include the order of its axes?** Here it does, even if the folded axes
+  weren't neighbors, or one of them was empty.
+- **Does a fold of region and month line up with a fold of month and region?** Here combining them
+  is refused. Once they're unfolded, they line up as usual.
+
+## Rules that must always hold
+1. Two cells are combined only if their labels agree on every axis that the arrays share, whatever
+   order the axes and the labels are in.
+2. Combining keeps exactly the shared labels, or exactly all of them. A fill value is used only
+   where an array has no cell.
+3. No axis has the same label twice, and no array has two axes of one name.
+4. Folding two axes together and unfolding them gives back the original array.
+5. An array has exactly one cell for each choice of labels, and selecting, reordering or folding
+   never moves a value to other labels.
+6. Reducing or regrouping counts every cell once, in its own group.

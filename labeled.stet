@@ -1,0 +1,4 @@
+// Arrays whose axes have names and whose positions have labels. They line themselves up by label
+// before any two are combined.
+
+pub module
