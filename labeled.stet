@@ -2,3 +2,12 @@
 // before any two are combined.
 
 pub module
+
+import ./axis
+import ./label
+import ./problem
+
+pub type Axis = axis.Axis
+pub type Label = label.Label
+pub type Problem = problem.Problem
+pub trait AsLabel = label.AsLabel
