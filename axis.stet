@@ -41,6 +41,10 @@ pub fn Axis.labels(self) -> List<Label> { List.filled_by(@size, position => @lab
 
 internal fn Axis.find(self, label: Label) -> Size? { @listing.positions.get(label) }
 
+internal fn Axis.locate(self, label: Label) -> Size fails Problem {
+  @find(label) else fail :no_such_label(@name, label)
+}
+
 internal fn Axis.label_at(self, position: Int) -> Label {
   require 0 <= position < @size
 

@@ -38,3 +38,6 @@ pub fn Label.new(value: any AsLabel) -> Label { value.as_label() }
 pub fn Label.of_pair(outer: any AsLabel, inner: any AsLabel) -> Label {
   :pair(outer.as_label(), inner.as_label())
 }
+
+// A label, with the name of its axis. A list of these is a point, which picks out a cell.
+pub data Coordinate { axis: Text, label: Label }

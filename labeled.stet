@@ -3,11 +3,19 @@
 
 pub module
 
+import ./array
 import ./axis
 import ./label
 import ./problem
 
+pub type Array<T: Owned + Copy> = array.Array<T>
 pub type Axis = axis.Axis
+pub type Coordinate = label.Coordinate
 pub type Label = label.Label
 pub type Problem = problem.Problem
 pub trait AsLabel = label.AsLabel
+
+// One part of a point, as in `sales.get([at("region", "north"), at("year", 2026)])`.
+pub fn at(axis_name: Str, value: any AsLabel) -> Coordinate {
+  Coordinate { axis: axis_name, label: Label(value) }
+}

@@ -1,13 +1,28 @@
 import ./label { Label }
 
 // Why a call was refused. Each Text is the name of an axis.
-pub type Problem = duplicate_label(Text, Label) | no_such_position(Text, Int)
+pub type Problem =
+  | duplicate_axis(Text)
+  | duplicate_label(Text, Label)
+  | no_such_axis(Text)
+  | no_such_label(Text, Label)
+  | no_such_position(Text, Int)
+  | axis_left_out(Text)
+  | wrong_cell_count(Int, Int)  // How many were needed, and how many were given.
+  | too_large
 
 Problem is Shown {
   fn text(self) -> Text {
     match self {
+      :duplicate_axis(axis) => "the axis {axis} appears twice"
       :duplicate_label(axis, label) => "the label {label} appears twice on the axis {axis}"
+      :no_such_axis(axis) => "there's no axis called {axis}"
+      :no_such_label(axis, label) => "the axis {axis} has no label {label}"
       :no_such_position(axis, position) => "the axis {axis} has no position {position}"
+      :axis_left_out(axis) => "the axis {axis} was left out"
+      :wrong_cell_count(needed, given) =>
+        "the axes need {needed.with_noun("cell", "cells")}, not {given}"
+      :too_large => "there would be more cells or labels than a list can hold"
     }
   }
 }

@@ -1,0 +1,36 @@
+// An array with named axes. Its methods return a new array, and leave the original as it was.
+
+import ./axis { Axis }
+import ./label { Coordinate }
+import ./problem { Problem }
+import ./shape { count_cells, find_axis }
+
+// There's one cell for each choice of labels, and the last axis changes fastest. An array with no
+// axes has a single cell.
+pub type Array<T: Owned + Copy> { pub readonly axes: List<Axis>, pub readonly cells: List<T> }
+
+// Equal arrays also have their axes and labels in the same order.
+Array is Equal
+
+// Fails if two axes have the same name, or there isn't one cell for each choice of labels.
+pub fn Array.new(take axes: List<Axis>, take cells: List<T>) -> Array<T> fails Problem {
+  needed = count_cells(axes)
+  if cells.size != needed { fail :wrong_cell_count(needed, cells.size) }
+  Array { axes, cells }
+}
+
+pub fn Array.filled(take axes: List<Axis>, value: T) -> Array<T> fails Problem {
+  cells = List.filled(count_cells(axes), value)
+  Array { axes, cells }
+}
+
+pub fn Array.axis(self, name: Str) -> Axis fails Problem { @axes[find_axis(@axes, name)] }
+
+// Returns one cell. The point has to name each axis once, in any order.
+pub fn Array.get(self, point: [Coordinate]) -> T fails Problem {
+  @cells[shape.locate(@axes, point)]
+}
+
+pub fn Array.map<T, U: Owned + Copy, E>(self, convert: fn(T) -> U fails E) -> Array<U> fails E {
+  Array { axes: @axes, cells: @cells.map(convert) }
+}

@@ -1,0 +1,40 @@
+import labeled { Array, Axis, at }
+import ./samples { long_axis, sales }
+
+test "a cell is found by its labels, given in any order" {
+  expect sales().get([at("region", "south"), at("month", "jan")]) == 40
+  expect sales().get([at("month", "jan"), at("region", "south")]) == 40
+}
+
+test "a point has to name each axis once, with a label that it has" {
+  north = at("region", "north")
+  expect sales().get([north]) fails :axis_left_out("month")
+  expect sales().get([north, at("month", "dec")]) fails :no_such_label("month", :text("dec"))
+  expect sales().get([north, at("month", "jan"), at("year", 1)]) fails :no_such_axis("year")
+  expect sales().get([north, at("month", "jan"), north]) fails :duplicate_axis("region")
+}
+
+test "the cells have to fit the axes" {
+  count = each(0, 5, 7)
+  expect Array(sales().axes, List.filled(count, 0)) fails :wrong_cell_count(6, _)
+}
+
+test "two axes can't share a name" {
+  expect Array([Axis("x", [1]), Axis("x", [2])], [0]) fails :duplicate_axis("x")
+}
+
+test "an array with no axes has one cell" { expect Array<Int>([], [7]).get([]) == 7 }
+
+test "too many cells are refused, unless an empty axis leaves none" {
+  axes = ["a", "b", "c", "d", "e"].map(long_axis)
+  expect Array.filled(axes, 0) fails :too_large
+
+  empty = Array.filled(axes + [Axis("f", List<Int>())], 0)
+  expect empty.cells.is_empty()
+  expect empty.get(empty.axes.map(axis => at(axis.name, 9999))) fails :no_such_label("f", _)
+}
+
+test "map changes the cells and keeps the axes" {
+  shown = sales().map(cell => "${cell}")
+  expect shown.axes == sales().axes and shown.cells[3] == "$40"
+}
