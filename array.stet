@@ -1,9 +1,10 @@
 // An array with named axes. Its methods return a new array, and leave the original as it was.
 
+import ./alignment { Alignment }
 import ./axis { Axis }
 import ./label { Coordinate }
 import ./problem { Problem }
-import ./shape { count_cells, find_axis }
+import ./shape { check_names, count_cells, find_axis }
 
 // There's one cell for each choice of labels, and the last axis changes fastest. An array with no
 // axes has a single cell.
@@ -33,4 +34,27 @@ pub fn Array.get(self, point: [Coordinate]) -> T fails Problem {
 
 pub fn Array.map<T, U: Owned + Copy, E>(self, convert: fn(T) -> U fails E) -> Array<U> fails E {
   Array { axes: @axes, cells: @cells.map(convert) }
+}
+
+pub fn Array.rename(self, name: Str, new_name: Str) -> Array<T> fails Problem {
+  index = find_axis(@axes, name)
+  var axes = @axes
+  axes[index] = axes[index].renamed(new_name)
+  Array(axes, @cells)
+}
+
+// Puts the axes in another order. Each has to be named once.
+pub fn Array.transpose(self, names: [Str]) -> Array<T> fails Problem {
+  check_names(@axes, names)
+  @gather(names.map(name => @axis(name)))
+}
+
+// Lays out the cells on other axes of the same names, all of whose labels this array has.
+fn Array.gather(self, take axes: List<Axis>) -> Array<T> fails Problem {
+  alignment = Alignment(@axes, axes)
+  cells = List.filled_by(alignment.cell_count, cell => {
+    @cells[alignment.source_of(cell) else panic("the array has each of these labels")]
+  })
+
+  Array { axes, cells }
 }

@@ -45,8 +45,15 @@ internal fn Axis.locate(self, label: Label) -> Size fails Problem {
   @find(label) else fail :no_such_label(@name, label)
 }
 
+// Returns where this axis has each of the other's labels.
+internal fn Axis.find_each(self, other: Axis) -> List<Size?> {
+  List.filled_by(other.size, position => @find(other.label_at(position)))
+}
+
 internal fn Axis.label_at(self, position: Int) -> Label {
   require 0 <= position < @size
 
   @listing.labels[position]
 }
+
+internal fn Axis.renamed(self, name: Str) -> Axis { Axis { ..self, name } }
