@@ -1,8 +1,10 @@
 // An array with named axes. Its methods return a new array, and leave the original as it was.
 
+part select
+
 import ./alignment { Alignment }
 import ./axis { Axis }
-import ./label { Coordinate }
+import ./label { AsLabel, Coordinate, Label }
 import ./problem { Problem }
 import ./shape { check_names, count_cells, find_axis }
 

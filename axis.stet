@@ -57,3 +57,5 @@ internal fn Axis.label_at(self, position: Int) -> Label {
 }
 
 internal fn Axis.renamed(self, name: Str) -> Axis { Axis { ..self, name } }
+
+internal fn Axis.with_labels(self, labels: [Label]) -> Axis fails Problem { Axis(@name, labels) }

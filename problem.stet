@@ -7,6 +7,7 @@ pub type Problem =
   | no_such_axis(Text)
   | no_such_label(Text, Label)
   | no_such_position(Text, Int)
+  | no_such_range(Text, Int, Int)
   | axis_left_out(Text)
   | wrong_cell_count(Int, Int)  // How many were needed, and how many were given.
   | too_large
@@ -19,6 +20,7 @@ Problem is Shown {
       :no_such_axis(axis) => "there's no axis called {axis}"
       :no_such_label(axis, label) => "the axis {axis} has no label {label}"
       :no_such_position(axis, position) => "the axis {axis} has no position {position}"
+      :no_such_range(axis, start, end) => "the axis {axis} has no range {start}..{end}"
       :axis_left_out(axis) => "the axis {axis} was left out"
       :wrong_cell_count(needed, given) =>
         "the axes need {needed.with_noun("cell", "cells")}, not {given}"
