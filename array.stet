@@ -1,6 +1,6 @@
 // An array with named axes. Its methods return a new array, and leave the original as it was.
 
-part select
+part reduce, select
 
 import ./alignment { Alignment }
 import ./axis { Axis }
