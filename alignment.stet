@@ -41,3 +41,8 @@ internal fn Alignment.source_of(self, cell: Size) -> Size? {
 
   offset
 }
+
+// The same, for a target that has no label that the source lacks.
+internal fn Alignment.known_source_of(self, cell: Size) -> Size {
+  @source_of(cell) else panic("the source has each of the target's labels")
+}

@@ -1,9 +1,9 @@
 // An array with named axes. Its methods return a new array, and leave the original as it was.
 
-part reduce, select
+part combine, reduce, select
 
 import ./alignment { Alignment }
-import ./axis { Axis }
+import ./axis { Axis, Join }
 import ./label { AsLabel, Coordinate, Label }
 import ./problem { Problem }
 import ./shape { check_names, count_cells, find_axis }
@@ -54,9 +54,6 @@ pub fn Array.transpose(self, names: [Str]) -> Array<T> fails Problem {
 // Lays out the cells on other axes of the same names, all of whose labels this array has.
 fn Array.gather(self, take axes: List<Axis>) -> Array<T> fails Problem {
   alignment = Alignment(@axes, axes)
-  cells = List.filled_by(alignment.cell_count, cell => {
-    @cells[alignment.source_of(cell) else panic("the array has each of these labels")]
-  })
-
+  cells = List.filled_by(alignment.cell_count, cell => @cells[alignment.known_source_of(cell)])
   Array { axes, cells }
 }

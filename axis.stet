@@ -59,3 +59,14 @@ internal fn Axis.label_at(self, position: Int) -> Label {
 internal fn Axis.renamed(self, name: Str) -> Axis { Axis { ..self, name } }
 
 internal fn Axis.with_labels(self, labels: [Label]) -> Axis fails Problem { Axis(@name, labels) }
+
+// Which labels are kept when two axes of the same name are lined up.
+internal type Join = shared | all
+
+// This axis's labels come first, in their order, and then any that only the other has.
+internal fn Axis.joined(self, other: Axis, join: Join) -> Axis fails Problem {
+  @with_labels(match join {
+    :shared => @labels().filter(label => other.find(label) is not none)
+    :all => @labels() + other.labels().filter(label => @find(label) is none)
+  })
+}
