@@ -1,9 +1,9 @@
 // An array with named axes. Its methods return a new array, and leave the original as it was.
 
-part combine, reduce, select
+part combine, fold, reduce, select
 
 import ./alignment { Alignment }
-import ./axis { Axis, Join }
+import ./axis { Axis, Fold, Join }
 import ./label { AsLabel, Coordinate, Label }
 import ./problem { Problem }
 import ./shape { check_names, count_cells, find_axis }

@@ -1,32 +1,31 @@
 // An axis: a name, and a different label for each position.
 
 import ./label { AsLabel, Label }
+import ./listing { Listing }
 import ./problem { Problem }
 
+// The most labels on an axis, or cells in an array. It's as many items as a List can hold.
+internal const max_count = 1 << 48
+
 // Copies of an axis share its labels, so they're cheap.
-pub type Axis { pub readonly name: Text, pub readonly size: Size, listing: Frozen<Listing> }
+pub type Axis { pub readonly name: Text, pub readonly size: Size, layout: Frozen<Layout> }
 
 Axis is Equal
 
-// Labels in order. This isn't a Set, because `==` would then ignore their order.
-type Listing { labels: List<Label>, positions: Map<Label, Size> }
+// A folded axis can be as long as its array, so its labels are only worked out when they're needed.
+type Layout = plain(Listing) | every_pair(Fold)
 
-Listing is Equal
-
-fn Listing.new(axis_name: Str, take labels: List<Label>) -> Listing fails Problem {
-  var positions = Map<Label, Size>()
-  for position, label in labels {
-    if positions.has(label) { fail :duplicate_label(axis_name, label) }
-    positions[label] = position
-  }
-
-  Listing { labels, positions }
+// What a folded axis was made of. The inner axis's label changes fastest.
+internal data Fold {
+  outer: Axis,
+  inner: Axis,
+  inner_shift: Int,  // The inner axis's old index in the array, less the folded axis's new one.
 }
 
 // Fails if a label is given twice.
 pub fn Axis.new(name: Str, labels: [any AsLabel]) -> Axis fails Problem {
   listing = Listing(name, labels.map(label => label.as_label()))
-  Axis { name, size: labels.size, listing: Frozen.of(listing) }
+  Axis { name, size: labels.size, layout: Frozen.of(:plain(listing)) }
 }
 
 // Returns where a label is, counting from 0, or none if the axis doesn't have it.
@@ -39,7 +38,15 @@ pub fn Axis.label(self, position: Int) -> Label fails Problem {
 
 pub fn Axis.labels(self) -> List<Label> { List.filled_by(@size, position => @label_at(position)) }
 
-internal fn Axis.find(self, label: Label) -> Size? { @listing.positions.get(label) }
+internal fn Axis.find(self, label: Label) -> Size? {
+  match @layout {
+    :plain(listing) => listing.find(label)
+    :every_pair(fold) => {
+      :pair(outer, inner) = label else return none
+      (try fold.outer.find(outer)) * fold.inner.size + (try fold.inner.find(inner))
+    }
+  }
+}
 
 internal fn Axis.locate(self, label: Label) -> Size fails Problem {
   @find(label) else fail :no_such_label(@name, label)
@@ -53,12 +60,31 @@ internal fn Axis.find_each(self, other: Axis) -> List<Size?> {
 internal fn Axis.label_at(self, position: Int) -> Label {
   require 0 <= position < @size
 
-  @listing.labels[position]
+  match @layout {
+    :plain(listing) => listing.labels[position]
+    :every_pair(Fold { outer, inner, .. }) =>
+      :pair(outer.label_at(position / inner.size), inner.label_at(position % inner.size))
+  }
 }
 
 internal fn Axis.renamed(self, name: Str) -> Axis { Axis { ..self, name } }
 
 internal fn Axis.with_labels(self, labels: [Label]) -> Axis fails Problem { Axis(@name, labels) }
+
+// Returns an axis that has every pair of the fold's labels.
+internal fn Axis.of_fold(name: Str, take fold: Fold) -> Axis fails Problem {
+  size = fold.outer.size.checked_mul(fold.inner.size) else fail :too_large
+  if size > max_count { fail :too_large }
+  Axis { name, size, layout: Frozen.of(:every_pair(fold)) }
+}
+
+// Returns what this axis was made of, if it's a folded one.
+internal fn Axis.fold(self) -> Fold? {
+  match @layout {
+    :plain(_) => none
+    :every_pair(fold) => fold
+  }
+}
 
 // Which labels are kept when two axes of the same name are lined up.
 internal type Join = shared | all

@@ -9,6 +9,7 @@ pub type Problem =
   | no_such_position(Text, Int)
   | no_such_range(Text, Int, Int)
   | axis_left_out(Text)
+  | not_folded(Text)
   | wrong_cell_count(Int, Int)  // How many were needed, and how many were given.
   | too_large
 
@@ -22,6 +23,7 @@ Problem is Shown {
       :no_such_position(axis, position) => "the axis {axis} has no position {position}"
       :no_such_range(axis, start, end) => "the axis {axis} has no range {start}..{end}"
       :axis_left_out(axis) => "the axis {axis} was left out"
+      :not_folded(axis) => "the axis {axis} wasn't made by folding"
       :wrong_cell_count(needed, given) =>
         "the axes need {needed.with_noun("cell", "cells")}, not {given}"
       :too_large => "there would be more cells or labels than a list can hold"

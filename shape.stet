@@ -1,11 +1,8 @@
 // How a list of axes lays out cells: in one flat list, with the last axis changing fastest.
 
-import ./axis { Axis }
+import ./axis { Axis, max_count }
 import ./label { Coordinate }
 import ./problem { Problem }
-
-// This is the most items that a List can hold.
-const max_cells = 1 << 48
 
 internal fn find_axis(axes: [Axis], name: Str) -> Size fails Problem {
   axes.find_where(axis => axis.name == name) else fail :no_such_axis(name)
@@ -22,7 +19,7 @@ internal fn count_cells(axes: [Axis]) -> Size fails Problem {
 
   var count = 1
   for axis in axes {
-    if count > max_cells / axis.size { fail :too_large }
+    if count > max_count / axis.size { fail :too_large }
     count *= axis.size
   }
 

@@ -1,0 +1,61 @@
+import labeled { Array, Axis, Label, at }
+import ./samples { long_axis, sales }
+
+test "a folded axis has every pair, with the inner label changing fastest" {
+  folded = sales().fold("month", "region", "entry")
+  expect folded.cells == [1, 40, 2, 50, 3, 60]
+  expect "{folded.axis("entry").labels()[..3]}" == "[(jan, north), (jan, south), (feb, north)]"
+  expect folded.get([at("entry", Label.of_pair("feb", "south"))]) == 50
+  expect folded.get([at("entry", Label.of_pair("south", "feb"))]) fails :no_such_label(_, _)
+}
+
+// Makes an array with axes called 0, 1 and so on, in which no two cells are the same.
+fn numbered(sizes: [Int]) -> Array<Int> {
+  axes = List.filled_by(sizes.size, index => Axis("{index}", List.filled_by(sizes[index], n => -n)))
+  Array(axes, List.filled_by(Array.filled(axes, 0).cells.size, cell => cell))
+}
+
+test "unfolding undoes folding any two axes, even empty ones" {
+  original = numbered([each(0..4), each(0..3), 2, each(1, 3)])
+  for outer in 0..4 {
+    for inner in 0..4 {
+      if outer == inner { continue }
+      expect original.fold("{outer}", "{inner}", "both").unfold("both") == original
+    }
+  }
+}
+
+test "a folded axis can be folded again, or take the name of one of its parts" {
+  original = numbered([2, 3, 2, 3])
+  flat = original.fold("2", "0", "0").fold("1", "3", "odd").fold("odd", "0", "all")
+  expect flat.axis("all").size == 36
+  expect flat.unfold("all").unfold("odd").unfold("0") == original
+}
+
+test "an axis still unfolds after others are moved or dropped" {
+  original = numbered([2, 3, 2])
+  moved = original.fold("1", "2", "both").transpose(["both", "0"])
+  expect moved.unfold("both") == original.transpose(["1", "2", "0"])
+
+  (outer, inner) = each(("0", "2"), ("2", "0"))
+  dropped = original.fold(outer, inner, "both").select_at("1", 2)
+  expect dropped.unfold("both") == original.select_at("1", 2)
+}
+
+test "folding needs two different axes, and a name that's free" {
+  expect sales().fold("month", "month", "both") fails :duplicate_axis("month")
+  expect sales().fold("year", "month", "both") fails :no_such_axis("year")
+  expect sales().fold("month", "year", "both") fails :no_such_axis("year")
+  expect numbered([1, 1, 1]).fold("0", "1", "2") fails :duplicate_axis("2")
+}
+
+test "unfolding needs a folded axis, whose parts' names are still free" {
+  expect sales().unfold("month") fails :not_folded("month")
+  taken = numbered([1, 1, 1]).fold("0", "1", "both").rename("2", "0")
+  expect taken.unfold("both") fails :duplicate_axis("0")
+}
+
+test "an empty array can't be folded into too many labels" {
+  empty = Array.filled(["a", "b", "c", "d"].map(long_axis) + [Axis("e", List<Int>())], 0)
+  expect empty.fold("a", "b", "ab").fold("c", "d", "cd").fold("ab", "cd", "all") fails :too_large
+}
