@@ -6,7 +6,7 @@ import ./alignment { Alignment }
 import ./axis { Axis, Fold, Join }
 import ./label { AsLabel, Coordinate, Label }
 import ./problem { Problem }
-import ./shape { check_names, count_cells, find_axis }
+import ./shape { check_names, count_cells, find_axis, replaced }
 
 // There's one cell for each choice of labels, and the last axis changes fastest. An array with no
 // axes has a single cell.
@@ -40,9 +40,7 @@ pub fn Array.map<T, U: Owned + Copy, E>(self, convert: fn(T) -> U fails E) -> Ar
 
 pub fn Array.rename(self, name: Str, new_name: Str) -> Array<T> fails Problem {
   index = find_axis(@axes, name)
-  var axes = @axes
-  axes[index] = axes[index].renamed(new_name)
-  Array(axes, @cells)
+  Array(replaced(@axes, index, @axes[index].renamed(new_name)), @cells)
 }
 
 // Puts the axes in another order. Each has to be named once.

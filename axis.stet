@@ -13,7 +13,8 @@ pub type Axis { pub readonly name: Text, pub readonly size: Size, layout: Frozen
 Axis is Equal
 
 // A folded axis can be as long as its array, so its labels are only worked out when they're needed.
-type Layout = plain(Listing) | every_pair(Fold)
+// Selecting or combining may leave it with gaps, or out of order, and then its pairs are listed.
+type Layout = plain(Listing) | every_pair(Fold) | listed_pairs(Fold, Listing)
 
 // What a folded axis was made of. The inner axis's label changes fastest.
 internal data Fold {
@@ -40,7 +41,7 @@ pub fn Axis.labels(self) -> List<Label> { List.filled_by(@size, position => @lab
 
 internal fn Axis.find(self, label: Label) -> Size? {
   match @layout {
-    :plain(listing) => listing.find(label)
+    :plain(listing) | :listed_pairs(_, listing) => listing.find(label)
     :every_pair(fold) => {
       :pair(outer, inner) = label else return none
       (try fold.outer.find(outer)) * fold.inner.size + (try fold.inner.find(inner))
@@ -61,7 +62,7 @@ internal fn Axis.label_at(self, position: Int) -> Label {
   require 0 <= position < @size
 
   match @layout {
-    :plain(listing) => listing.labels[position]
+    :plain(listing) | :listed_pairs(_, listing) => listing.labels[position]
     :every_pair(Fold { outer, inner, .. }) =>
       :pair(outer.label_at(position / inner.size), inner.label_at(position % inner.size))
   }
@@ -69,7 +70,43 @@ internal fn Axis.label_at(self, position: Int) -> Label {
 
 internal fn Axis.renamed(self, name: Str) -> Axis { Axis { ..self, name } }
 
-internal fn Axis.with_labels(self, labels: [Label]) -> Axis fails Problem { Axis(@name, labels) }
+// Returns an axis of the same name with other labels. A folded axis stays folded, and each of its
+// parts keeps the labels that are still in use.
+internal fn Axis.with_labels(self, take labels: List<Label>) -> Axis fails Problem {
+  if @has_exactly(labels) { return self }
+  old_fold = @fold() else return Axis(@name, labels)
+
+  var outer = Set<Label>(), inner = Set<Label>()
+  for label in labels {
+    :pair(outer_label, inner_label) = label else panic("a folded axis is only given pairs")
+    outer.add(outer_label)
+    inner.add(inner_label)
+  }
+
+  fold = Fold {
+    outer: old_fold.outer.with_labels(outer.into_list()),
+    inner: old_fold.inner.with_labels(inner.into_list()),
+    inner_shift: old_fold.inner_shift,
+  }
+
+  // The same labels always get the same layout, or `==` would tell them apart.
+  if fold.outer.size.checked_mul(fold.inner.size) == labels.size {
+    whole = Axis.of_fold(@name, fold)
+    if whole.has_exactly(labels) { return whole }
+  }
+
+  size = labels.size
+  Axis { name: @name, size, layout: Frozen.of(:listed_pairs(fold, Listing(@name, labels))) }
+}
+
+fn Axis.has_exactly(self, labels: [Label]) -> Bool {
+  if labels.size != @size { return false }
+  for position, label in labels {
+    if @find(label) != position { return false }
+  }
+
+  true
+}
 
 // Returns an axis that has every pair of the fold's labels.
 internal fn Axis.of_fold(name: Str, take fold: Fold) -> Axis fails Problem {
@@ -82,8 +119,25 @@ internal fn Axis.of_fold(name: Str, take fold: Fold) -> Axis fails Problem {
 internal fn Axis.fold(self) -> Fold? {
   match @layout {
     :plain(_) => none
-    :every_pair(fold) => fold
+    :every_pair(fold) | :listed_pairs(fold, _) => fold
   }
+}
+
+// Whether both are plain, or both were folded from axes of the same names in the same order.
+fn Axis.is_folded_like(self, other: Axis) -> Bool {
+  @name == other.name and match (@fold(), other.fold()) {
+    (some(mine), some(theirs)) =>
+      mine.outer.is_folded_like(theirs.outer) and mine.inner.is_folded_like(theirs.inner)
+    (none, none) => true
+    else => false
+  }
+}
+
+// Returns this axis's name, and those of all the axes that were folded into it.
+internal fn Axis.all_names(self) -> List<Text> {
+  var names: List<Text> = [@name]
+  if @fold() is some(fold) { names += fold.outer.all_names() + fold.inner.all_names() }
+  names
 }
 
 // Which labels are kept when two axes of the same name are lined up.
@@ -91,6 +145,9 @@ internal type Join = shared | all
 
 // This axis's labels come first, in their order, and then any that only the other has.
 internal fn Axis.joined(self, other: Axis, join: Join) -> Axis fails Problem {
+  // The pair (Oslo, Rome) doesn't mean the same in a fold of from and to as in one of to and from.
+  if not @is_folded_like(other) { fail :folded_differently(@name) }
+
   @with_labels(match join {
     :shared => @labels().filter(label => other.find(label) is not none)
     :all => @labels() + other.labels().filter(label => @find(label) is none)

@@ -49,5 +49,17 @@ fn joined_axes(left: [Axis], right: [Axis], join: Join) -> List<Axis> fails Prob
     axis.joined(partner, join)
   })
 
-  joined + right.filter(axis => not left.any(other => other.name == axis.name))
+  // If one array has an axis inside a fold and the other doesn't, repeating the cells along it
+  // would combine those of different labels.
+  added = unshared(right, left)
+  left_names = unshared(left, right).flat_map(axis => axis.all_names())
+  for name in added.flat_map(axis => axis.all_names()) {
+    if left_names.has(name) { fail :folded_differently(name) }
+  }
+
+  joined + added
+}
+
+fn unshared(axes: [Axis], others: [Axis]) -> List<Axis> {
+  axes.filter(axis => not others.any(other => other.name == axis.name))
 }

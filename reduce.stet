@@ -32,8 +32,7 @@ pub fn Array.regroup<T, G: AsLabel, U: Owned + Copy, E>(
     groups.get_or_insert(group, []).push(position)
   }
 
-  var axes = @axes
-  axes[index] = Axis(new_name, groups.keys())
+  axes = replaced(@axes, index, Axis(new_name, groups.keys()))
   Array(axes, @summaries(index, groups.values(), count_cells(axes), summarize))
 }
 

@@ -20,10 +20,7 @@ pub fn Array.keep(self, name: Str, labels: [any AsLabel]) -> Array<T> fails Prob
   index = find_axis(@axes, name)
   kept = labels.map(label => Label(label))
   for label in kept { _ = @axes[index].locate(label) }
-
-  var axes = @axes
-  axes[index] = axes[index].with_labels(kept)
-  @gather(axes)
+  @gather(replaced(@axes, index, @axes[index].with_labels(kept)))
 }
 
 // Keeps these positions of an axis, in this order. Fails if one is out of range or repeated.

@@ -8,6 +8,12 @@ internal fn find_axis(axes: [Axis], name: Str) -> Size fails Problem {
   axes.find_where(axis => axis.name == name) else fail :no_such_axis(name)
 }
 
+internal fn replaced(axes: [Axis], index: Size, take axis: Axis) -> List<Axis> {
+  var changed = copy axes
+  changed[index] = axis
+  changed
+}
+
 // Returns how many cells an array with these axes has, or fails if there can be no such array.
 internal fn count_cells(axes: [Axis]) -> Size fails Problem {
   for index, axis in axes {

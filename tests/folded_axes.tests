@@ -1,0 +1,60 @@
+// Selecting and combining between a fold and its unfold.
+
+import labeled { Array, Axis, Label }
+import ./samples { sales }
+
+fn entries() -> Array<Int> { sales().fold("region", "month", "entry") }
+
+fn add(a: Int, b: Int) -> Int { a + b }
+
+test "labels that no pair uses any more are gone after unfolding" {
+  south = entries().keep_range("entry", 3, 6)
+  expect south.unfold("entry") == sales().keep("region", ["south"])
+  expect south == sales().keep("region", ["south"]).fold("region", "month", "entry")
+}
+
+test "shuffled pairs unfold to the right cells" {
+  shuffled = entries().keep_at("entry", [5, 0, 4, 1, 2, 3])
+  expect shuffled.unfold("entry") == sales().keep_at("region", [1, 0]).keep_at("month", [2, 0, 1])
+}
+
+test "a gap needs a fill value" {
+  corners = entries().keep("entry", [Label.of_pair("north", "jan"), Label.of_pair("south", "mar")])
+  expect corners.unfold("entry") fails :missing_pairs("entry")
+
+  axes = sales().keep("month", ["jan", "mar"]).axes
+  expect corners.unfold_filled("entry", -1) == Array(axes, [1, -1, -1, 60])
+  expect entries().unfold_filled("entry", -1) == sales()
+}
+
+test "arrays that are folded alike combine by pair, and still unfold" {
+  early = entries().keep_range("entry", 0, 4)
+  late = entries().keep_at("entry", [5, 4, 3])
+  expect early.combine_shared(late, add).unfold("entry").cells == [80]
+  expect early.combine_all(late, 0, 0, add).unfold("entry").cells == [1, 2, 3, 80, 50, 60]
+}
+
+test "pairs that look alike but were folded from other axes aren't combined" {
+  trips = Array([Axis("from", ["Oslo", "Rome"]), Axis("to", ["Oslo", "Rome"])], [1, 2, 3, 4])
+  out = trips.fold("from", "to", "route")
+  back = trips.fold("to", "from", "route")
+  expect out.combine_shared(back, add) fails :folded_differently("route")
+
+  plain = Array([Axis("route", ["A1"])], [1])
+  expect out.combine_all(plain, 0, 0, add) fails :folded_differently("route")
+  expect plain.combine_all(out, 0, 0, add) fails :folded_differently("route")
+}
+
+test "an axis that's inside a fold isn't taken for one that the array lacks" {
+  expect entries().combine_shared(sales(), add) fails :folded_differently("region")
+  expect sales().combine_all(entries(), 0, 0, add) fails :folded_differently("region")
+  expect entries().combine_shared(entries().rename("entry", "row"), add) fails :folded_differently(
+    _
+  )
+}
+
+test "regrouping a folded axis gives a plain one" {
+  expect entries()
+    .regroup("entry", "entry", pair => pair, cells => cells.sum())
+    .unfold("entry") fails :not_folded("entry")
+}
