@@ -55,7 +55,23 @@ internal fn Axis.locate(self, label: Label) -> Size fails Problem {
 
 // Returns where this axis has each of the other's labels.
 internal fn Axis.find_each(self, other: Axis) -> List<Size?> {
+  if @is_labeled_like(other) {
+    return List.filled_by(other.size, position => some(position))
+  }
+
   List.filled_by(other.size, position => @find(other.label_at(position)))
+}
+
+// If this is true, both have the same labels in the same order. It doesn't work out any pairs.
+internal fn Axis.is_labeled_like(self, other: Axis) -> Bool {
+  match @layout {
+    :plain(mine) => other.layout is :plain(theirs) and mine.labels == theirs.labels
+    :listed_pairs(_, mine) =>
+      other.layout is :listed_pairs(_, theirs) and mine.labels == theirs.labels
+    :every_pair(mine) => other.layout is :every_pair(theirs)
+      and mine.outer.is_labeled_like(theirs.outer)
+      and mine.inner.is_labeled_like(theirs.inner)
+  }
 }
 
 internal fn Axis.label_at(self, position: Int) -> Label {
@@ -147,6 +163,7 @@ internal type Join = shared | all
 internal fn Axis.joined(self, other: Axis, join: Join) -> Axis fails Problem {
   // The pair (Oslo, Rome) doesn't mean the same in a fold of from and to as in one of to and from.
   if not @is_folded_like(other) { fail :folded_differently(@name) }
+  if @is_labeled_like(other) { return self }
 
   @with_labels(match join {
     :shared => @labels().filter(label => other.find(label) is not none)
