@@ -1,7 +1,9 @@
 // An axis: a name, and a different label for each position.
 
+part proofs/axis_lemmas
+
 import ./label { AsLabel, Label }
-import ./listing { Listing }
+import ./listing { Listing, labels_differ }
 import ./problem { Problem }
 
 // The most labels on an axis, or cells in an array. It's as many items as a List can hold.
@@ -9,6 +11,11 @@ internal const max_count = 1 << 48
 
 // Copies of an axis share its labels, so they're cheap.
 pub type Axis { pub readonly name: Text, pub readonly size: Size, layout: Frozen<Layout> }
+  claim @size <= max_count
+  claim @size == match @layout {
+    :plain(listing) | :listed_pairs(_, listing) => listing.labels.size
+    :every_pair(fold) => fold.outer.size * fold.inner.size
+  }
 
 Axis is Equal
 
@@ -25,6 +32,10 @@ internal data Fold {
 
 // Fails if a label is given twice.
 pub fn Axis.new(name: Str, labels: [any AsLabel]) -> Axis fails Problem {
+  spec given = labels.map(label => label.as_label())
+  claim succeeds == labels_differ(given)
+  claim if succeeds { result.name == name and result.lists(given) }
+
   listing = Listing(name, labels.map(label => label.as_label()))
   Axis { name, size: labels.size, layout: Frozen.of(:plain(listing)) }
 }
@@ -37,9 +48,16 @@ pub fn Axis.label(self, position: Int) -> Label fails Problem {
   @label_at(position)
 }
 
-pub fn Axis.labels(self) -> List<Label> { List.filled_by(@size, position => @label_at(position)) }
+pub fn Axis.labels(self) -> List<Label> {
+  claim labels_differ(result)
+  claim @lists(result)
+
+  List.filled_by(@size, position => @label_at(position))
+}
 
 internal fn Axis.find(self, label: Label) -> Size? {
+  claim (result else -1) == @place(label)
+
   match @layout {
     :plain(listing) | :listed_pairs(_, listing) => listing.find(label)
     :every_pair(fold) => {
@@ -55,6 +73,11 @@ internal fn Axis.locate(self, label: Label) -> Size fails Problem {
 
 // Returns where this axis has each of the other's labels.
 internal fn Axis.find_each(self, other: Axis) -> List<Size?> {
+  claim result.size == other.size
+  claim every label: Label {
+    if other.has(label) { (result[other.place(label)] else -1) == @place(label) }
+  }
+
   if @is_labeled_like(other) {
     return List.filled_by(other.size, position => some(position))
   }
@@ -64,6 +87,11 @@ internal fn Axis.find_each(self, other: Axis) -> List<Size?> {
 
 // If this is true, both have the same labels in the same order. It doesn't work out any pairs.
 internal fn Axis.is_labeled_like(self, other: Axis) -> Bool {
+  claim if result { @size == other.size }
+  claim if result {
+    every label: Label { @place(label) == other.place(label) }
+  }
+
   match @layout {
     :plain(mine) => other.layout is :plain(theirs) and mine.labels == theirs.labels
     :listed_pairs(_, mine) =>
@@ -76,6 +104,7 @@ internal fn Axis.is_labeled_like(self, other: Axis) -> Bool {
 
 internal fn Axis.label_at(self, position: Int) -> Label {
   require 0 <= position < @size
+  claim result == @label_of(position)
 
   match @layout {
     :plain(listing) | :listed_pairs(_, listing) => listing.labels[position]
@@ -89,6 +118,8 @@ internal fn Axis.renamed(self, name: Str) -> Axis { Axis { ..self, name } }
 // Returns an axis of the same name with other labels. A folded axis stays folded, and each of its
 // parts keeps the labels that are still in use.
 internal fn Axis.with_labels(self, take labels: List<Label>) -> Axis fails Problem {
+  claim if succeeds { result.name == @name and result.lists(old labels) }
+
   if @has_exactly(labels) { return self }
   old_fold = @fold() else return Axis(@name, labels)
 
@@ -116,9 +147,15 @@ internal fn Axis.with_labels(self, take labels: List<Label>) -> Axis fails Probl
 }
 
 fn Axis.has_exactly(self, labels: [Label]) -> Bool {
+  claim if result { @lists(labels) }
+
   if labels.size != @size { return false }
   for position, label in labels {
     if @find(label) != position { return false }
+  }
+
+  prove every label: Label {
+    if @has(label) { labels[@place(label)] == label }
   }
 
   true
@@ -161,6 +198,13 @@ internal type Join = shared | all
 
 // This axis's labels come first, in their order, and then any that only the other has.
 internal fn Axis.joined(self, other: Axis, join: Join) -> Axis fails Problem {
+  claim if succeeds { result.name == @name }
+  claim if succeeds {
+    every label: Label {
+      result.has(label) == join.keeps(@has(label), other.has(label))
+    }
+  }
+
   // The pair (Oslo, Rome) doesn't mean the same in a fold of from and to as in one of to and from.
   if not @is_folded_like(other) { fail :folded_differently(@name) }
   if @is_labeled_like(other) { return self }
@@ -169,4 +213,48 @@ internal fn Axis.joined(self, other: Axis, join: Join) -> Axis fails Problem {
     :shared => @labels().filter(label => other.find(label) is not none)
     :all => @labels() + other.labels().filter(label => @find(label) is none)
   })
+}
+
+// The claims are written in terms of these definitions.
+
+// A label's position, or -1 if the axis doesn't have it.
+pub spec fn Axis.place(self, label: Label) -> Int {
+  claim -1 <= result < @size
+
+  match @layout {
+    :plain(listing) | :listed_pairs(_, listing) => listing.place(label)
+    :every_pair(fold) => {
+      :pair(outer_label, inner_label) = label else return -1
+      outer = fold.outer.place(outer_label)
+      inner = fold.inner.place(inner_label)
+      if outer < 0 or inner < 0 { -1 } else { outer * fold.inner.size + inner }
+    }
+  }
+}
+
+pub spec fn Axis.has(self, label: Label) -> Bool { @place(label) >= 0 }
+
+// Whether the axis has just these labels, in this order.
+pub spec fn Axis.lists(self, labels: [Label]) -> Bool {
+  labels.size == @size
+    and (every position, label in labels { @place(label) == position })
+    and every label: Label { @has(label) == labels.has(label) }
+}
+
+internal spec fn Axis.label_of(self, position: Int) -> Label {
+  require 0 <= position < @size
+  claim @place(result) == position
+
+  match @layout {
+    :plain(listing) | :listed_pairs(_, listing) => listing.labels[position]
+    :every_pair(Fold { outer, inner, .. }) =>
+      :pair(outer.label_of(position / inner.size), inner.label_of(position % inner.size))
+  }
+}
+
+internal spec fn Join.keeps(self, in_left: Bool, in_right: Bool) -> Bool {
+  match self {
+    :shared => in_left and in_right
+    :all => in_left or in_right
+  }
 }
