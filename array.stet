@@ -6,17 +6,26 @@ import ./alignment { Alignment }
 import ./axis { Axis, Fold, Join }
 import ./label { AsLabel, Coordinate, Label }
 import ./problem { Problem }
-import ./shape { check_names, count_cells, find_axis, replaced }
+import ./shape {
+  check_names, count_cells, covers, find_axis, names_differ, offset_of, replaced, total,
+}
 
 // There's one cell for each choice of labels, and the last axis changes fastest. An array with no
 // axes has a single cell.
 pub type Array<T: Owned + Copy> { pub readonly axes: List<Axis>, pub readonly cells: List<T> }
+  claim names_differ(@axes)
+  claim @cells.size == total(@axes)
 
 // Equal arrays also have their axes and labels in the same order.
 Array is Equal
 
 // Fails if two axes have the same name, or there isn't one cell for each choice of labels.
 pub fn Array.new(take axes: List<Axis>, take cells: List<T>) -> Array<T> fails Problem {
+  claim succeeds == (names_differ(old axes) and (old cells).size == total(old axes))
+  claim if succeeds {
+    identical(result.axes, old axes) and identical(result.cells, old cells)
+  }
+
   needed = count_cells(axes)
   if cells.size != needed { fail :wrong_cell_count(needed, cells.size) }
   Array { axes, cells }
@@ -31,6 +40,8 @@ pub fn Array.axis(self, name: Str) -> Axis fails Problem { @axes[find_axis(@axes
 
 // Returns one cell. The point has to name each axis once, in any order.
 pub fn Array.get(self, point: [Coordinate]) -> T fails Problem {
+  claim if succeeds { @has(point) and identical(result, @at(point)) }
+
   @cells[shape.locate(@axes, point)]
 }
 
@@ -54,4 +65,16 @@ fn Array.gather(self, take axes: List<Axis>) -> Array<T> fails Problem {
   alignment = Alignment(@axes, axes)
   cells = List.filled_by(alignment.cell_count, cell => @cells[alignment.known_source_of(cell)])
   Array { axes, cells }
+}
+
+// The claims are written in terms of these definitions. Their points may also name axes that the
+// array doesn't have, so that one point can pick a cell from each of several arrays.
+
+// Whether the array has a cell with the point's labels.
+pub spec fn Array.has(self, point: [Coordinate]) -> Bool { covers(@axes, point) }
+
+pub spec fn Array.at(self, point: [Coordinate]) -> T {
+  require @has(point)
+
+  @cells[offset_of(@axes, point)]
 }

@@ -1,7 +1,9 @@
 // How a list of axes lays out cells: in one flat list, with the last axis changing fastest.
 
+part proofs/shape_lemmas
+
 import ./axis { Axis, max_count }
-import ./label { Coordinate }
+import ./label { Coordinate, Label }
 import ./problem { Problem }
 
 internal fn find_axis(axes: [Axis], name: Str) -> Size fails Problem {
@@ -16,6 +18,9 @@ internal fn replaced(axes: [Axis], index: Size, take axis: Axis) -> List<Axis> {
 
 // Returns how many cells an array with these axes has, or fails if there can be no such array.
 internal fn count_cells(axes: [Axis]) -> Size fails Problem {
+  claim succeeds == (names_differ(axes) and total(axes) <= max_count)
+  claim if succeeds { result == total(axes) }
+
   for index, axis in axes {
     if axes[..index].any(earlier => earlier.name == axis.name) { fail :duplicate_axis(axis.name) }
   }
@@ -24,7 +29,10 @@ internal fn count_cells(axes: [Axis]) -> Size fails Problem {
   if axes.any(axis => axis.size == 0) { return 0 }
 
   var count = 1
-  for axis in axes {
+  for index, axis in axes {
+    invariant 1 <= count <= max_count and count == total(axes[..index])
+
+    proof total_splits(axes, index + 1)
     if count > max_count / axis.size { fail :too_large }
     count *= axis.size
   }
@@ -34,6 +42,10 @@ internal fn count_cells(axes: [Axis]) -> Size fails Problem {
 
 // Fails unless the names are those of the axes, once each, in any order.
 internal fn check_names(axes: [Axis], names: [Str]) fails Problem {
+  claim if succeeds {
+    every axis in axes { names.has(axis.name) }
+  }
+
   for index, name in names {
     _ = find_axis(axes, name)
     if names[..index].has(name) { fail :duplicate_axis(name) }
@@ -46,6 +58,8 @@ internal fn check_names(axes: [Axis], names: [Str]) fails Problem {
 
 // Returns where the cell with these labels is in the flat list.
 internal fn locate(axes: [Axis], point: [Coordinate]) -> Size fails Problem {
+  claim if succeeds { covers(axes, point) and result == offset_of(axes, point) }
+
   check_names(axes, point.map(coordinate => coordinate.axis[..]))
 
   // Every label is looked up first, since the sizes before an empty axis could overflow.
@@ -55,6 +69,49 @@ internal fn locate(axes: [Axis], point: [Coordinate]) -> Size fails Problem {
   })
 
   var offset = 0
-  for index, axis in axes { offset = offset * axis.size + positions[index] }
+  for index, axis in axes {
+    invariant offset == offset_of(axes[..index], point)
+
+    offset = offset * axis.size + positions[index]
+  }
+
   offset
+}
+
+// The claims are written in terms of these definitions.
+
+internal spec fn names_differ(axes: [Axis]) -> Bool { axes.all_distinct(axis => axis.name) }
+
+// The product of the axes' sizes.
+internal spec fn total(axes: [Axis]) -> Int {
+  claim result >= 0
+  claim (result == 0) == any axis in axes { axis.size == 0 }
+
+  last = axes.last() else return 1
+  total(axes[..axes.size - 1]) * last.size
+}
+
+internal spec fn label_in(point: [Coordinate], name: Str) -> Label? {
+  index = try point.find_where(coordinate => coordinate.axis == name)
+  point[index].label
+}
+
+// The position that a point gives on an axis, or -1 if it gives none.
+internal spec fn place_on(axis: Axis, point: [Coordinate]) -> Int {
+  claim -1 <= result < axis.size
+
+  if label_in(point, axis.name) is some(label) { axis.place(label) } else { -1 }
+}
+
+// Whether the point gives a position on each axis. It may name other axes too.
+internal spec fn covers(axes: [Axis], point: [Coordinate]) -> Bool {
+  every axis in axes { place_on(axis, point) >= 0 }
+}
+
+// Where a point's cell is in the flat list.
+internal spec fn offset_of(axes: [Axis], point: [Coordinate]) -> Int {
+  claim if covers(axes, point) { 0 <= result < total(axes) }
+
+  last = axes.last() else return 0
+  offset_of(axes[..axes.size - 1], point) * last.size + place_on(last, point)
 }
