@@ -2,8 +2,12 @@
 // Everything that moves or matches cells by label goes through here.
 
 import ./axis { Axis }
+import ./label { Coordinate }
 import ./problem { Problem }
-import ./shape { count_cells, find_axis }
+import ./shape {
+  count_cells, covers, find_axis, names_differ, offset_of, place_on, position_is_digit, same_places,
+  total,
+}
 
 // There's a route for each of the source's axes, or none if no cell has to move.
 internal type Alignment { internal readonly cell_count: Size, routes: List<Route>? }
@@ -17,15 +21,52 @@ type Route {
 
 // The target has to have each of the source's axes, with any labels, and may have others.
 internal fn Alignment.new(source: [Axis], target: [Axis]) -> Alignment fails Problem {
+  claim if succeeds { names_differ(target) and result.cell_count == total(target) }
+  claim if succeeds {
+    every point: List<Coordinate> {
+      if covers(target, point) {
+        result.leads_to(offset_of(target, point))
+          == if covers(source, point) { offset_of(source, point) } else { -1 }
+      }
+    }
+  }
+
   cell_count = count_cells(target)
   if cell_count == 0 or is_lined_up(source, target) {
+    prove every point: List<Coordinate> {
+      if covers(target, point) {
+        covers(source, point) and offset_of(source, point) == offset_of(target, point)
+      }
+    } by {
+      same_places(source, point, target, point)
+    }
+
     return Alignment { cell_count, routes: none }
   }
 
-  Alignment { cell_count, routes: source.map(axis => Route(axis, target)) }
+  routes = source.map(axis => Route(axis, target))
+  prove every point: List<Coordinate> {
+    if covers(target, point) {
+      follow(routes, offset_of(target, point))
+        == if covers(source, point) { offset_of(source, point) } else { -1 }
+    }
+  } by {
+    routes_lead_to_point(routes, offset_of(target, point), source, point)
+  }
+
+  Alignment { cell_count, routes }
 }
 
 fn is_lined_up(source: [Axis], target: [Axis]) -> Bool {
+  claim if result { source.size == target.size }
+  claim if result {
+    every index, axis in source {
+      axis.size == target[index].size and every point: List<Coordinate> {
+        place_on(axis, point) == place_on(target[index], point)
+      }
+    }
+  }
+
   if source.size != target.size { return false }
   for index, axis in source {
     if axis.name != target[index].name or not axis.is_labeled_like(target[index]) { return false }
@@ -35,7 +76,27 @@ fn is_lined_up(source: [Axis], target: [Axis]) -> Bool {
 }
 
 fn Route.new(axis: Axis, target: [Axis]) -> Route fails Problem {
+  claim if succeeds { result.source_size == axis.size }
+  claim if succeeds {
+    every point: List<Coordinate> {
+      if covers(target, point) {
+        result.leads_to(offset_of(target, point)) == place_on(axis, point)
+      }
+    }
+  }
+
   index = find_axis(target, axis.name)
+  prove every point: List<Coordinate> {
+    if covers(target, point) {
+      total(target[index + 1..]) > 0
+        and target[index].size > 0
+        and offset_of(target, point) / total(target[index + 1..]) % target[index].size
+          == place_on(target[index], point)
+    }
+  } by {
+    position_is_digit(target, point, index)
+  }
+
   Route {
     stride: count_cells(target[index + 1..]),
     positions: axis.find_each(target[index]),
@@ -45,9 +106,13 @@ fn Route.new(axis: Axis, target: [Axis]) -> Route fails Problem {
 
 // Returns the source's cell that has the same labels as this cell of the target, if there is one.
 internal fn Alignment.source_of(self, cell: Size) -> Size? {
+  claim (result else -1) == @leads_to(cell)
+
   routes = @routes else return cell
   var offset = 0
-  for route in routes {
+  for index, route in routes {
+    invariant offset == follow(routes[..index], cell)
+
     position = try route.positions[cell / route.stride % route.positions.size]
     offset = offset * route.source_size + position
   }
@@ -58,4 +123,44 @@ internal fn Alignment.source_of(self, cell: Size) -> Size? {
 // The same, for a target that has no label that the source lacks.
 internal fn Alignment.known_source_of(self, cell: Size) -> Size {
   @source_of(cell) else panic("the source has each of the target's labels")
+}
+
+// The claims are written in terms of these definitions, in which -1 means that there's no such cell
+// or position.
+
+internal spec fn Alignment.leads_to(self, cell: Int) -> Int {
+  if @routes is some(routes) { follow(routes, cell) } else { cell }
+}
+
+spec fn Route.leads_to(self, cell: Int) -> Int {
+  if cell < 0 or @stride == 0 or @positions.size == 0 { return -1 }
+  @positions[cell / @stride % @positions.size] else -1
+}
+
+spec fn follow(routes: [Route], cell: Int) -> Int {
+  claim result >= -1
+  claim (result >= 0) == every route in routes { route.leads_to(cell) >= 0 }
+
+  last = routes.last() else return 0
+  offset = follow(routes[..routes.size - 1], cell)
+  if offset < 0 or last.leads_to(cell) < 0 {
+    -1
+  } else {
+    offset * last.source_size + last.leads_to(cell)
+  }
+}
+
+proof fn routes_lead_to_point(routes: [Route], cell: Int, source: [Axis], point: [Coordinate]) {
+  require routes.size == source.size
+  require every index, route in routes {
+    route.source_size == source[index].size
+      and route.leads_to(cell) == place_on(source[index], point)
+  }
+
+  claim follow(routes, cell) == if covers(source, point) { offset_of(source, point) } else { -1 }
+
+  last = routes.size - 1
+  if last >= 0 {
+    routes_lead_to_point(routes[..last], cell, source[..last], point)
+  }
 }

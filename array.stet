@@ -56,12 +56,16 @@ pub fn Array.rename(self, name: Str, new_name: Str) -> Array<T> fails Problem {
 
 // Puts the axes in another order. Each has to be named once.
 pub fn Array.transpose(self, names: [Str]) -> Array<T> fails Problem {
+  claim if succeeds { result.is_part_of(self) and @is_part_of(result) }
+
   check_names(@axes, names)
   @gather(names.map(name => @axis(name)))
 }
 
 // Lays out the cells on other axes of the same names, all of whose labels this array has.
 fn Array.gather(self, take axes: List<Axis>) -> Array<T> fails Problem {
+  claim if succeeds { identical(result.axes, old axes) and result.is_part_of(self) }
+
   alignment = Alignment(@axes, axes)
   cells = List.filled_by(alignment.cell_count, cell => @cells[alignment.known_source_of(cell)])
   Array { axes, cells }
@@ -77,4 +81,11 @@ pub spec fn Array.at(self, point: [Coordinate]) -> T {
   require @has(point)
 
   @cells[offset_of(@axes, point)]
+}
+
+// Whether the other array has each of this one's cells, under the same labels.
+pub spec fn Array.is_part_of(self, other: Array<T>) -> Bool {
+  every point: List<Coordinate> {
+    if @has(point) { other.has(point) and identical(@at(point), other.at(point)) }
+  }
 }

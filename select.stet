@@ -17,6 +17,8 @@ pub fn Array.select_at(self, name: Str, position: Int) -> Array<T> fails Problem
 
 // Keeps these labels of an axis, in this order. Fails if one is missing or repeated.
 pub fn Array.keep(self, name: Str, labels: [any AsLabel]) -> Array<T> fails Problem {
+  claim if succeeds { result.is_part_of(self) }
+
   index = find_axis(@axes, name)
   kept = labels.map(label => Label(label))
   for label in kept { _ = @axes[index].locate(label) }

@@ -9,3 +9,49 @@ internal proof fn total_splits(axes: [Axis], at: Int) {
 
   if at < axes.size { total_splits(axes[..axes.size - 1], at) }
 }
+
+internal proof fn offset_splits(axes: [Axis], point: [Coordinate], at: Int) {
+  require 0 <= at <= axes.size
+  claim offset_of(axes, point)
+    == offset_of(axes[..at], point) * total(axes[at..]) + offset_of(axes[at..], point)
+  claim covers(axes, point) == (covers(axes[..at], point) and covers(axes[at..], point))
+
+  if at < axes.size { offset_splits(axes[..axes.size - 1], point, at) }
+}
+
+// An offset is a number whose digits are the positions, and whose bases are the axes' sizes.
+internal proof fn position_is_digit(axes: [Axis], point: [Coordinate], index: Int) {
+  require 0 <= index < axes.size, covers(axes, point)
+  claim total(axes[index + 1..]) > 0
+    and axes[index].size > 0
+    and offset_of(axes, point) / total(axes[index + 1..]) % axes[index].size
+      == place_on(axes[index], point)
+
+  after = axes[index + 1..]
+  offset_splits(axes, point, index)
+  offset_splits(axes, point, index + 1)
+  index_splits(offset_of(axes[..index + 1], point), offset_of(after, point), total(after))
+  index_splits(offset_of(axes[..index], point), place_on(axes[index], point), axes[index].size)
+}
+
+// An offset depends only on sizes and positions.
+internal proof fn same_places(
+  axes: [Axis],
+  point: [Coordinate],
+  others: [Axis],
+  other_point: [Coordinate],
+) {
+  require axes.size == others.size
+  require every index, axis in axes {
+    axis.size == others[index].size
+      and place_on(axis, point) == place_on(others[index], other_point)
+  }
+
+  claim offset_of(axes, point) == offset_of(others, other_point)
+  claim covers(axes, point) == covers(others, other_point)
+
+  last = axes.size - 1
+  if last >= 0 {
+    same_places(axes[..last], point, others[..last], other_point)
+  }
+}
