@@ -7,7 +7,7 @@ import ./axis { Axis, Fold, Join }
 import ./label { AsLabel, Coordinate, Label }
 import ./problem { Problem }
 import ./shape {
-  check_names, count_cells, covers, find_axis, names_differ, offset_of, replaced, total,
+  check_names, count_cells, covers, find_axis, has_axis, names_differ, offset_of, replaced, total,
 }
 
 // There's one cell for each choice of labels, and the last axis changes fastest. An array with no
@@ -81,6 +81,10 @@ pub spec fn Array.at(self, point: [Coordinate]) -> T {
   require @has(point)
 
   @cells[offset_of(@axes, point)]
+}
+
+pub spec fn Array.at_or(self, point: [Coordinate], fill: T) -> T {
+  if @has(point) { @at(point) } else { fill }
 }
 
 // Whether the other array has each of this one's cells, under the same labels.

@@ -11,6 +11,20 @@ pub fn Array.combine_shared<T, U: Owned + Copy, V: Owned + Copy, E>(
   other: Array<U>,
   combine: fn(T, U) -> V fails E,
 ) -> Array<V> fails Problem | E {
+  claim if succeeds { is_join(result.axes, @axes, other.axes, :shared) }
+  claim if succeeds {
+    every point: List<Coordinate> { result.has(point) == (@has(point) and other.has(point)) }
+  }
+
+  // Each cell comes from the two that have its labels.
+  claim if succeeds {
+    every point: List<Coordinate> {
+      if result.has(point) {
+        identical(result.at(point), combine(@at(point), other.at(point)))
+      }
+    }
+  }
+
   axes = joined_axes(@axes, other.axes, :shared)
   left = Alignment(@axes, axes)
   right = Alignment(other.axes, axes)
@@ -30,6 +44,17 @@ pub fn Array.combine_all<T, U: Owned + Copy, V: Owned + Copy, E>(
   other_fill: U,
   combine: fn(T, U) -> V fails E,
 ) -> Array<V> fails Problem | E {
+  claim if succeeds { is_join(result.axes, @axes, other.axes, :all) }
+
+  // Each cell comes from those that have its labels, and a fill never replaces one that exists.
+  claim if succeeds {
+    every point: List<Coordinate> {
+      if result.has(point) {
+        identical(result.at(point), combine(@at_or(point, fill), other.at_or(point, other_fill)))
+      }
+    }
+  }
+
   axes = joined_axes(@axes, other.axes, :all)
   left = Alignment(@axes, axes)
   right = Alignment(other.axes, axes)
@@ -44,22 +69,58 @@ pub fn Array.combine_all<T, U: Owned + Copy, V: Owned + Copy, E>(
 }
 
 fn joined_axes(left: [Axis], right: [Axis], join: Join) -> List<Axis> fails Problem {
-  joined = left.map(axis => {
-    partner = right.first_where(other => other.name == axis.name) else return axis
-    axis.joined(partner, join)
-  })
+  claim if succeeds and names_differ(right) { is_join(result, left, right, join) }
 
-  // If one array has an axis inside a fold and the other doesn't, repeating the cells along it
-  // would combine those of different labels.
   added = unshared(right, left)
-  left_names = unshared(left, right).flat_map(axis => axis.all_names())
-  for name in added.flat_map(axis => axis.all_names()) {
-    if left_names.has(name) { fail :folded_differently(name) }
+  check_unrelated(unshared(left, right), added)
+  joined = left.map(axis => joined_axis(axis, right, join))
+  prove every index, axis in joined {
+    if names_differ(right) { is_joined(axis, left[index], right, join) }
   }
 
   joined + added
 }
 
+fn joined_axis(axis: Axis, others: [Axis], join: Join) -> Axis fails Problem {
+  claim if succeeds and names_differ(others) { is_joined(result, axis, others, join) }
+
+  partner = others.first_where(other => other.name == axis.name) else return axis
+  axis.joined(partner, join)
+}
+
 fn unshared(axes: [Axis], others: [Axis]) -> List<Axis> {
+  claim identical(result, missing_from(axes, others))
+
   axes.filter(axis => not others.any(other => other.name == axis.name))
+}
+
+// Fails if axes that seem unshared have an axis in common, inside a fold. Repeating the cells along
+// them would combine cells whose labels differ on that axis.
+fn check_unrelated(left: [Axis], right: [Axis]) fails Problem {
+  left_names = left.flat_map(axis => axis.all_names())
+  for name in right.flat_map(axis => axis.all_names()) {
+    if left_names.has(name) { fail :folded_differently(name) }
+  }
+}
+
+// Whether the axes are those on the left, with the labels that the join keeps, and then those that
+// are only on the right.
+spec fn is_join(axes: [Axis], left: [Axis], right: [Axis], join: Join) -> Bool {
+  axes.size >= left.size
+    and (every index, axis in left { is_joined(axes[index], axis, right, join) })
+    and identical(axes[left.size..], missing_from(right, left))
+}
+
+spec fn is_joined(joined: Axis, axis: Axis, others: [Axis], join: Join) -> Bool {
+  joined.name == axis.name
+    and (has_axis(others, axis.name) or identical(joined, axis))
+    and every other in others {
+      other.name != axis.name or every label: Label {
+        joined.has(label) == join.keeps(axis.has(label), other.has(label))
+      }
+    }
+}
+
+spec fn missing_from(axes: [Axis], others: [Axis]) -> [Axis] {
+  axes.filter(axis => not has_axis(others, axis.name))
 }

@@ -82,6 +82,10 @@ internal fn locate(axes: [Axis], point: [Coordinate]) -> Size fails Problem {
 
 internal spec fn names_differ(axes: [Axis]) -> Bool { axes.all_distinct(axis => axis.name) }
 
+internal spec fn has_axis(axes: [Axis], name: Str) -> Bool {
+  any axis in axes { axis.name == name }
+}
+
 // The product of the axes' sizes.
 internal spec fn total(axes: [Axis]) -> Int {
   claim result >= 0

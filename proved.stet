@@ -1,0 +1,19 @@
+// This file is only here for its proofs, and the package's users can't import it.
+//
+// A generic function is proved for the types and closures that it's given. These pair the cells up,
+// which shows exactly which two were combined.
+
+import ./array { Array }
+
+pub fn pair_shared(left: Array<Int>, right: Array<Text>) -> Array<(Int, Text)> {
+  left.combine_shared(right, (mine, theirs) => (mine, theirs))
+}
+
+pub fn pair_all(
+  left: Array<Int>,
+  right: Array<Text>,
+  fill: Int,
+  other_fill: Text,
+) -> Array<(Int, Text)> {
+  left.combine_all(right, fill, other_fill, (mine, theirs) => (mine, theirs))
+}
