@@ -5,8 +5,8 @@ import ./axis { Axis }
 import ./label { Coordinate }
 import ./problem { Problem }
 import ./shape {
-  count_cells, covers, find_axis, names_differ, offset_of, place_on, position_is_digit, same_places,
-  total,
+  can_be_array, count_cells, covers, find_axis, has_axis, has_names_of, names_differ, offset_of,
+  place_on, position_is_digit, same_places, total, total_splits,
 }
 
 // There's a route for each of the source's axes, or none if no cell has to move.
@@ -21,6 +21,7 @@ type Route {
 
 // The target has to have each of the source's axes, with any labels, and may have others.
 internal fn Alignment.new(source: [Axis], target: [Axis]) -> Alignment fails Problem {
+  claim if can_be_array(target) and has_names_of(target, source) { succeeds }
   claim if succeeds { names_differ(target) and result.cell_count == total(target) }
   claim if succeeds {
     every point: List<Coordinate> {
@@ -76,6 +77,7 @@ fn is_lined_up(source: [Axis], target: [Axis]) -> Bool {
 }
 
 fn Route.new(axis: Axis, target: [Axis]) -> Route fails Problem {
+  claim if can_be_array(target) and total(target) > 0 and has_axis(target, axis.name) { succeeds }
   claim if succeeds { result.source_size == axis.size }
   claim if succeeds {
     every point: List<Coordinate> {
@@ -86,6 +88,7 @@ fn Route.new(axis: Axis, target: [Axis]) -> Route fails Problem {
   }
 
   index = find_axis(target, axis.name)
+  proof total_splits(target, index + 1)
   prove every point: List<Coordinate> {
     if covers(target, point) {
       total(target[index + 1..]) > 0

@@ -1,13 +1,14 @@
 // An array with named axes. Its methods return a new array, and leave the original as it was.
 
-part combine, fold, reduce, select
+part combine, fold, reduce, select, proofs/array_lemmas
 
 import ./alignment { Alignment }
 import ./axis { Axis, Fold, Join }
 import ./label { AsLabel, Coordinate, Label }
 import ./problem { Problem }
 import ./shape {
-  check_names, count_cells, covers, find_axis, has_axis, names_differ, offset_of, replaced, total,
+  check_names, can_be_array, count_cells, covers, has_names_of, point_of, total_without,
+  total_of_pair, find_axis, has_axis, names_differ, offset_of, replaced, total,
 }
 
 // There's one cell for each choice of labels, and the last axis changes fastest. An array with no
@@ -64,6 +65,7 @@ pub fn Array.transpose(self, names: [Str]) -> Array<T> fails Problem {
 
 // Lays out the cells on other axes of the same names, all of whose labels this array has.
 fn Array.gather(self, take axes: List<Axis>) -> Array<T> fails Problem {
+  claim if can_be_array(old axes) and has_names_of(old axes, @axes) { succeeds }
   claim if succeeds { identical(result.axes, old axes) and result.is_part_of(self) }
 
   alignment = Alignment(@axes, axes)

@@ -258,3 +258,8 @@ internal spec fn Join.keeps(self, in_left: Bool, in_right: Bool) -> Bool {
     :all => in_left or in_right
   }
 }
+
+// The fold, if this axis has every one of its pairs in order.
+internal spec fn Axis.whole_fold(self) -> Fold? {
+  if @layout is :every_pair(fold) { fold } else { none }
+}

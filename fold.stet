@@ -5,6 +5,9 @@ part of array
 // Replaces two axes with one whose labels are pairs. It takes the outer axis's place, and the inner
 // axis's label changes fastest.
 pub fn Array.fold(self, outer_name: Str, inner_name: Str, name: Str) -> Array<T> fails Problem {
+  claim if can_fold(@axes, outer_name, inner_name, name) { succeeds }
+  claim if succeeds { result.is_fold_of(self, name) }
+
   inner_index = find_axis(@axes, inner_name)
   if outer_name == inner_name { fail :duplicate_axis(inner_name) }
 
@@ -16,19 +19,30 @@ pub fn Array.fold(self, outer_name: Str, inner_name: Str, name: Str) -> Array<T>
   var neighbors = axes
   neighbors.insert(index + 1, inner)
 
+  proof total_without(@axes, inner_index)
+  proof total_without(neighbors, index + 1)
+  prove identical(neighbors.without(index + 1), axes)
+
   fold = Fold { outer: axes[index], inner, inner_shift: inner_index - index }
   axes[index] = Axis.of_fold(name, fold)
+  proof total_of_pair(neighbors, axes, index)
   Array(axes, @gather(neighbors).cells)
 }
 
 // Replaces a folded axis with the two that it was made of, as far apart as they were. If only some
 // pairs are left, each axis gets the labels that those use, and this fails if that leaves a gap.
 pub fn Array.unfold(self, name: Str) -> Array<T> fails Problem {
+  claim every original: Array<T> {
+    if @is_fold_of(original, name) { succeeds and identical(result, original) }
+  }
+
   index = find_axis(@axes, name)
   fold = @axes[index].fold() else fail :not_folded(name)
   whole = Axis.of_fold(name, fold)
   if whole.size != @axes[index].size { fail :missing_pairs(name) }
-  @gather(replaced(@axes, index, whole)).split(index, fold)
+  ordered = @gather(replaced(@axes, index, whole))
+  proof same_cells(ordered, self)
+  ordered.split(index, fold)
 }
 
 // Unfolds an axis, and puts fill in any gaps.
@@ -46,11 +60,67 @@ pub fn Array.unfold_filled(self, name: Str, fill: T) -> Array<T> fails Problem {
 
 // Unfolds the axis at index, which has every pair of the fold in order.
 fn Array.split(take self, index: Size, fold: Fold) -> Array<T> fails Problem {
+  claim every original: Array<T> {
+    if (old self).is_folded_at(index, fold, original) { succeeds and identical(result, original) }
+  }
+
   var axes = replaced(@axes, index, fold.outer)
   var neighbors = axes
   neighbors.insert(index + 1, fold.inner)
+  prove identical(neighbors, side_by_side(@axes, index, fold))
 
   // If axes have been moved or dropped since the fold, the inner one goes as far as there's room.
   axes.insert((index + fold.inner_shift).clamp(0, axes.size), fold.inner)
-  Array(neighbors, @cells).gather(axes)
+  prove every original: Array<T> {
+    if @is_folded_at(index, fold, original) { identical(axes, original.axes) }
+  }
+
+  unfolded = Array(neighbors, @cells).gather(axes)
+  prove every original: Array<T> {
+    if (old self).is_folded_at(index, fold, original) { identical(unfolded, original) }
+  } by {
+    same_cells(unfolded, original)
+  }
+
+  unfolded
+}
+
+// Two different axes can be folded if no third one has the new name, and their pairs can be
+// counted.
+spec fn can_fold(axes: [Axis], outer_name: Str, inner_name: Str, name: Str) -> Bool {
+  outer = axes.find_where(axis => axis.name == outer_name) else return false
+  inner = axes.find_where(axis => axis.name == inner_name) else return false
+  outer != inner
+    and (name == outer_name or name == inner_name or not has_axis(axes, name))
+    and axes[outer].size * axes[inner].size <= 1 << 48
+}
+
+// Whether this array is the original with two axes folded into one of this name. `fold` claims that
+// of its result, and `unfold` claims to give back any such original.
+pub spec fn Array.is_fold_of(self, original: Array<T>, name: Str) -> Bool {
+  index = @axes.find_where(axis => axis.name == name) else return false
+  @axes[index].whole_fold() is some(fold) and @is_folded_at(index, fold, original)
+}
+
+spec fn Array.is_folded_at(self, index: Int, fold: Fold, original: Array<T>) -> Bool {
+  inner_index = index + fold.inner_shift
+  if not (0 <= index < @axes.size and 0 <= inner_index <= @axes.size) { return false }
+
+  others = @axes.with_item_at(index, fold.outer)
+  neighbors = side_by_side(@axes, index, fold)
+  identical(original.axes, others[..inner_index] + [fold.inner] + others[inner_index..])
+    and names_differ(neighbors)
+    and has_names_of(original.axes, neighbors)
+    and total(neighbors) == @cells.size
+    and every point: List<Coordinate> {
+      if covers(neighbors, point) {
+        original.has(point) and identical(@cells[offset_of(neighbors, point)], original.at(point))
+      }
+    }
+}
+
+spec fn side_by_side(axes: [Axis], index: Int, fold: Fold) -> [Axis] {
+  require 0 <= index < axes.size
+
+  axes[..index] + [fold.outer, fold.inner] + axes[index + 1..]
 }

@@ -17,3 +17,12 @@ pub fn pair_all(
 ) -> Array<(Int, Text)> {
   left.combine_all(right, fill, other_fill, (mine, theirs) => (mine, theirs))
 }
+
+// Whatever can be folded can be unfolded, and then has the same axes, labels and cells as before,
+// all in the same order.
+pub fn fold_then_unfold(original: Array<Int>, outer: Str, inner: Str, name: Str) -> Array<Int>? {
+  claim succeeds and if result is some(unfolded) { identical(unfolded, original) }
+
+  folded = original.fold(outer, inner, name) catch _ { return none }
+  folded.unfold(name)
+}

@@ -18,7 +18,7 @@ internal fn replaced(axes: [Axis], index: Size, take axis: Axis) -> List<Axis> {
 
 // Returns how many cells an array with these axes has, or fails if there can be no such array.
 internal fn count_cells(axes: [Axis]) -> Size fails Problem {
-  claim succeeds == (names_differ(axes) and total(axes) <= max_count)
+  claim succeeds == can_be_array(axes)
   claim if succeeds { result == total(axes) }
 
   for index, axis in axes {
@@ -84,6 +84,14 @@ internal spec fn names_differ(axes: [Axis]) -> Bool { axes.all_distinct(axis => 
 
 internal spec fn has_axis(axes: [Axis], name: Str) -> Bool {
   any axis in axes { axis.name == name }
+}
+
+internal spec fn has_names_of(axes: [Axis], others: [Axis]) -> Bool {
+  every other in others { has_axis(axes, other.name) }
+}
+
+internal spec fn can_be_array(axes: [Axis]) -> Bool {
+  names_differ(axes) and total(axes) <= max_count
 }
 
 // The product of the axes' sizes.

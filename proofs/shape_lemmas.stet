@@ -55,3 +55,40 @@ internal proof fn same_places(
     same_places(axes[..last], point, others[..last], other_point)
   }
 }
+
+internal proof fn total_without(axes: [Axis], index: Int) {
+  require 0 <= index < axes.size
+  claim total(axes) == total(axes.without(index)) * axes[index].size
+
+  total_splits(axes, index + 1)
+  total_splits(axes.without(index), index)
+}
+
+// One axis can take the place of two neighbors, if its size is the product of theirs.
+internal proof fn total_of_pair(apart: [Axis], folded: [Axis], index: Int) {
+  require 0 <= index < folded.size, apart.size == folded.size + 1
+  require identical(apart[..index], folded[..index]),
+    identical(apart[index + 2..], folded[index + 1..])
+  require folded[index].size == apart[index].size * apart[index + 1].size
+  claim total(apart) == total(folded)
+
+  total_splits(apart, index + 2)
+  total_splits(folded, index + 1)
+  prove total(apart[..index + 1]) == total(apart[..index]) * apart[index].size
+}
+
+// Every cell has a point, so a claim about all points is about all cells.
+internal spec fn point_of(axes: [Axis], cell: Int) -> [Coordinate] {
+  require names_differ(axes), 0 <= cell < total(axes)
+  claim result.size == axes.size
+  claim covers(axes, result) and offset_of(axes, result) == cell
+
+  last = axes.last() else return []
+  earlier = axes[..axes.size - 1]
+  rest = point_of(earlier, cell / last.size)
+  coordinate = Coordinate { axis: last.name, label: last.label_of(cell % last.size) }
+  point = [coordinate] + rest
+  prove every axis in earlier { label_in(point, axis.name) == label_in(rest, axis.name) }
+  proof same_places(earlier, point, earlier, rest)
+  point
+}
