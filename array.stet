@@ -7,8 +7,9 @@ import ./axis { Axis, Fold, Join }
 import ./label { AsLabel, Coordinate, Label }
 import ./problem { Problem }
 import ./shape {
-  check_names, can_be_array, count_cells, covers, has_names_of, point_of, total_without,
-  total_of_pair, find_axis, has_axis, names_differ, offset_of, replaced, total,
+  check_names, can_be_array, count_cells, covers, has_names_of, point_of, total_without, label_in,
+  offset_without, offset_of_pair, total_of_pair, find_axis, has_axis, names_differ, offset_of,
+  replaced, total,
 }
 
 // There's one cell for each choice of labels, and the last axis changes fastest. An array with no
@@ -87,6 +88,14 @@ pub spec fn Array.at(self, point: [Coordinate]) -> T {
 
 pub spec fn Array.at_or(self, point: [Coordinate], fill: T) -> T {
   if @has(point) { @at(point) } else { fill }
+}
+
+pub spec fn Array.agrees_at(self, point: [Coordinate], other: Array<T>) -> Bool {
+  if @has(point) {
+    other.has(point) and identical(@at(point), other.at(point))
+  } else {
+    not other.has(point)
+  }
 }
 
 // Whether the other array has each of this one's cells, under the same labels.

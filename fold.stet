@@ -8,6 +8,13 @@ pub fn Array.fold(self, outer_name: Str, inner_name: Str, name: Str) -> Array<T>
   claim if can_fold(@axes, outer_name, inner_name, name) { succeeds }
   claim if succeeds { result.is_fold_of(self, name) }
 
+  // Each cell is found under the pair of its two labels.
+  claim if succeeds {
+    every point: List<Coordinate> {
+      if is_paired(point, outer_name, inner_name, name) { result.agrees_at(point, self) }
+    }
+  }
+
   inner_index = find_axis(@axes, inner_name)
   if outer_name == inner_name { fail :duplicate_axis(inner_name) }
 
@@ -26,6 +33,15 @@ pub fn Array.fold(self, outer_name: Str, inner_name: Str, name: Str) -> Array<T>
   fold = Fold { outer: axes[index], inner, inner_shift: inner_index - index }
   axes[index] = Axis.of_fold(name, fold)
   proof total_of_pair(neighbors, axes, index)
+  prove every point: List<Coordinate> {
+    if is_paired(point, outer_name, inner_name, name) {
+      covers(axes, point) == covers(neighbors, point)
+        and (not covers(axes, point) or offset_of(axes, point) == offset_of(neighbors, point))
+    }
+  } by {
+    offset_of_pair(neighbors, axes, point, index)
+  }
+
   Array(axes, @gather(neighbors).cells)
 }
 
@@ -93,6 +109,12 @@ spec fn can_fold(axes: [Axis], outer_name: Str, inner_name: Str, name: Str) -> B
   outer != inner
     and (name == outer_name or name == inner_name or not has_axis(axes, name))
     and axes[outer].size * axes[inner].size <= 1 << 48
+}
+
+spec fn is_paired(point: [Coordinate], outer_name: Str, inner_name: Str, name: Str) -> Bool {
+  label_in(point, name) is some(:pair(outer, inner))
+    and label_in(point, outer_name) == outer
+    and label_in(point, inner_name) == inner
 }
 
 // Whether this array is the original with two axes folded into one of this name. `fold` claims that

@@ -5,9 +5,29 @@ part of array
 
 // Returns the cells at one label, without that axis.
 pub fn Array.select(self, name: Str, label: any AsLabel) -> Array<T> fails Problem {
+  claim if succeeds { not has_axis(result.axes, name) }
+  claim if succeeds {
+    every point: List<Coordinate> {
+      if label_in(point, name) == Label(label) { result.agrees_at(point, self) }
+    }
+  }
+
+  index = find_axis(@axes, name)
+  kept = @keep(name, [Label(label)])
   var axes = @axes
-  axes.remove(find_axis(@axes, name))
-  Array(axes, @keep(name, [Label(label)]).cells)
+  axes.remove(index)
+  prove identical(axes, kept.axes.without(index))
+  prove every point: List<Coordinate> {
+    if label_in(point, name) == Label(label) {
+      covers(axes, point) == kept.has(point)
+        and kept.has(point) == @has(point)
+        and offset_of(axes, point) == offset_of(kept.axes, point)
+    }
+  } by {
+    offset_without(kept.axes, point, index)
+  }
+
+  Array(axes, kept.cells)
 }
 
 // Returns the cells at one position, counting from 0, without that axis.
@@ -17,7 +37,16 @@ pub fn Array.select_at(self, name: Str, position: Int) -> Array<T> fails Problem
 
 // Keeps these labels of an axis, in this order. Fails if one is missing or repeated.
 pub fn Array.keep(self, name: Str, labels: [any AsLabel]) -> Array<T> fails Problem {
-  claim if succeeds { result.is_part_of(self) }
+  claim if succeeds { result.is_part_of(self) and result.axes.size == @axes.size }
+  claim if succeeds {
+    every at, axis in @axes {
+      if axis.name == name {
+        result.axes[at].name == name and result.axes[at].lists(labels.map(label => Label(label)))
+      } else {
+        identical(result.axes[at], axis)
+      }
+    }
+  }
 
   index = find_axis(@axes, name)
   kept = labels.map(label => Label(label))

@@ -77,6 +77,32 @@ internal proof fn total_of_pair(apart: [Axis], folded: [Axis], index: Int) {
   prove total(apart[..index + 1]) == total(apart[..index]) * apart[index].size
 }
 
+internal proof fn offset_of_pair(apart: [Axis], folded: [Axis], point: [Coordinate], index: Int) {
+  require 0 <= index < folded.size, apart.size == folded.size + 1
+  require identical(apart[..index], folded[..index]),
+    identical(apart[index + 2..], folded[index + 1..])
+  require folded[index].size == apart[index].size * apart[index + 1].size
+  claim if place_on(folded[index], point)
+      == place_on(apart[index], point) * apart[index + 1].size + place_on(apart[index + 1], point) {
+    offset_of(apart, point) == offset_of(folded, point)
+  }
+
+  offset_splits(apart, point, index + 2)
+  offset_splits(folded, point, index + 1)
+  prove offset_of(apart[..index + 1], point)
+    == offset_of(apart[..index], point) * apart[index].size + place_on(apart[index], point)
+}
+
+// An axis with one label makes no difference to where cells are.
+internal proof fn offset_without(axes: [Axis], point: [Coordinate], index: Int) {
+  require 0 <= index < axes.size, axes[index].size == 1, place_on(axes[index], point) == 0
+  claim offset_of(axes.without(index), point) == offset_of(axes, point)
+  claim covers(axes.without(index), point) == covers(axes, point)
+
+  offset_splits(axes, point, index + 1)
+  offset_splits(axes.without(index), point, index)
+}
+
 // Every cell has a point, so a claim about all points is about all cells.
 internal spec fn point_of(axes: [Axis], cell: Int) -> [Coordinate] {
   require names_differ(axes), 0 <= cell < total(axes)
