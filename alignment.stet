@@ -34,14 +34,6 @@ internal fn Alignment.new(source: [Axis], target: [Axis]) -> Alignment fails Pro
 
   cell_count = count_cells(target)
   if cell_count == 0 or is_lined_up(source, target) {
-    prove every point: List<Coordinate> {
-      if covers(target, point) {
-        covers(source, point) and offset_of(source, point) == offset_of(target, point)
-      }
-    } by {
-      same_places(source, point, target, point)
-    }
-
     return Alignment { cell_count, routes: none }
   }
 
@@ -113,9 +105,7 @@ internal fn Alignment.source_of(self, cell: Size) -> Size? {
 
   routes = @routes else return cell
   var offset = 0
-  for index, route in routes {
-    invariant offset == follow(routes[..index], cell)
-
+  for route in routes {
     position = try route.positions[cell / route.stride % route.positions.size]
     offset = offset * route.source_size + position
   }

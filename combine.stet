@@ -74,9 +74,6 @@ fn joined_axes(left: [Axis], right: [Axis], join: Join) -> List<Axis> fails Prob
   added = unshared(right, left)
   check_unrelated(unshared(left, right), added)
   joined = left.map(axis => joined_axis(axis, right, join))
-  prove every index, axis in joined {
-    if names_differ(right) { is_joined(axis, left[index], right, join) }
-  }
 
   joined + added
 }

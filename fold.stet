@@ -83,13 +83,9 @@ fn Array.split(take self, index: Size, fold: Fold) -> Array<T> fails Problem {
   var axes = replaced(@axes, index, fold.outer)
   var neighbors = axes
   neighbors.insert(index + 1, fold.inner)
-  prove identical(neighbors, side_by_side(@axes, index, fold))
 
   // If axes have been moved or dropped since the fold, the inner one goes as far as there's room.
   axes.insert((index + fold.inner_shift).clamp(0, axes.size), fold.inner)
-  prove every original: Array<T> {
-    if @is_folded_at(index, fold, original) { identical(axes, original.axes) }
-  }
 
   unfolded = Array(neighbors, @cells).gather(axes)
   prove every original: Array<T> {

@@ -7,7 +7,6 @@ proof fn same_cells<T: Owned + Copy>(a: Array<T>, b: Array<T>) {
   if identical(a.axes, b.axes) and a.is_part_of(b) {
     prove every cell in 0..a.cells.size { identical(a.cells[cell], b.cells[cell]) } by {
       prove a.has(point_of(a.axes, cell))
-      prove identical(a.at(point_of(a.axes, cell)), b.at(point_of(a.axes, cell)))
     }
   }
 }

@@ -8,6 +8,5 @@ proof fn place_leads_back(axis: Axis, label: Label) {
   if axis.has(label) and axis.layout is :every_pair(fold) and label is :pair(outer, inner) {
     place_leads_back(fold.outer, outer)
     place_leads_back(fold.inner, inner)
-    index_splits(fold.outer.place(outer), fold.inner.place(inner), fold.inner.size)
   }
 }

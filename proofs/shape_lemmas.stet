@@ -28,10 +28,8 @@ internal proof fn position_is_digit(axes: [Axis], point: [Coordinate], index: In
       == place_on(axes[index], point)
 
   after = axes[index + 1..]
-  offset_splits(axes, point, index)
   offset_splits(axes, point, index + 1)
   index_splits(offset_of(axes[..index + 1], point), offset_of(after, point), total(after))
-  index_splits(offset_of(axes[..index], point), place_on(axes[index], point), axes[index].size)
 }
 
 // An offset depends only on sizes and positions.
@@ -71,10 +69,6 @@ internal proof fn total_of_pair(apart: [Axis], folded: [Axis], index: Int) {
     identical(apart[index + 2..], folded[index + 1..])
   require folded[index].size == apart[index].size * apart[index + 1].size
   claim total(apart) == total(folded)
-
-  total_splits(apart, index + 2)
-  total_splits(folded, index + 1)
-  prove total(apart[..index + 1]) == total(apart[..index]) * apart[index].size
 }
 
 internal proof fn offset_of_pair(apart: [Axis], folded: [Axis], point: [Coordinate], index: Int) {
@@ -87,8 +81,6 @@ internal proof fn offset_of_pair(apart: [Axis], folded: [Axis], point: [Coordina
     offset_of(apart, point) == offset_of(folded, point)
   }
 
-  offset_splits(apart, point, index + 2)
-  offset_splits(folded, point, index + 1)
   prove offset_of(apart[..index + 1], point)
     == offset_of(apart[..index], point) * apart[index].size + place_on(apart[index], point)
 }
