@@ -1,15 +1,16 @@
 // An array with named axes. Its methods return a new array, and leave the original as it was.
 
-part combine, fold, reduce, select, proofs/array_lemmas
+part combine, fold, reduce, select, show, proofs/array_lemmas
 
+import unicode
 import ./alignment { Alignment }
 import ./axis { Axis, Fold, Join }
 import ./label { AsLabel, Coordinate, Label }
 import ./problem { Problem }
 import ./shape {
-  check_names, can_be_array, count_cells, covers, has_names_of, point_of, total_without, label_in,
-  offset_without, offset_of_pair, total_of_pair, find_axis, has_axis, names_differ, offset_of,
-  replaced, total,
+  can_be_array, check_names, count_cells, covers, find_axis, has_axis, has_names_of, label_in,
+  names_differ, offset_of, offset_of_pair, offset_without, point_of, replaced, total, total_of_pair,
+  total_without,
 }
 
 // There's one cell for each choice of labels, and the last axis changes fastest. An array with no

@@ -1,0 +1,25 @@
+import labeled { Array, Axis, Label, Problem }
+import ./samples { sales }
+
+test "the last axis goes across, and the others down" {
+  years = Array([Axis("year", [2025, 2026])], [1, 10])
+  expect "{years.combine_shared(sales(), (a, b) => a * b)}" == """
+    year  region  month:  jan  feb  mar
+    2025  north             1    2    3
+    2025  south            40   50   60
+    2026  north            10   20   30
+    2026  south           400  500  600
+    """
+}
+
+test "an array prints with one axis, no axes or no cells" {
+  expect "{sales().select("month", "jan")}" == "region:  north  south\n             1     40"
+  expect "{Array<Int>([], [7])}" == "7"
+  expect "{sales().keep_range("month", 0, 0)}" == "no cells (region: 2, month: 0)"
+}
+
+test "a problem says what was wrong, and where" {
+  expect "{Problem.duplicate_label("month", Label("jan"))}"
+    == "the label jan appears twice on the axis month"
+  expect "{Problem.wrong_cell_count(6, 5)}" == "the axes need 6 cells, not 5"
+}
