@@ -21,3 +21,19 @@
 5. An array has exactly one cell for each choice of labels, and selecting, reordering or folding
    never moves a value to other labels.
 6. Reducing or regrouping counts every cell once, in its own group.
+
+## Other rules
+- The number 1 and the text "1" are different labels. Texts are compared exactly, including case.
+- An axis may be empty, and an array with no axes has one cell.
+- A negative position is refused, and doesn't count from the end.
+- `==` on arrays also compares the order of their axes and labels, and how they would unfold.
+- Groups are in order of first appearance, and a summary gets its cells in the axis's order.
+  Reducing an empty axis summarizes empty lists.
+- Where neither array has a cell, `combine_all` combines the two fills.
+- A folded axis takes the outer axis's place, and the inner label changes fastest. Unfolding puts
+  the inner axis as far from it as it was, or at the nearer end if there's no longer room.
+- After a folded axis's labels have changed, unfolding gives each part only the labels that are
+  still in use, in order of first appearance. It's refused if another axis has taken a part's name.
+- Only `fold` makes an axis that can be unfolded. Regrouping one gives a plain axis.
+- Combining is refused if an axis is inside a fold in one array, and on its own or in a different
+  fold in the other.
