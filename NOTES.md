@@ -10,6 +10,9 @@
   weren't neighbors, or one of them was empty.
 - **Does a fold of region and month line up with a fold of month and region?** Here combining them
   is refused. Once they're unfolded, they line up as usual.
+- **May an array have an axis called region both inside a fold and on its own?** Here it may, as
+  after a rename. Two arrays that both have it in both places can be combined, and it's matched in
+  each place. So an array can always be combined with itself.
 
 ## Rules that must always hold
 1. Two cells are combined only if their labels agree on every axis that the arrays share, whatever
@@ -36,4 +39,5 @@
   still in use, in order of first appearance. It's refused if another axis has taken a part's name.
 - Only `fold` makes an axis that can be unfolded. Regrouping one gives a plain axis.
 - Combining is refused if an axis is inside a fold in one array, and on its own or in a different
-  fold in the other.
+  fold in the other, even if both arrays have the fold. If an array has one name in several places,
+  the other has to have it in all of those places and no others, or nowhere.

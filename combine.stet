@@ -72,7 +72,8 @@ fn joined_axes(left: [Axis], right: [Axis], join: Join) -> List<Axis> fails Prob
   claim if succeeds and names_differ(right) { is_join(result, left, right, join) }
 
   added = unshared(right, left)
-  check_unrelated(unshared(left, right), added)
+  check_unrelated(unshared(left, right), right)
+  check_unrelated(left, added)
   joined = left.map(axis => joined_axis(axis, right, join))
 
   joined + added
@@ -91,8 +92,9 @@ fn unshared(axes: [Axis], others: [Axis]) -> List<Axis> {
   axes.filter(axis => not others.any(other => other.name == axis.name))
 }
 
-// Fails if axes that seem unshared have an axis in common, inside a fold. Repeating the cells along
-// them would combine cells whose labels differ on that axis.
+// Fails if a name is on both sides, even inside a fold. An axis that only one array has is checked
+// against all of the other's, shared ones included, since repeating the cells along it would
+// combine cells whose labels differ under that name.
 fn check_unrelated(left: [Axis], right: [Axis]) fails Problem {
   left_names = left.flat_map(axis => axis.all_names())
   for name in right.flat_map(axis => axis.all_names()) {

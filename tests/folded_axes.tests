@@ -53,6 +53,27 @@ test "an axis that's inside a fold isn't taken for one that the array lacks" {
   )
 }
 
+// Has the axes entry, which is a fold of region and month, and x, which has the labels of region.
+fn entries_by_x() -> Array<Int> {
+  sales()
+    .combine_shared(Array([Axis("x", ["north", "south"])], [100, 200]), add)
+    .fold("region", "month", "entry")
+}
+
+test "a fold that both arrays have can't hide an axis that only one has on its own" {
+  selected = entries_by_x().select("x", "north")
+  renamed = entries_by_x().rename("x", "region")
+  (left, right) = each((selected, renamed), (renamed, selected))
+  expect left.combine_shared(right, add) fails :folded_differently("region")
+  expect left.combine_all(right, 0, 0, add) fails :folded_differently("region")
+}
+
+test "a name that's in the same two places in both arrays is matched in each" {
+  renamed = entries_by_x().rename("x", "region")
+  turned = renamed.transpose(["region", "entry"]).keep_at("region", [1, 0])
+  expect renamed.combine_shared(turned, add) == renamed.map(cell => 2 * cell)
+}
+
 test "regrouping a folded axis gives a plain one" {
   expect entries()
     .regroup("entry", "entry", pair => pair, cells => cells.sum())
