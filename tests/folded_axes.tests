@@ -45,6 +45,11 @@ test "pairs that look alike but were folded from other axes aren't combined" {
   expect plain.combine_all(out, 0, 0, add) fails :folded_differently("route")
 }
 
+test "a fold of region and month isn't added to a fold of region and weekday" {
+  by_weekday = sales().rename("month", "weekday").fold("region", "weekday", "entry")
+  expect entries().combine_shared(by_weekday, add) fails :folded_differently("entry")
+}
+
 test "an axis that's inside a fold isn't taken for one that the array lacks" {
   expect entries().combine_shared(sales(), add) fails :folded_differently("region")
   expect sales().combine_all(entries(), 0, 0, add) fails :folded_differently("region")
