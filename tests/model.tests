@@ -3,6 +3,7 @@
 
 import labeled { Array, Axis, Label, at }
 import sim
+import ./trees { Tree, can_combine }
 
 type Point = Map<Text, Label>
 
@@ -68,84 +69,138 @@ fn shuffled<T: Copy>(items: [T]) -> List<T> {
   mixed
 }
 
-type Step = transpose | select | keep | reduce | regroup | fold | unfold
+type Step = transpose | select | keep | reduce | regroup | rename | fold | unfold
 
-// Takes a step on a random axis, and checks its result. No axis has had new_name yet.
-fn after_step(array: Array<Int>, step: Step, new_name: Str) -> Array<Int> {
+// An array, and the model's record of how each of its axes is folded.
+data Subject { array: Array<Int>, trees: Map<Text, Tree> }
+
+// Takes a step on a random axis, and checks its result. No axis has had fresh_name yet.
+fn Subject.take_step(edit self, step: Step, fresh_name: Str) {
+  array = copy @array
   rows = rows_of(array)
   var labels = labels_of(array.axes)
   names = shuffled(labels.keys())
-  name = names.first() else return array
+  name = names.first() else return
 
   match step {
-    :transpose => checked(array.transpose(names.map(each => each[..])), rows)
+    :transpose => @array = checked(array.transpose(names.map(each => each[..])), rows)
     :select => {
-      label = shuffled(labels[name]).first() else return array
+      label = shuffled(labels[name]).first() else return
       chosen = rows.filter(row => row.point[name] == label)
-      checked(
+      @array = checked(
         array.select(name, label),
         chosen.map(row => Row { ..row, point: lacking(row.point, name) }),
       )
+      @replace([name], [])
     }
     :keep => {
       kept = shuffled(labels[name]).filter(_ => Sim.below(5) != 4)
-      checked(array.keep(name, kept), rows.filter(row => kept.has(row.point[name])))
+      @array = checked(array.keep(name, kept), rows.filter(row => kept.has(row.point[name])))
     }
     :reduce => {
       labels.swap_remove(name)
-      checked(
+      @array = checked(
         array.reduce(name, digest),
         summaries(points_of(labels), rows, point => lacking(point, name)),
       )
+      @replace([name], [])
     }
-    :regroup => {
-      labels[new_name] = Set.of(labels[name].map(group_of)).keys()
-      labels.swap_remove(name)
-      expected = summaries(points_of(labels), rows, point => {
-        having(lacking(point, name), new_name, group_of(point[name]))
-      })
-
-      checked(array.regroup(name, new_name, group_of, digest), expected)
-    }
+    :regroup => @regroup(name, @draw_name([name], fresh_name))
+    :rename => @rename(name, @draw_name([name], fresh_name))
     :fold => {
-      inner = names.get(1) else return array
-
-      // The new axis's name records its parts' names, around a separator that neither contains.
-      both = "{new_name}={name}<{new_name}>{inner}"
-      expected = rows.map(row => {
-        pair = Label.of_pair(row.point[name], row.point[inner])
-        Row { ..row, point: having(lacking(lacking(row.point, name), inner), both, pair) }
-      })
-
-      folded = checked(array.fold(name, inner, both), expected)
-      expect folded.unfold(both) == array
-      folded
+      inner = names.get(1) else return
+      @fold(name, inner, @draw_name([name, inner], fresh_name))
     }
-    :unfold => after_unfold(array, names.first_where(each => each.has('=')) else return array)
+    :unfold => @unfold(names.first_where(each => @trees[each] is :folded(_, _, _)) else return)
   }
 }
 
-fn after_unfold(array: Array<Int>, name: Str) -> Array<Int> {
-  (id, some(parts)) = name.cut('=') else panic("a folded axis's name has its parts")
-  (outer, some(inner)) = parts.cut_text("<{id}>") else panic("there are two parts")
+// Draws a name for an axis that replaces these. It's one of theirs, a fresh one, or one of the
+// first array's, which may be inside a fold by now.
+fn Subject.draw_name(self, replaced: [Text], fresh_name: Str) -> Text {
+  free = first_names.filter(name => not @trees.has(name))
+  sim.one_of(replaced + free + [fresh_name])
+}
 
-  var labels = labels_of(array.axes)
-  labels[outer] = Set.of(labels[name].map(pair => halves(pair).0)).keys()
-  labels[inner] = Set.of(labels[name].map(pair => halves(pair).1)).keys()
-  if labels[name].size < labels[outer].size * labels[inner].size {
-    expect array.unfold(name) fails :missing_pairs(_)
-  } else {
-    expect array.unfold(name) == array.unfold_filled(name, -1)
+fn Subject.other_names(self, replaced: [Text]) -> List<Text> {
+  @trees.keys().filter(name => not replaced.has(name))
+}
+
+fn Subject.replace(edit self, names: [Text], trees: [Tree]) {
+  for name in names { @trees.swap_remove(name) }
+  for tree in trees { @trees[tree.name()] = tree }
+}
+
+fn Subject.regroup(edit self, name: Str, new_name: Str) {
+  for taken in @other_names([name]) {
+    expect @array.regroup(name, taken, group_of, digest) fails :duplicate_axis(_)
   }
 
-  rows = rows_of(array).map(row => {
+  var labels = labels_of(@array.axes)
+  members = labels.swap_remove(name) else panic("the array has the axis")
+  labels[new_name] = Set.of(members.map(group_of)).keys()
+  expected = summaries(points_of(labels), rows_of(@array), point => {
+    having(lacking(point, name), new_name, group_of(point[name]))
+  })
+
+  @array = checked(@array.regroup(name, new_name, group_of, digest), expected)
+  @replace([name], [:plain(new_name)])
+}
+
+fn Subject.rename(edit self, name: Str, new_name: Str) {
+  for taken in @other_names([name]) { expect @array.rename(name, taken) fails :duplicate_axis(_) }
+
+  expected = rows_of(@array).map(row => {
+    Row { ..row, point: having(lacking(row.point, name), new_name, row.point[name]) }
+  })
+
+  @array = checked(@array.rename(name, new_name), expected)
+  @replace([name], [@trees[name].renamed(new_name)])
+}
+
+fn Subject.fold(edit self, outer: Str, inner: Str, name: Str) {
+  for taken in @other_names([outer, inner]) {
+    expect @array.fold(outer, inner, taken) fails :duplicate_axis(_)
+  }
+
+  expected = rows_of(@array).map(row => {
+    pair = Label.of_pair(row.point[outer], row.point[inner])
+    Row { ..row, point: having(lacking(lacking(row.point, outer), inner), name, pair) }
+  })
+
+  folded = checked(@array.fold(outer, inner, name), expected)
+  expect folded.unfold(name) == @array
+  @array = folded
+  @replace([outer, inner], [:folded(name, @trees[outer], @trees[inner])])
+}
+
+fn Subject.unfold(edit self, name: Str) {
+  :folded(_, outer_tree, inner_tree) = copy @trees[name] else panic("the axis is folded")
+  (outer, inner) = (outer_tree.name(), inner_tree.name())
+  if @other_names([name]).any(other => other == outer or other == inner) {
+    expect @array.unfold_filled(name, -1) fails :duplicate_axis(_)
+    expect @array.unfold(name) fails :duplicate_axis(_) | :missing_pairs(_)
+    return
+  }
+
+  var labels = labels_of(@array.axes)
+  pairs = labels.swap_remove(name) else panic("the array has the axis")
+  labels[outer] = Set.of(pairs.map(pair => halves(pair).0)).keys()
+  labels[inner] = Set.of(pairs.map(pair => halves(pair).1)).keys()
+  if pairs.size < labels[outer].size * labels[inner].size {
+    expect @array.unfold(name) fails :missing_pairs(_)
+  } else {
+    expect @array.unfold(name) == @array.unfold_filled(name, -1)
+  }
+
+  rows = rows_of(@array).map(row => {
     (first, second) = halves(row.point[name])
     Row { ..row, point: having(having(lacking(row.point, name), outer, first), inner, second) }
   })
 
-  labels.swap_remove(name)
   expected = points_of(labels).map(point => Row { point, value: matching(rows, point) else -1 })
-  checked(array.unfold_filled(name, -1), expected)
+  @array = checked(@array.unfold_filled(name, -1), expected)
+  @replace([name], [outer_tree, inner_tree])
 }
 
 fn halves(label: Label) -> (Label, Label) {
@@ -158,30 +213,53 @@ fn matching(rows: [Row], point: Point) -> Int? {
   rows.first_where(row => row.point.all((name, label) => point[name] == label))?.value
 }
 
-fn after_steps(take array: Array<Int>, steps: [Step], prefix: Str) -> Array<Int> {
-  for number, step in steps { array = after_step(array, step, "{prefix}{number}") }
-  array
+fn after_steps(take subject: Subject, steps: [Step], prefix: Str) -> Subject {
+  for number, step in steps { subject.take_step(step, "{prefix}{number}") }
+  subject
 }
 
+const first_names: List<Text> = ["a", "b", "c", "d"]
+
 // Empty axes come about when a step keeps none of their labels.
-fn random_array() -> Array<Int> {
-  axes = ["a", "b", "c", "d"].map(name => Axis(name, shuffled([0, 1, 2])[Sim.below(3)..]))
-  Array(axes, List.filled_by(points_of(labels_of(axes)).size, cell => cell))
+fn random_subject() -> Subject {
+  axes = first_names.map(name => Axis(name, shuffled([0, 1, 2])[Sim.below(3)..]))
+  Subject {
+    array: Array(axes, List.filled_by(points_of(labels_of(axes)).size, cell => cell)),
+    trees: Map.of(first_names, name => (name, Tree.plain(name))),
+  }
 }
 
 test "each step of a chain agrees with the model" (steps: List<Step>) {
-  _ = after_steps(random_array(), steps, "step")
+  _ = after_steps(random_subject(), steps, "step")
 }
 
 test "unfolding after other steps agrees with the model" (first: Step, second: Step) {
-  _ = after_steps(random_array(), [:fold, first, :keep, second, :unfold, :unfold], "step")
+  _ = after_steps(random_subject(), [:fold, first, :keep, second, :unfold, :unfold], "step")
 }
 
+fn keeps_folds(step: Step) -> Bool { step != :fold and step != :unfold }
+
 test "combining agrees with the model" (common: [Step; 2], mine: [Step; 2], theirs: [Step; 2]) {
-  // Any folds come before the two arrays part ways, so that they're folded alike.
-  base = after_steps(random_array(), common, "common")
-  left = variation(base, mine, "left")
-  right = variation(base.map(value => ~value), theirs, "right")
+  // Any folds come before the two arrays part ways, so that most of these can be combined.
+  check_combining(common, mine.filter(keeps_folds), theirs.filter(keeps_folds))
+}
+
+test "folded arrays are combined or refused as in the model" (mine: [Step; 2], theirs: [Step; 2]) {
+  check_combining([:fold, each(Step.fold, :rename, :keep)], mine, theirs)
+}
+
+fn check_combining(common: [Step], mine: [Step], theirs: [Step]) {
+  base = after_steps(random_subject(), common, "common")
+  negated = Subject { ..base, array: base.array.map(value => ~value) }
+  Subject { array: left, trees: left_trees } = after_steps(base, mine + [:keep, :transpose], "left")
+  Subject { array: right, trees: right_trees } =
+    after_steps(negated, theirs + [:keep, :transpose], "right")
+
+  if not can_combine(left_trees.values(), right_trees.values()) {
+    expect left.combine_shared(right, (a, b) => a + b) fails :folded_differently(_)
+    expect left.combine_all(right, 0, 0, (a, b) => a + b) fails :folded_differently(_)
+    return
+  }
 
   var shared = labels_of(left.axes), all = labels_of(left.axes)
   for name, labels in labels_of(right.axes) {
@@ -190,17 +268,19 @@ test "combining agrees with the model" (common: [Step; 2], mine: [Step; 2], thei
     for label in labels { union.push_unique(label) }
   }
 
-  _ = checked(left.combine_shared(right, (a, b) => digest([a, b])), combined(left, right, shared))
-  _ = checked(
+  common_cells =
+    checked(left.combine_shared(right, (a, b) => digest([a, b])), combined(left, right, shared))
+  all_cells = checked(
     left.combine_all(right, 1000, 2000, (a, b) => digest([a, b])),
     combined(left, right, all),
   )
-}
 
-fn variation(base: Array<Int>, steps: [Step], prefix: Str) -> Array<Int> {
-  var chosen = steps.filter(step => step != :fold and step != :unfold)
-  chosen.extend([:keep, :transpose])
-  after_steps(base, chosen, prefix)
+  // The results are still folded as their sources were.
+  var trees = left_trees
+  for name, tree in right_trees { trees[name] = tree }
+  for array in [common_cells, all_cells] {
+    _ = after_steps(Subject { array, trees }, [:unfold, :unfold], "result")
+  }
 }
 
 fn combined(left: Array<Int>, right: Array<Int>, labels: Map<Text, List<Label>>) -> List<Row> {
