@@ -4,7 +4,7 @@ part combine, fold, reduce, select, show, proofs/array_lemmas
 
 import unicode
 import ./alignment { Alignment }
-import ./axis { Axis, Fold, Join }
+import ./axis { Axis, Fold, Join, matching_folds_say_the_same }
 import ./label { AsLabel, Coordinate, Label }
 import ./problem { Problem }
 import ./shape {

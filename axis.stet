@@ -2,7 +2,7 @@
 
 part proofs/axis_lemmas
 
-import ./label { AsLabel, Label }
+import ./label { AsLabel, Coordinate, Label }
 import ./listing { Listing, labels_differ }
 import ./problem { Problem }
 
@@ -118,7 +118,7 @@ internal fn Axis.renamed(self, name: Str) -> Axis { Axis { ..self, name } }
 // Returns an axis of the same name with other labels. A folded axis stays folded, and each of its
 // parts keeps the labels that are still in use.
 internal fn Axis.with_labels(self, take labels: List<Label>) -> Axis fails Problem {
-  claim if succeeds { result.name == @name and result.lists(old labels) }
+  claim if succeeds { result.folds_match(self) and result.lists(old labels) }
 
   if @has_exactly(labels) { return self }
   old_fold = @fold() else return Axis(@name, labels)
@@ -178,6 +178,8 @@ internal fn Axis.fold(self) -> Fold? {
 
 // Whether both are plain, or both were folded from axes of the same names in the same order.
 fn Axis.is_folded_like(self, other: Axis) -> Bool {
+  claim result == @folds_match(other)
+
   @name == other.name and match (@fold(), other.fold()) {
     (some(mine), some(theirs)) =>
       mine.outer.is_folded_like(theirs.outer) and mine.inner.is_folded_like(theirs.inner)
@@ -188,6 +190,8 @@ fn Axis.is_folded_like(self, other: Axis) -> Bool {
 
 // Returns this axis's name, and those of all the axes that were folded into it.
 internal fn Axis.all_names(self) -> List<Text> {
+  claim every name: Text { result.has(name) == @involves(name) }
+
   var names: List<Text> = [@name]
   if @fold() is some(fold) { names += fold.outer.all_names() + fold.inner.all_names() }
   names
@@ -198,7 +202,7 @@ internal type Join = shared | all
 
 // This axis's labels come first, in their order, and then any that only the other has.
 internal fn Axis.joined(self, other: Axis, join: Join) -> Axis fails Problem {
-  claim if succeeds { result.name == @name }
+  claim if succeeds { @folds_match(other) and result.folds_match(self) }
   claim if succeeds {
     every label: Label {
       result.has(label) == join.keeps(@has(label), other.has(label))
@@ -262,4 +266,35 @@ internal spec fn Join.keeps(self, in_left: Bool, in_right: Bool) -> Bool {
 // The fold, if this axis has every one of its pairs in order.
 internal spec fn Axis.whole_fold(self) -> Fold? {
   if @layout is :every_pair(fold) { fold } else { none }
+}
+
+// Whether this axis has the name, or one that's inside it does, at any depth.
+pub spec fn Axis.involves(self, name: Str) -> Bool {
+  @name == name or match @layout {
+    :plain(_) => false
+    :every_pair(fold) | :listed_pairs(fold, _) =>
+      fold.outer.involves(name) or fold.inner.involves(name)
+  }
+}
+
+// Whether the two have the same name, and so do their parts at every depth.
+pub spec fn Axis.folds_match(self, other: Axis) -> Bool {
+  @name == other.name and match @layout {
+    :plain(_) => other.fold() is none
+    :every_pair(mine) | :listed_pairs(mine, _) => other.fold() is some(theirs)
+      and mine.outer.folds_match(theirs.outer)
+      and mine.inner.folds_match(theirs.inner)
+  }
+}
+
+// Whether a cell with this label has the coordinate. On a fold of region and month, the label
+// (north, jan) says that the region is north.
+pub spec fn Axis.says(self, label: Label, coordinate: Coordinate) -> Bool {
+  claim if result { @involves(coordinate.axis) }
+
+  (@name == coordinate.axis and label == coordinate.label) or match @layout {
+    :plain(_) => false
+    :every_pair(fold) | :listed_pairs(fold, _) => label is :pair(outer, inner)
+      and (fold.outer.says(outer, coordinate) or fold.inner.says(inner, coordinate))
+  }
 }

@@ -11,6 +11,10 @@ pub fn Array.combine_shared<T, U: Owned + Copy, V: Owned + Copy, E>(
   other: Array<U>,
   combine: fn(T, U) -> V fails E,
 ) -> Array<V> fails Problem | E {
+  claim if succeeds {
+    can_line_up(@axes, other.axes) and never_disagree(@axes, other.axes)
+  }
+
   claim if succeeds { is_join(result.axes, @axes, other.axes, :shared) }
   claim if succeeds {
     every point: List<Coordinate> { result.has(point) == (@has(point) and other.has(point)) }
@@ -44,6 +48,10 @@ pub fn Array.combine_all<T, U: Owned + Copy, V: Owned + Copy, E>(
   other_fill: U,
   combine: fn(T, U) -> V fails E,
 ) -> Array<V> fails Problem | E {
+  claim if succeeds {
+    can_line_up(@axes, other.axes) and never_disagree(@axes, other.axes)
+  }
+
   claim if succeeds { is_join(result.axes, @axes, other.axes, :all) }
 
   // Each cell comes from those that have its labels, and a fill never replaces one that exists.
@@ -69,13 +77,16 @@ pub fn Array.combine_all<T, U: Owned + Copy, V: Owned + Copy, E>(
 }
 
 fn joined_axes(left: [Axis], right: [Axis], join: Join) -> List<Axis> fails Problem {
-  claim if succeeds and names_differ(right) { is_join(result, left, right, join) }
+  proved require names_differ(left) and names_differ(right)
+  claim if succeeds { can_line_up(left, right) and never_disagree(left, right) }
+  claim if succeeds { is_join(result, left, right, join) }
 
   added = unshared(right, left)
   check_unrelated(unshared(left, right), right)
   check_unrelated(left, added)
   joined = left.map(axis => joined_axis(axis, right, join))
 
+  proof lined_up_axes_agree(left, right)
   joined + added
 }
 
@@ -96,9 +107,53 @@ fn unshared(axes: [Axis], others: [Axis]) -> List<Axis> {
 // against all of the other's, shared ones included, since repeating the cells along it would
 // combine cells whose labels differ under that name.
 fn check_unrelated(left: [Axis], right: [Axis]) fails Problem {
+  claim succeeds == every mine in left {
+    every theirs in right { are_unrelated(mine, theirs) }
+  }
+
   left_names = left.flat_map(axis => axis.all_names())
   for name in right.flat_map(axis => axis.all_names()) {
     if left_names.has(name) { fail :folded_differently(name) }
+  }
+}
+
+// Axes of one name have to be folded alike. Two others can only have a name in common if both
+// arrays have both of them.
+spec fn can_line_up(left: [Axis], right: [Axis]) -> Bool {
+  every mine in left {
+    every theirs in right {
+      if mine.name == theirs.name {
+        mine.folds_match(theirs)
+      } else {
+        are_unrelated(mine, theirs) or (has_axis(right, mine.name) and has_axis(left, theirs.name))
+      }
+    }
+  }
+}
+
+spec fn are_unrelated(a: Axis, b: Axis) -> Bool {
+  every name: Text { not (a.involves(name) and b.involves(name)) }
+}
+
+// This rules out the harm. If both arrays have regions, at any depth of folding, then no point
+// picks a cell that's in the north from one, and a cell that isn't from the other.
+spec fn never_disagree(left: [Axis], right: [Axis]) -> Bool {
+  every point: List<Coordinate> {
+    every coordinate: Coordinate {
+      if involves(left, coordinate.axis) and involves(right, coordinate.axis) {
+        says(left, point, coordinate) == says(right, point, coordinate)
+      }
+    }
+  }
+}
+
+spec fn involves(axes: [Axis], name: Str) -> Bool {
+  any axis in axes { axis.involves(name) }
+}
+
+spec fn says(axes: [Axis], point: [Coordinate], coordinate: Coordinate) -> Bool {
+  any axis in axes {
+    label_in(point, axis.name) is some(label) and axis.says(label, coordinate)
   }
 }
 
@@ -112,11 +167,13 @@ spec fn is_join(axes: [Axis], left: [Axis], right: [Axis], join: Join) -> Bool {
 
 spec fn is_joined(joined: Axis, axis: Axis, others: [Axis], join: Join) -> Bool {
   joined.name == axis.name
+    and joined.folds_match(axis)
     and (has_axis(others, axis.name) or identical(joined, axis))
     and every other in others {
-      other.name != axis.name or every label: Label {
-        joined.has(label) == join.keeps(axis.has(label), other.has(label))
-      }
+      other.name != axis.name
+        or (axis.folds_match(other) and every label: Label {
+          joined.has(label) == join.keeps(axis.has(label), other.has(label))
+        })
     }
 }
 

@@ -10,3 +10,22 @@ proof fn same_cells<T: Owned + Copy>(a: Array<T>, b: Array<T>) {
     }
   }
 }
+
+proof fn lined_up_axes_agree(left: [Axis], right: [Axis]) {
+  require can_line_up(left, right)
+  claim never_disagree(left, right)
+
+  prove every mine in left {
+    every theirs in right {
+      every label: Label {
+        every coordinate: Coordinate {
+          if mine.name == theirs.name {
+            mine.says(label, coordinate) == theirs.says(label, coordinate)
+          }
+        }
+      }
+    }
+  } by {
+    matching_folds_say_the_same(mine, theirs, label, coordinate)
+  }
+}

@@ -10,3 +10,23 @@ proof fn place_leads_back(axis: Axis, label: Label) {
     place_leads_back(fold.inner, inner)
   }
 }
+
+proof fn matches_itself(axis: Axis) {
+  about axis.folds_match(axis)
+  claim axis.folds_match(axis)
+}
+
+internal proof fn matching_folds_say_the_same(
+  a: Axis,
+  b: Axis,
+  label: Label,
+  coordinate: Coordinate,
+) {
+  require a.folds_match(b)
+  claim a.says(label, coordinate) == b.says(label, coordinate)
+
+  if a.fold() is some(mine) and b.fold() is some(theirs) and label is :pair(outer, inner) {
+    matching_folds_say_the_same(mine.outer, theirs.outer, outer, coordinate)
+    matching_folds_say_the_same(mine.inner, theirs.inner, inner, coordinate)
+  }
+}
