@@ -8,9 +8,9 @@ import ./axis { Axis, Fold, Join, matching_folds_say_the_same }
 import ./label { AsLabel, Coordinate, Label }
 import ./problem { Problem }
 import ./shape {
-  can_be_array, check_names, count_cells, covers, find_axis, has_axis, has_names_of, label_in,
-  names_differ, offset_of, offset_of_pair, offset_without, point_of, replaced, total, total_of_pair,
-  total_without,
+  agree_except, same_places, can_be_array, check_names, count_cells, covers, find_axis, has_axis,
+  has_names_of, label_in, names_differ, offset_of, offset_of_pair, offset_without, point_of,
+  replaced, total, total_of_pair, total_without,
 }
 
 // There's one cell for each choice of labels, and the last axis changes fastest. An array with no
@@ -53,8 +53,36 @@ pub fn Array.map<T, U: Owned + Copy, E>(self, convert: fn(T) -> U fails E) -> Ar
 }
 
 pub fn Array.rename(self, name: Str, new_name: Str) -> Array<T> fails Problem {
+  claim succeeds == (has_axis(@axes, name) and (new_name == name or not has_axis(@axes, new_name)))
+  claim if succeeds {
+    every point: List<Coordinate> {
+      every new_point: List<Coordinate> {
+        if label_in(new_point, new_name) == label_in(point, name)
+            and agree_except(@axes, name, new_point, point) {
+          result.agrees_at(new_point, self, point)
+        }
+      }
+    }
+  }
+
   index = find_axis(@axes, name)
-  Array(replaced(@axes, index, @axes[index].renamed(new_name)), @cells)
+  axes = replaced(@axes, index, @axes[index].renamed(new_name))
+  proof total_without(@axes, index)
+  proof total_without(axes, index)
+  prove identical(axes.without(index), @axes.without(index))
+  prove every point: List<Coordinate> {
+    every new_point: List<Coordinate> {
+      if label_in(new_point, new_name) == label_in(point, name)
+          and agree_except(@axes, name, new_point, point) {
+        covers(axes, new_point) == @has(point)
+          and offset_of(axes, new_point) == offset_of(@axes, point)
+      }
+    }
+  } by {
+    same_places(axes, new_point, @axes, point)
+  }
+
+  Array(axes, @cells)
 }
 
 // Puts the axes in another order. Each has to be named once.
@@ -91,11 +119,17 @@ pub spec fn Array.at_or(self, point: [Coordinate], fill: T) -> T {
   if @has(point) { @at(point) } else { fill }
 }
 
-pub spec fn Array.agrees_at(self, point: [Coordinate], other: Array<T>) -> Bool {
+// Whether both arrays have the same value at their points, or neither has a cell there.
+pub spec fn Array.agrees_at(
+  self,
+  point: [Coordinate],
+  other: Array<T>,
+  other_point: [Coordinate],
+) -> Bool {
   if @has(point) {
-    other.has(point) and identical(@at(point), other.at(point))
+    other.has(other_point) and identical(@at(point), other.at(other_point))
   } else {
-    not other.has(point)
+    not other.has(other_point)
   }
 }
 

@@ -11,7 +11,12 @@ pub fn Array.fold(self, outer_name: Str, inner_name: Str, name: Str) -> Array<T>
   // Each cell is found under the pair of its two labels.
   claim if succeeds {
     every point: List<Coordinate> {
-      if is_paired(point, outer_name, inner_name, name) { result.agrees_at(point, self) }
+      every paired: List<Coordinate> {
+        if is_paired(paired, name, point, outer_name, inner_name)
+            and agree_except(result.axes, name, paired, point) {
+          result.agrees_at(paired, self, point)
+        }
+      }
     }
   }
 
@@ -34,12 +39,16 @@ pub fn Array.fold(self, outer_name: Str, inner_name: Str, name: Str) -> Array<T>
   axes[index] = Axis.of_fold(name, fold)
   proof total_of_pair(neighbors, axes, index)
   prove every point: List<Coordinate> {
-    if is_paired(point, outer_name, inner_name, name) {
-      covers(axes, point) == covers(neighbors, point)
-        and (not covers(axes, point) or offset_of(axes, point) == offset_of(neighbors, point))
+    every paired: List<Coordinate> {
+      if names_differ(axes)
+          and is_paired(paired, name, point, outer_name, inner_name)
+          and agree_except(axes, name, paired, point) {
+        covers(axes, paired) == covers(neighbors, point)
+          and (not covers(axes, paired) or offset_of(axes, paired) == offset_of(neighbors, point))
+      }
     }
   } by {
-    offset_of_pair(neighbors, axes, point, index)
+    offset_of_pair(neighbors, point, axes, paired, index)
   }
 
   Array(axes, @gather(neighbors).cells)
@@ -107,8 +116,16 @@ spec fn can_fold(axes: [Axis], outer_name: Str, inner_name: Str, name: Str) -> B
     and axes[outer].size * axes[inner].size <= 1 << 48
 }
 
-spec fn is_paired(point: [Coordinate], outer_name: Str, inner_name: Str, name: Str) -> Bool {
-  label_in(point, name) is some(:pair(outer, inner))
+// Whether the first point's label for the folded axis is the pair of the second's for its parts. It
+// takes two points, since the folded axis may have the name of one of its parts.
+spec fn is_paired(
+  paired: [Coordinate],
+  name: Str,
+  point: [Coordinate],
+  outer_name: Str,
+  inner_name: Str,
+) -> Bool {
+  label_in(paired, name) is some(:pair(outer, inner))
     and label_in(point, outer_name) == outer
     and label_in(point, inner_name) == inner
 }

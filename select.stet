@@ -8,7 +8,7 @@ pub fn Array.select(self, name: Str, label: any AsLabel) -> Array<T> fails Probl
   claim if succeeds { not has_axis(result.axes, name) }
   claim if succeeds {
     every point: List<Coordinate> {
-      if label_in(point, name) == Label(label) { result.agrees_at(point, self) }
+      if label_in(point, name) == Label(label) { result.agrees_at(point, self, point) }
     }
   }
 

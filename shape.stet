@@ -108,6 +108,13 @@ internal spec fn label_in(point: [Coordinate], name: Str) -> Label? {
   point[index].label
 }
 
+// Whether two points give the same label on each of the axes, apart from the one with this name.
+internal spec fn agree_except(axes: [Axis], name: Str, a: [Coordinate], b: [Coordinate]) -> Bool {
+  every axis in axes {
+    axis.name == name or label_in(a, axis.name) == label_in(b, axis.name)
+  }
+}
+
 // The position that a point gives on an axis, or -1 if it gives none.
 internal spec fn place_on(axis: Axis, point: [Coordinate]) -> Int {
   claim -1 <= result < axis.size

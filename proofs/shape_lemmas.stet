@@ -71,18 +71,42 @@ internal proof fn total_of_pair(apart: [Axis], folded: [Axis], index: Int) {
   claim total(apart) == total(folded)
 }
 
-internal proof fn offset_of_pair(apart: [Axis], folded: [Axis], point: [Coordinate], index: Int) {
+internal proof fn offset_of_pair(
+  apart: [Axis],
+  point: [Coordinate],
+  folded: [Axis],
+  paired: [Coordinate],
+  index: Int,
+) {
   require 0 <= index < folded.size, apart.size == folded.size + 1
   require identical(apart[..index], folded[..index]),
     identical(apart[index + 2..], folded[index + 1..])
   require folded[index].size == apart[index].size * apart[index + 1].size
-  claim if place_on(folded[index], point)
-      == place_on(apart[index], point) * apart[index + 1].size + place_on(apart[index + 1], point) {
-    offset_of(apart, point) == offset_of(folded, point)
+  require every at, axis in folded {
+    at == index or place_on(axis, paired) == place_on(axis, point)
   }
 
+  claim if place_on(folded[index], paired)
+      == place_on(apart[index], point) * apart[index + 1].size + place_on(apart[index + 1], point) {
+    offset_of(apart, point) == offset_of(folded, paired)
+  }
+
+  claim if (place_on(folded[index], paired) >= 0)
+      == (place_on(apart[index], point) >= 0 and place_on(apart[index + 1], point) >= 0) {
+    covers(apart, point) == covers(folded, paired)
+  }
+
+  same_places(folded[..index], paired, apart[..index], point)
+  same_places(folded[index + 1..], paired, apart[index + 2..], point)
+  offset_splits(folded, paired, index + 1)
+  offset_splits(apart, point, index + 2)
+  prove offset_of(folded[..index + 1], paired)
+    == offset_of(folded[..index], paired) * folded[index].size + place_on(folded[index], paired)
   prove offset_of(apart[..index + 1], point)
     == offset_of(apart[..index], point) * apart[index].size + place_on(apart[index], point)
+  prove offset_of(apart[..index + 2], point)
+    == offset_of(apart[..index + 1], point) * apart[index + 1].size
+      + place_on(apart[index + 1], point)
 }
 
 // An axis with one label makes no difference to where cells are.
