@@ -16,6 +16,10 @@ pub type Axis { pub readonly name: Text, pub readonly size: Size, layout: Frozen
     :plain(listing) | :listed_pairs(_, listing) => listing.labels.size
     :every_pair(fold) => fold.outer.size * fold.inner.size
   }
+  // Unfolding has a place for every cell.
+  claim if @layout is :listed_pairs(fold, listing) {
+    every label in listing.labels { fold.has(label) }
+  }
 
 Axis is Equal
 
@@ -124,7 +128,11 @@ internal fn Axis.with_labels(self, take labels: List<Label>) -> Axis fails Probl
   old_fold = @fold() else return Axis(@name, labels)
 
   var outer = Set<Label>(), inner = Set<Label>()
-  for label in labels {
+  for position, label in labels {
+    invariant every seen in labels[..position] {
+      seen is :pair(a, b) and outer.has(a) and inner.has(b)
+    }
+
     :pair(outer_label, inner_label) = label else panic("a folded axis is only given pairs")
     outer.add(outer_label)
     inner.add(inner_label)
@@ -297,4 +305,9 @@ pub spec fn Axis.says(self, label: Label, coordinate: Coordinate) -> Bool {
     :every_pair(fold) | :listed_pairs(fold, _) => label is :pair(outer, inner)
       and (fold.outer.says(outer, coordinate) or fold.inner.says(inner, coordinate))
   }
+}
+
+// Whether the label is a pair of labels that the parts have.
+internal spec fn Fold.has(self, label: Label) -> Bool {
+  label is :pair(outer, inner) and @outer.has(outer) and @inner.has(inner)
 }

@@ -61,17 +61,39 @@ pub fn Array.unfold(self, name: Str) -> Array<T> fails Problem {
     if @is_fold_of(original, name) { succeeds and identical(result, original) }
   }
 
+  // Whatever has happened since the fold, each cell goes to the two labels of its pair.
+  claim if succeeds {
+    every point: List<Coordinate> {
+      every paired: List<Coordinate> {
+        if @unfolds_to(name, paired, point) { result.agrees_at(point, self, paired) }
+      }
+    }
+  }
+
   index = find_axis(@axes, name)
   fold = @axes[index].fold() else fail :not_folded(name)
   whole = Axis.of_fold(name, fold)
   if whole.size != @axes[index].size { fail :missing_pairs(name) }
   ordered = @gather(replaced(@axes, index, whole))
   proof same_cells(ordered, self)
+  proof every_pair_covers(self, ordered, index, fold)
   ordered.split(index, fold)
 }
 
 // Unfolds an axis, and puts fill in any gaps.
 pub fn Array.unfold_filled(self, name: Str, fill: T) -> Array<T> fails Problem {
+  // No cell is lost or moved, and the fill only goes where there was none.
+  claim if succeeds {
+    every point: List<Coordinate> {
+      every paired: List<Coordinate> {
+        if @unfolds_to(name, paired, point) {
+          (result.has(point) or not @has(paired))
+            and identical(result.at_or(point, fill), @at_or(paired, fill))
+        }
+      }
+    }
+  }
+
   index = find_axis(@axes, name)
   fold = @axes[index].fold() else fail :not_folded(name)
   axes = replaced(@axes, index, Axis.of_fold(name, fold))
@@ -80,13 +102,30 @@ pub fn Array.unfold_filled(self, name: Str, fill: T) -> Array<T> fails Problem {
     if alignment.source_of(cell) is some(source) { @cells[source] } else { fill }
   })
 
-  Array { axes, cells }.split(index, fold)
+  filled = Array { axes, cells }
+  proof every_pair_covers(self, filled, index, fold)
+  prove every point: List<Coordinate> {
+    if filled.has(point) { identical(filled.at(point), @at_or(point, fill)) }
+  }
+
+  filled.split(index, fold)
 }
 
 // Unfolds the axis at index, which has every pair of the fold in order.
 fn Array.split(take self, index: Size, fold: Fold) -> Array<T> fails Problem {
+  proved require index < @axes.size and identical(@axes[index].whole_fold(), some(fold))
   claim every original: Array<T> {
     if (old self).is_folded_at(index, fold, original) { succeeds and identical(result, original) }
+  }
+
+  claim if succeeds {
+    every point: List<Coordinate> {
+      every paired: List<Coordinate> {
+        if (old self).unfolds_to((old @axes)[index].name, paired, point) {
+          result.agrees_at(point, old self, paired)
+        }
+      }
+    }
   }
 
   var axes = replaced(@axes, index, fold.outer)
@@ -95,6 +134,17 @@ fn Array.split(take self, index: Size, fold: Fold) -> Array<T> fails Problem {
 
   // If axes have been moved or dropped since the fold, the inner one goes as far as there's room.
   axes.insert((index + fold.inner_shift).clamp(0, axes.size), fold.inner)
+
+  prove every point: List<Coordinate> {
+    every paired: List<Coordinate> {
+      if @unfolds_to(@axes[index].name, paired, point) {
+        covers(@axes, paired) == covers(neighbors, point)
+          and (not covers(@axes, paired) or offset_of(@axes, paired) == offset_of(neighbors, point))
+      }
+    }
+  } by {
+    offset_of_pair(neighbors, point, @axes, paired, index)
+  }
 
   unfolded = Array(neighbors, @cells).gather(axes)
   prove every original: Array<T> {
@@ -128,6 +178,14 @@ spec fn is_paired(
   label_in(paired, name) is some(:pair(outer, inner))
     and label_in(point, outer_name) == outer
     and label_in(point, inner_name) == inner
+}
+
+// Whether the second point is the first, with the pair on the named axis taken apart.
+pub spec fn Array.unfolds_to(self, name: Str, paired: [Coordinate], point: [Coordinate]) -> Bool {
+  index = @axes.find_where(axis => axis.name == name) else return false
+  @axes[index].fold() is some(fold)
+    and is_paired(paired, name, point, fold.outer.name, fold.inner.name)
+    and agree_except(@axes, name, paired, point)
 }
 
 // Whether this array is the original with two axes folded into one of this name. `fold` claims that

@@ -29,3 +29,32 @@ proof fn lined_up_axes_agree(left: [Axis], right: [Axis]) {
     matching_folds_say_the_same(mine, theirs, label, coordinate)
   }
 }
+
+// Giving a folded axis every pair of its parts loses no point.
+proof fn every_pair_covers<T: Owned + Copy>(
+  array: Array<T>,
+  whole: Array<T>,
+  index: Int,
+  fold: Fold,
+) {
+  require 0 <= index < array.axes.size, whole.axes.size == array.axes.size
+  require identical(whole.axes, array.axes.with_item_at(index, whole.axes[index]))
+  require whole.axes[index].name == array.axes[index].name
+  require identical(array.axes[index].fold(), some(fold)),
+    identical(whole.axes[index].whole_fold(), some(fold))
+  claim every point: List<Coordinate> {
+    if array.has(point) { whole.has(point) }
+  }
+
+  claim every point: List<Coordinate> {
+    every paired: List<Coordinate> {
+      if array.unfolds_to(array.axes[index].name, paired, point) {
+        whole.unfolds_to(array.axes[index].name, paired, point)
+      }
+    }
+  }
+
+  prove every label: Label {
+    if array.axes[index].has(label) { whole.axes[index].has(label) }
+  }
+}
