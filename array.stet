@@ -1,6 +1,6 @@
 // An array with named axes. Its methods return a new array, and leave the original as it was.
 
-part combine, fold, reduce, select, show, proofs/array_lemmas
+part combine, fold, reduce, select, show, proofs/array_lemmas, proofs/reduce_lemmas
 
 import unicode
 import ./alignment { Alignment }
@@ -8,9 +8,10 @@ import ./axis { Axis, Fold, Join, matching_folds_say_the_same }
 import ./label { AsLabel, Coordinate, Label }
 import ./problem { Problem }
 import ./shape {
-  agree_except, same_places, can_be_array, check_names, count_cells, covers, find_axis, has_axis,
-  has_names_of, label_in, names_differ, offset_of, offset_of_pair, offset_without, point_of,
-  replaced, total, total_of_pair, total_without,
+  agree_except, changing_an_axis, covers_others, moved_to, grouped_offset, dropping_an_axis,
+  total_splits, offset_around, total_around, same_places, can_be_array, check_names, count_cells,
+  covers, find_axis, has_axis, has_names_of, label_in, names_differ, offset_of, offset_of_pair,
+  offset_without, point_of, replaced, total, total_of_pair, total_without,
 }
 
 // There's one cell for each choice of labels, and the last axis changes fastest. An array with no
@@ -105,6 +106,8 @@ fn Array.gather(self, take axes: List<Axis>) -> Array<T> fails Problem {
 
 // The claims are written in terms of these definitions. Their points may also name axes that the
 // array doesn't have, so that one point can pick a cell from each of several arrays.
+
+pub spec fn Array.index_of(self, name: Str) -> Int? { @axes.find_where(axis => axis.name == name) }
 
 // Whether the array has a cell with the point's labels.
 pub spec fn Array.has(self, point: [Coordinate]) -> Bool { covers(@axes, point) }

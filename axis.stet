@@ -264,6 +264,12 @@ internal spec fn Axis.label_of(self, position: Int) -> Label {
   }
 }
 
+internal spec fn Axis.label_list(self) -> [Label] {
+  claim result.size == @size
+
+  range_list(0, @size).map(position => @label_of(position))
+}
+
 internal spec fn Join.keeps(self, in_left: Bool, in_right: Bool) -> Bool {
   match self {
     :shared => in_left and in_right

@@ -182,7 +182,7 @@ spec fn is_paired(
 
 // Whether the second point is the first, with the pair on the named axis taken apart.
 pub spec fn Array.unfolds_to(self, name: Str, paired: [Coordinate], point: [Coordinate]) -> Bool {
-  index = @axes.find_where(axis => axis.name == name) else return false
+  index = @index_of(name) else return false
   @axes[index].fold() is some(fold)
     and is_paired(paired, name, point, fold.outer.name, fold.inner.name)
     and agree_except(@axes, name, paired, point)
@@ -191,7 +191,7 @@ pub spec fn Array.unfolds_to(self, name: Str, paired: [Coordinate], point: [Coor
 // Whether this array is the original with two axes folded into one of this name. `fold` claims that
 // of its result, and `unfold` claims to give back any such original.
 pub spec fn Array.is_fold_of(self, original: Array<T>, name: Str) -> Bool {
-  index = @axes.find_where(axis => axis.name == name) else return false
+  index = @index_of(name) else return false
   @axes[index].whole_fold() is some(fold) and @is_folded_at(index, fold, original)
 }
 

@@ -4,6 +4,7 @@
 // which shows exactly which two were combined.
 
 import ./array { Array }
+import ./label { Label }
 
 pub fn pair_shared(left: Array<Int>, right: Array<Text>) -> Array<(Int, Text)> {
   left.combine_shared(right, (mine, theirs) => (mine, theirs))
@@ -16,6 +17,21 @@ pub fn pair_all(
   other_fill: Text,
 ) -> Array<(Int, Text)> {
   left.combine_all(right, fill, other_fill, (mine, theirs) => (mine, theirs))
+}
+
+// These list the cells that each summary is given. Any grouping of an axis can be written as a Map.
+
+pub fn list_along(array: Array<Int>, name: Str) -> Array<List<Int>> {
+  array.reduce(name, cells => copy cells)
+}
+
+pub fn list_groups(
+  array: Array<Int>,
+  name: Str,
+  new_name: Str,
+  groups: Map<Label, Label>,
+) -> Array<List<Int>> {
+  array.regroup(name, new_name, label => groups.get(label) else label, cells => copy cells)
 }
 
 // Whatever can be folded can be unfolded, and then has the same axes, labels and cells as before,

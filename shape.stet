@@ -134,3 +134,49 @@ internal spec fn offset_of(axes: [Axis], point: [Coordinate]) -> Int {
   last = axes.last() else return 0
   offset_of(axes[..axes.size - 1], point) * last.size + place_on(last, point)
 }
+
+// Whether the point gives a position on each axis but the one at index.
+internal spec fn covers_others(axes: [Axis], index: Int, point: [Coordinate]) -> Bool {
+  require 0 <= index < axes.size
+
+  covers(axes[..index], point) and covers(axes[index + 1..], point)
+}
+
+// The same point, but at this position on the axis at index.
+internal spec fn moved_to(
+  axes: [Axis],
+  index: Int,
+  position: Int,
+  point: [Coordinate],
+) -> [Coordinate] {
+  require names_differ(axes), 0 <= index < axes.size, 0 <= position < axes[index].size
+  claim every at, axis in axes {
+    place_on(axis, result) == if at == index { position } else { place_on(axis, point) }
+  }
+
+  claim covers(axes, result) == covers_others(axes, index, point)
+
+  moved = [Coordinate { axis: axes[index].name, label: axes[index].label_of(position) }] + point
+  prove every at, axis in axes {
+    at == index or label_in(moved, axis.name) == label_in(point, axis.name)
+  }
+
+  moved
+}
+
+// Where a point's cell would be, if the axis at index had this size and the point this position.
+internal spec fn grouped_offset(
+  axes: [Axis],
+  index: Int,
+  size: Int,
+  position: Int,
+  point: [Coordinate],
+) -> Int {
+  require 0 <= index < axes.size
+  claim if covers_others(axes, index, point) and 0 <= position < size {
+    0 <= result < total(axes[..index]) * size * total(axes[index + 1..])
+  }
+
+  (offset_of(axes[..index], point) * size + position) * total(axes[index + 1..])
+    + offset_of(axes[index + 1..], point)
+}

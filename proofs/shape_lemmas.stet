@@ -134,3 +134,57 @@ internal spec fn point_of(axes: [Axis], cell: Int) -> [Coordinate] {
   proof same_places(earlier, point, earlier, rest)
   point
 }
+
+internal proof fn total_around(axes: [Axis], index: Int) {
+  require 0 <= index < axes.size
+  claim total(axes) == total(axes[..index]) * axes[index].size * total(axes[index + 1..])
+
+  total_splits(axes, index + 1)
+}
+
+internal proof fn offset_around(axes: [Axis], index: Int, point: [Coordinate]) {
+  require 0 <= index < axes.size
+  claim offset_of(axes, point)
+    == grouped_offset(axes, index, axes[index].size, place_on(axes[index], point), point)
+  claim covers(axes, point)
+    == (covers_others(axes, index, point) and place_on(axes[index], point) >= 0)
+
+  offset_splits(axes, point, index + 1)
+  prove offset_of(axes[..index + 1], point)
+    == offset_of(axes[..index], point) * axes[index].size + place_on(axes[index], point)
+}
+
+internal proof fn dropping_an_axis(axes: [Axis], index: Int) {
+  require 0 <= index < axes.size
+  claim total(axes.without(index)) == total(axes[..index]) * total(axes[index + 1..])
+  claim every point: List<Coordinate> {
+    covers(axes.without(index), point) == covers_others(axes, index, point)
+      and offset_of(axes.without(index), point) == grouped_offset(axes, index, 1, 0, point)
+  } by {
+    offset_splits(axes.without(index), point, index)
+  }
+
+  prove identical(axes.without(index)[..index], axes[..index])
+  prove identical(axes.without(index)[index..], axes[index + 1..])
+
+  total_splits(axes.without(index), index)
+}
+
+internal proof fn changing_an_axis(axes: [Axis], changed: [Axis], index: Int) {
+  require 0 <= index < axes.size, changed.size == axes.size
+  require identical(changed, axes.with_item_at(index, changed[index]))
+  claim total(changed) == total(axes[..index]) * changed[index].size * total(axes[index + 1..])
+  claim every point: List<Coordinate> {
+    covers(changed, point)
+        == (covers_others(axes, index, point) and place_on(changed[index], point) >= 0)
+      and offset_of(changed, point)
+        == grouped_offset(axes, index, changed[index].size, place_on(changed[index], point), point)
+  } by {
+    offset_around(changed, index, point)
+  }
+
+  prove identical(changed[..index], axes[..index])
+  prove identical(changed[index + 1..], axes[index + 1..])
+
+  total_around(changed, index)
+}
