@@ -8,10 +8,11 @@ import ./axis { Axis, Fold, Join, matching_folds_say_the_same }
 import ./label { AsLabel, Coordinate, Label }
 import ./problem { Problem }
 import ./shape {
-  agree_except, changing_an_axis, covers_others, moved_to, grouped_offset, dropping_an_axis,
-  total_splits, offset_around, total_around, same_places, can_be_array, check_names, count_cells,
-  covers, find_axis, has_axis, has_names_of, label_in, names_differ, offset_of, offset_of_pair,
-  offset_without, point_of, replaced, total, total_of_pair, total_without,
+  agree_except, names_each_once, total_in_any_order, changing_an_axis, covers_others, moved_to,
+  grouped_offset, dropping_an_axis, total_splits, offset_around, total_around, same_places,
+  can_be_array, check_names, count_cells, covers, find_axis, has_axis, has_names_of, label_in,
+  names_differ, offset_of, offset_of_pair, offset_without, point_of, replaced, total, total_of_pair,
+  total_without,
 }
 
 // There's one cell for each choice of labels, and the last axis changes fastest. An array with no
@@ -44,7 +45,10 @@ pub fn Array.axis(self, name: Str) -> Axis fails Problem { @axes[find_axis(@axes
 
 // Returns one cell. The point has to name each axis once, in any order.
 pub fn Array.get(self, point: [Coordinate]) -> T fails Problem {
-  claim if succeeds { @has(point) and identical(result, @at(point)) }
+  claim succeeds
+    == (names_each_once(@axes, point.map(coordinate => coordinate.axis[..])) and @has(point))
+  claim if succeeds { identical(result, @at(point)) }
+  claim never panics except ["deep recursion", "deep values"]
 
   @cells[shape.locate(@axes, point)]
 }
@@ -88,10 +92,17 @@ pub fn Array.rename(self, name: Str, new_name: Str) -> Array<T> fails Problem {
 
 // Puts the axes in another order. Each has to be named once.
 pub fn Array.transpose(self, names: [Str]) -> Array<T> fails Problem {
+  claim succeeds == names_each_once(@axes, names)
   claim if succeeds { result.is_part_of(self) and @is_part_of(result) }
+  claim if succeeds {
+    result.axes.size == names.size
+      and every index, name in names { result.axes[index].name == name }
+  }
 
   check_names(@axes, names)
-  @gather(names.map(name => @axis(name)))
+  axes = names.map(name => @axis(name))
+  proof total_in_any_order(axes, @axes)
+  @gather(axes)
 }
 
 // Lays out the cells on other axes of the same names, all of whose labels this array has.

@@ -42,9 +42,7 @@ internal fn count_cells(axes: [Axis]) -> Size fails Problem {
 
 // Fails unless the names are those of the axes, once each, in any order.
 internal fn check_names(axes: [Axis], names: [Str]) fails Problem {
-  claim if succeeds {
-    every axis in axes { names.has(axis.name) }
-  }
+  claim succeeds == names_each_once(axes, names)
 
   for index, name in names {
     _ = find_axis(axes, name)
@@ -58,7 +56,11 @@ internal fn check_names(axes: [Axis], names: [Str]) fails Problem {
 
 // Returns where the cell with these labels is in the flat list.
 internal fn locate(axes: [Axis], point: [Coordinate]) -> Size fails Problem {
-  claim if succeeds { covers(axes, point) and result == offset_of(axes, point) }
+  proved require can_be_array(axes)
+  claim succeeds
+    == (names_each_once(axes, point.map(coordinate => coordinate.axis[..])) and covers(axes, point))
+  claim if succeeds { result == offset_of(axes, point) }
+  claim never panics except ["deep recursion", "deep values"]
 
   check_names(axes, point.map(coordinate => coordinate.axis[..]))
 
@@ -72,6 +74,8 @@ internal fn locate(axes: [Axis], point: [Coordinate]) -> Size fails Problem {
   for index, axis in axes {
     invariant offset == offset_of(axes[..index], point)
 
+    proof total_splits(axes, index + 1)
+    prove offset * axis.size + positions[index] == offset_of(axes[..index + 1], point)
     offset = offset * axis.size + positions[index]
   }
 
@@ -88,6 +92,13 @@ internal spec fn has_axis(axes: [Axis], name: Str) -> Bool {
 
 internal spec fn has_names_of(axes: [Axis], others: [Axis]) -> Bool {
   every other in others { has_axis(axes, other.name) }
+}
+
+// Whether these are the axes' names, once each, in any order.
+internal spec fn names_each_once(axes: [Axis], names: [Str]) -> Bool {
+  names.all_distinct(name => name)
+    and (every name in names { has_axis(axes, name) })
+    and every axis in axes { names.has(axis.name) }
 }
 
 internal spec fn can_be_array(axes: [Axis]) -> Bool {

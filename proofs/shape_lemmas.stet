@@ -188,3 +188,18 @@ internal proof fn changing_an_axis(axes: [Axis], changed: [Axis], index: Int) {
 
   total_around(changed, index)
 }
+
+internal proof fn total_in_any_order(axes: [Axis], others: [Axis]) {
+  require names_differ(axes), names_differ(others), has_names_of(axes, others)
+  require every axis in axes {
+    any other in others { identical(axis, other) }
+  }
+
+  claim total(axes) == total(others)
+
+  if axes.last() is some(last)
+      and others.find_where(other => other.name == last.name) is some(index) {
+    total_without(others, index)
+    total_in_any_order(axes[..axes.size - 1], others.without(index))
+  }
+}
