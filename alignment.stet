@@ -1,16 +1,19 @@
 // Lines up the cells of one list of axes, the source, with those of another, the target.
 // Everything that moves or matches cells by label goes through here.
 
-import ./axis { Axis }
+import ./axis { Axis, max_count }
 import ./label { Coordinate }
 import ./problem { Problem }
 import ./shape {
   can_be_array, count_cells, covers, find_axis, has_axis, has_names_of, names_differ, offset_of,
-  place_on, position_is_digit, same_places, total, total_splits,
+  place_on, is_within, point_of, position_is_digit, same_places, total, total_splits,
 }
 
 // There's a route for each of the source's axes, or none if no cell has to move.
 internal type Alignment { internal readonly cell_count: Size, routes: List<Route>? }
+  claim if @routes is some(routes) {
+    every count in 0..=routes.size { span(routes[..count]) <= max_count }
+  }
 
 // Leads from a cell of the target to a position on one of the source's axes.
 type Route {
@@ -18,26 +21,32 @@ type Route {
   positions: List<Size?>,  // Where the source's axis has each label of the target's.
   source_size: Size,
 }
+  claim @stride > 0 and @positions.size > 0
+  claim every position in @positions { (position else -1) < @source_size }
 
 // The target has to have each of the source's axes, with any labels, and may have others.
 internal fn Alignment.new(source: [Axis], target: [Axis]) -> Alignment fails Problem {
+  proved require total(source) <= max_count
   claim if can_be_array(target) and has_names_of(target, source) { succeeds }
   claim if succeeds { names_differ(target) and result.cell_count == total(target) }
-  claim if succeeds {
-    every point: List<Coordinate> {
-      if covers(target, point) {
-        result.leads_to(offset_of(target, point))
-          == if covers(source, point) { offset_of(source, point) } else { -1 }
-      }
-    }
-  }
+  claim if succeeds { result.lines_up(source, target) }
 
   cell_count = count_cells(target)
   if cell_count == 0 or is_lined_up(source, target) {
     return Alignment { cell_count, routes: none }
   }
 
+  // An empty axis already rules out every cell, and the sizes before it could overflow an offset.
+  if source.first_where(axis => axis.size == 0) is some(empty) {
+    return Alignment { cell_count, routes: [Route(empty, target)] }
+  }
+
   routes = source.map(axis => Route(axis, target))
+  prove every count in 0..=routes.size { span(routes[..count]) <= max_count } by {
+    span_is_total(routes[..count], source[..count])
+    total_splits(source, count)
+  }
+
   prove every point: List<Coordinate> {
     if covers(target, point) {
       follow(routes, offset_of(target, point))
@@ -69,7 +78,8 @@ fn is_lined_up(source: [Axis], target: [Axis]) -> Bool {
 }
 
 fn Route.new(axis: Axis, target: [Axis]) -> Route fails Problem {
-  claim if can_be_array(target) and total(target) > 0 and has_axis(target, axis.name) { succeeds }
+  proved require can_be_array(target) and total(target) > 0
+  claim if has_axis(target, axis.name) { succeeds }
   claim if succeeds { result.source_size == axis.size }
   claim if succeeds {
     every point: List<Coordinate> {
@@ -102,10 +112,14 @@ fn Route.new(axis: Axis, target: [Axis]) -> Route fails Problem {
 // Returns the source's cell that has the same labels as this cell of the target, if there is one.
 internal fn Alignment.source_of(self, cell: Size) -> Size? {
   claim (result else -1) == @leads_to(cell)
+  claim never panics
 
   routes = @routes else return cell
   var offset = 0
-  for route in routes {
+  for done, route in routes {
+    invariant offset == follow(routes[..done], cell) and offset < span(routes[..done])
+
+    prove span(routes[..done + 1]) == span(routes[..done]) * route.source_size
     position = try route.positions[cell / route.stride % route.positions.size]
     offset = offset * route.source_size + position
   }
@@ -115,11 +129,22 @@ internal fn Alignment.source_of(self, cell: Size) -> Size? {
 
 // The same, for a target that has no label that the source lacks.
 internal fn Alignment.known_source_of(self, cell: Size) -> Size {
+  proved require @leads_to(cell) >= 0
+
   @source_of(cell) else panic("the source has each of the target's labels")
 }
 
 // The claims are written in terms of these definitions, in which -1 means that there's no such cell
 // or position.
+
+internal spec fn Alignment.lines_up(self, source: [Axis], target: [Axis]) -> Bool {
+  every point: List<Coordinate> {
+    if covers(target, point) {
+      @leads_to(offset_of(target, point))
+        == if covers(source, point) { offset_of(source, point) } else { -1 }
+    }
+  }
+}
 
 internal spec fn Alignment.leads_to(self, cell: Int) -> Int {
   if @routes is some(routes) { follow(routes, cell) } else { cell }
@@ -140,6 +165,32 @@ spec fn follow(routes: [Route], cell: Int) -> Int {
     -1
   } else {
     offset * last.source_size + last.leads_to(cell)
+  }
+}
+
+// How many cells the routes can lead to.
+spec fn span(routes: [Route]) -> Int {
+  last = routes.last() else return 1
+  span(routes[..routes.size - 1]) * last.source_size
+}
+
+proof fn span_is_total(routes: [Route], source: [Axis]) {
+  require routes.size == source.size
+  require every index, route in routes { route.source_size == source[index].size }
+  claim span(routes) == total(source)
+
+  last = routes.size - 1
+  if last >= 0 { span_is_total(routes[..last], source[..last]) }
+}
+
+// What holds for every point of the target holds for each of its cells.
+internal proof fn leads_into_source(alignment: Alignment, source: [Axis], target: [Axis]) {
+  require names_differ(target), target.size <= max_count, alignment.lines_up(source, target)
+  claim every cell in 0..total(target) {
+    alignment.leads_to(cell) < total(source)
+      and (alignment.leads_to(cell) >= 0 or not is_within(target, source))
+  } by {
+    prove covers(target, point_of(target, cell))
   }
 }
 

@@ -78,6 +78,7 @@ internal fn Axis.locate(self, label: Label) -> Size fails Problem {
 // Returns where this axis has each of the other's labels.
 internal fn Axis.find_each(self, other: Axis) -> List<Size?> {
   claim result.size == other.size
+  claim every position in result { (position else -1) < @size }
   claim every label: Label {
     if other.has(label) { (result[other.place(label)] else -1) == @place(label) }
   }

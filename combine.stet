@@ -32,6 +32,8 @@ pub fn Array.combine_shared<T, U: Owned + Copy, V: Owned + Copy, E>(
   axes = joined_axes(@axes, other.axes, :shared)
   left = Alignment(@axes, axes)
   right = Alignment(other.axes, axes)
+  proof leads_into_source(left, @axes, axes)
+  proof leads_into_source(right, other.axes, axes)
   cells = List.filled_by(left.cell_count, cell => {
     combine(@cells[left.known_source_of(cell)], other.cells[right.known_source_of(cell)])
   })

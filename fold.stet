@@ -74,6 +74,7 @@ pub fn Array.unfold(self, name: Str) -> Array<T> fails Problem {
   fold = @axes[index].fold() else fail :not_folded(name)
   whole = Axis.of_fold(name, fold)
   if whole.size != @axes[index].size { fail :missing_pairs(name) }
+  proof same_size_has_all(@axes[index], whole)
   ordered = @gather(replaced(@axes, index, whole))
   proof same_cells(ordered, self)
   proof every_pair_covers(self, ordered, index, fold)

@@ -138,6 +138,13 @@ internal spec fn covers(axes: [Axis], point: [Coordinate]) -> Bool {
   every axis in axes { place_on(axis, point) >= 0 }
 }
 
+// Whether each point that picks a cell from these axes also picks one from the others.
+internal spec fn is_within(axes: [Axis], others: [Axis]) -> Bool {
+  every point: List<Coordinate> {
+    if covers(axes, point) { covers(others, point) }
+  }
+}
+
 // Where a point's cell is in the flat list.
 internal spec fn offset_of(axes: [Axis], point: [Coordinate]) -> Int {
   claim if covers(axes, point) { 0 <= result < total(axes) }

@@ -30,3 +30,27 @@ internal proof fn matching_folds_say_the_same(
     matching_folds_say_the_same(mine.inner, theirs.inner, inner, coordinate)
   }
 }
+
+// If an axis's labels are all on another of the same size, then it has all of the other's.
+internal proof fn same_size_has_all(axis: Axis, whole: Axis) {
+  require axis.size == whole.size,
+    every label: Label {
+      if axis.has(label) { whole.has(label) }
+    }
+
+  claim every label: Label {
+    if whole.has(label) { axis.has(label) }
+  }
+
+  places = range_list(0, axis.size).map(position => whole.place(axis.label_of(position)))
+  prove every position, place in places {
+    place >= 0 and whole.label_of(place) == axis.label_of(position)
+  }
+
+  pigeonhole_in_range(places, place => place, 0, whole.size)
+  prove every label: Label {
+    if whole.has(label) { axis.has(label) }
+  } by {
+    prove places.has(whole.place(label))
+  }
+}
