@@ -4,15 +4,18 @@ part combine, fold, reduce, select, show, proofs/array_lemmas, proofs/reduce_lem
 
 import unicode
 import ./alignment { Alignment, leads_into_source }
-import ./axis { Axis, Fold, Join, matching_folds_say_the_same, same_size_has_all }
+import ./axis {
+  Axis, Fold, Join, matching_folds_say_the_same, same_size_has_all, no_more_than_size,
+}
 import ./label { AsLabel, Coordinate, Label }
+import ./listing { labels_differ }
 import ./problem { Problem }
 import ./shape {
-  agree_except, is_within, names_each_once, total_in_any_order, changing_an_axis, covers_others,
-  moved_to, grouped_offset, dropping_an_axis, total_splits, offset_around, total_around,
-  same_places, can_be_array, check_names, count_cells, covers, find_axis, has_axis, has_names_of,
-  label_in, names_differ, offset_of, offset_of_pair, offset_without, point_of, replaced, total,
-  total_of_pair, total_without,
+  agree_except, shrinking_an_axis, is_within, names_each_once, total_in_any_order, changing_an_axis,
+  covers_others, moved_to, grouped_offset, dropping_an_axis, total_splits, offset_around,
+  total_around, same_places, can_be_array, check_names, count_cells, covers, find_axis, has_axis,
+  has_names_of, label_in, names_differ, offset_of, offset_of_pair, offset_without, point_of,
+  replaced, total, total_of_pair, total_without,
 }
 
 // There's one cell for each choice of labels, and the last axis changes fastest. An array with no
@@ -124,6 +127,11 @@ fn Array.gather(self, take axes: List<Axis>) -> Array<T> fails Problem {
 // array doesn't have, so that one point can pick a cell from each of several arrays.
 
 pub spec fn Array.index_of(self, name: Str) -> Int? { @axes.find_where(axis => axis.name == name) }
+
+pub spec fn Array.labels_along(self, name: Str) -> [Label] {
+  index = @index_of(name) else return []
+  @axes[index].label_list()
+}
 
 // Whether the array has a cell with the point's labels.
 pub spec fn Array.has(self, point: [Coordinate]) -> Bool { covers(@axes, point) }

@@ -123,7 +123,10 @@ internal fn Axis.renamed(self, name: Str) -> Axis { Axis { ..self, name } }
 // Returns an axis of the same name with other labels. A folded axis stays folded, and each of its
 // parts keeps the labels that are still in use.
 internal fn Axis.with_labels(self, take labels: List<Label>) -> Axis fails Problem {
+  proved require every label in labels { @fits(label) }
+  claim succeeds == labels_differ(old labels)
   claim if succeeds { result.folds_match(self) and result.lists(old labels) }
+  claim never panics except ["deep recursion", "deep values"]
 
   if @has_exactly(labels) { return self }
   old_fold = @fold() else return Axis(@name, labels)
@@ -133,6 +136,9 @@ internal fn Axis.with_labels(self, take labels: List<Label>) -> Axis fails Probl
     invariant every seen in labels[..position] {
       seen is :pair(a, b) and outer.has(a) and inner.has(b)
     }
+
+    invariant every part in outer { old_fold.outer.fits(part) }
+    invariant every part in inner { old_fold.inner.fits(part) }
 
     :pair(outer_label, inner_label) = label else panic("a folded axis is only given pairs")
     outer.add(outer_label)
@@ -221,6 +227,10 @@ internal fn Axis.joined(self, other: Axis, join: Join) -> Axis fails Problem {
   // The pair (Oslo, Rome) doesn't mean the same in a fold of from and to as in one of to and from.
   if not @is_folded_like(other) { fail :folded_differently(@name) }
   if @is_labeled_like(other) { return self }
+
+  prove every label: Label { @fits(label) == other.fits(label) } by {
+    matching_folds_fit_the_same(self, other, label)
+  }
 
   @with_labels(match join {
     :shared => @labels().filter(label => other.find(label) is not none)
@@ -317,4 +327,15 @@ pub spec fn Axis.says(self, label: Label, coordinate: Coordinate) -> Bool {
 // Whether the label is a pair of labels that the parts have.
 internal spec fn Fold.has(self, label: Label) -> Bool {
   label is :pair(outer, inner) and @outer.has(outer) and @inner.has(inner)
+}
+
+// Whether the label could be on this axis, with a pair wherever there's a fold.
+internal spec fn Axis.fits(self, label: Label) -> Bool {
+  claim result or not @has(label)
+
+  match @layout {
+    :plain(_) => true
+    :every_pair(fold) | :listed_pairs(fold, _) =>
+      label is :pair(outer, inner) and fold.outer.fits(outer) and fold.inner.fits(inner)
+  }
 }

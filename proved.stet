@@ -34,6 +34,11 @@ pub fn list_groups(
   array.regroup(name, new_name, label => groups.get(label) else label, cells => copy cells)
 }
 
+// Any test of an axis's labels can be written as a Set.
+pub fn keep_members(array: Array<Int>, name: Str, members: Set<Label>) -> Array<Int> {
+  array.keep_where(name, label => members.has(label))
+}
+
 // Whatever can be folded can be unfolded, and then has the same axes, labels and cells as before,
 // all in the same order.
 pub fn fold_then_unfold(original: Array<Int>, outer: Str, inner: Str, name: Str) -> Array<Int>? {

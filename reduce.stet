@@ -170,11 +170,6 @@ pub spec fn Array.along(self, index: Int, positions: [Int], point: [Coordinate])
   positions.map(position => @at(moved_to(@axes, index, position, point)))
 }
 
-spec fn Array.labels_along(self, name: Str) -> [Label] {
-  index = @index_of(name) else return []
-  @axes[index].label_list()
-}
-
 // The positions that are in a group, given the group of each.
 spec fn in_group(grouping: [Label], group: Label) -> [Int] {
   claim every position in result { 0 <= position < grouping.size }

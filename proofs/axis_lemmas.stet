@@ -54,3 +54,24 @@ internal proof fn same_size_has_all(axis: Axis, whole: Axis) {
     prove places.has(whole.place(label))
   }
 }
+
+proof fn matching_folds_fit_the_same(a: Axis, b: Axis, label: Label) {
+  require a.folds_match(b)
+  claim a.fits(label) == b.fits(label)
+
+  if a.fold() is some(mine) and b.fold() is some(theirs) and label is :pair(outer, inner) {
+    matching_folds_fit_the_same(mine.outer, theirs.outer, outer)
+    matching_folds_fit_the_same(mine.inner, theirs.inner, inner)
+  }
+}
+
+// Different labels of an axis can't outnumber it.
+internal proof fn no_more_than_size(axis: Axis, labels: [Label]) {
+  claim if labels_differ(labels) and (every label in labels { axis.has(label) }) {
+    labels.size <= axis.size
+  }
+
+  if labels_differ(labels) and (every label in labels { axis.has(label) }) {
+    pigeonhole_in_range(labels, label => axis.place(label), 0, axis.size)
+  }
+}

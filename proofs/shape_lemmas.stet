@@ -203,3 +203,14 @@ internal proof fn total_in_any_order(axes: [Axis], others: [Axis]) {
     total_in_any_order(axes[..axes.size - 1], others.without(index))
   }
 }
+
+internal proof fn shrinking_an_axis(axes: [Axis], changed: [Axis], index: Int) {
+  require 0 <= index < axes.size, changed.size == axes.size
+  require identical(changed, axes.with_item_at(index, changed[index]))
+  claim if changed[index].size <= axes[index].size { total(changed) <= total(axes) }
+
+  prove identical(changed.without(index), axes.without(index))
+
+  total_without(axes, index)
+  total_without(changed, index)
+}
