@@ -54,7 +54,7 @@ pub fn Axis.label(self, position: Int) -> Label fails Problem {
 
 pub fn Axis.labels(self) -> List<Label> {
   claim labels_differ(result)
-  claim @lists(result)
+  claim @lists(result) and result == @label_list()
 
   List.filled_by(@size, position => @label_at(position))
 }
@@ -217,12 +217,18 @@ internal type Join = shared | all
 
 // This axis's labels come first, in their order, and then any that only the other has.
 internal fn Axis.joined(self, other: Axis, join: Join) -> Axis fails Problem {
-  claim if succeeds { @folds_match(other) and result.folds_match(self) }
+  claim succeeds == @folds_match(other)
+  claim if succeeds {
+    result.folds_match(self) and result.size == @joined_size(other, join)
+  }
+
   claim if succeeds {
     every label: Label {
       result.has(label) == join.keeps(@has(label), other.has(label))
     }
   }
+
+  claim never panics except ["deep recursion", "deep values"]
 
   // The pair (Oslo, Rome) doesn't mean the same in a fold of from and to as in one of to and from.
   if not @is_folded_like(other) { fail :folded_differently(@name) }
@@ -279,6 +285,13 @@ internal spec fn Axis.label_list(self) -> [Label] {
   claim result.size == @size
 
   range_list(0, @size).map(position => @label_of(position))
+}
+
+internal spec fn Axis.joined_size(self, other: Axis, join: Join) -> Int {
+  match join {
+    :shared => @label_list().count(label => other.has(label))
+    :all => @size + other.label_list().count(label => not @has(label))
+  }
 }
 
 internal spec fn Join.keeps(self, in_left: Bool, in_right: Bool) -> Bool {

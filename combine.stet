@@ -11,10 +11,8 @@ pub fn Array.combine_shared<T, U: Owned + Copy, V: Owned + Copy, E>(
   other: Array<U>,
   combine: fn(T, U) -> V fails E,
 ) -> Array<V> fails Problem | E {
-  claim if succeeds {
-    can_line_up(@axes, other.axes) and never_disagree(@axes, other.axes)
-  }
-
+  claim succeeds == can_combine(@axes, other.axes, :shared)
+  claim if succeeds { never_disagree(@axes, other.axes) }
   claim if succeeds { is_join(result.axes, @axes, other.axes, :shared) }
   claim if succeeds {
     every point: List<Coordinate> { result.has(point) == (@has(point) and other.has(point)) }
@@ -50,10 +48,8 @@ pub fn Array.combine_all<T, U: Owned + Copy, V: Owned + Copy, E>(
   other_fill: U,
   combine: fn(T, U) -> V fails E,
 ) -> Array<V> fails Problem | E {
-  claim if succeeds {
-    can_line_up(@axes, other.axes) and never_disagree(@axes, other.axes)
-  }
-
+  claim succeeds == can_combine(@axes, other.axes, :all)
+  claim if succeeds { never_disagree(@axes, other.axes) }
   claim if succeeds { is_join(result.axes, @axes, other.axes, :all) }
 
   // Each cell comes from those that have its labels, and a fill never replaces one that exists.
@@ -68,6 +64,8 @@ pub fn Array.combine_all<T, U: Owned + Copy, V: Owned + Copy, E>(
   axes = joined_axes(@axes, other.axes, :all)
   left = Alignment(@axes, axes)
   right = Alignment(other.axes, axes)
+  proof leads_into_source(left, @axes, axes)
+  proof leads_into_source(right, other.axes, axes)
   cells = List.filled_by(left.cell_count, cell => {
     combine(
       if left.source_of(cell) is some(source) { @cells[source] } else { fill },
@@ -80,8 +78,17 @@ pub fn Array.combine_all<T, U: Owned + Copy, V: Owned + Copy, E>(
 
 fn joined_axes(left: [Axis], right: [Axis], join: Join) -> List<Axis> fails Problem {
   proved require names_differ(left) and names_differ(right)
-  claim if succeeds { can_line_up(left, right) and never_disagree(left, right) }
-  claim if succeeds { is_join(result, left, right, join) }
+  claim succeeds == can_line_up(left, right)
+  claim if succeeds {
+    never_disagree(left, right) and is_join(result, left, right, join)
+  }
+
+  claim if succeeds {
+    names_differ(result) and has_names_of(result, left) and has_names_of(result, right)
+  }
+
+  claim if succeeds { total(result) == joined_total(left, right, join) }
+  claim never panics except ["deep recursion", "deep values"]
 
   added = unshared(right, left)
   check_unrelated(unshared(left, right), right)
@@ -89,11 +96,18 @@ fn joined_axes(left: [Axis], right: [Axis], join: Join) -> List<Axis> fails Prob
   joined = left.map(axis => joined_axis(axis, right, join))
 
   proof lined_up_axes_agree(left, right)
+  proof joined_names_differ(joined, left, right)
+  proof total_is_product(joined, left.map(axis => joined_size(axis, right, join)))
+  proof total_splits(joined + added, joined.size)
   joined + added
 }
 
 fn joined_axis(axis: Axis, others: [Axis], join: Join) -> Axis fails Problem {
-  claim if succeeds and names_differ(others) { is_joined(result, axis, others, join) }
+  proved require names_differ(others)
+  claim succeeds == every other in others { other.name != axis.name or axis.folds_match(other) }
+  claim if succeeds {
+    is_joined(result, axis, others, join) and result.size == joined_size(axis, others, join)
+  }
 
   partner = others.first_where(other => other.name == axis.name) else return axis
   axis.joined(partner, join)
@@ -117,6 +131,26 @@ fn check_unrelated(left: [Axis], right: [Axis]) fails Problem {
   for name in right.flat_map(axis => axis.all_names()) {
     if left_names.has(name) { fail :folded_differently(name) }
   }
+}
+
+// Unless the caller's closure fails, these are the only reasons to refuse a combination.
+spec fn can_combine(left: [Axis], right: [Axis], join: Join) -> Bool {
+  can_line_up(left, right) and joined_total(left, right, join) <= 1 << 48
+}
+
+// How many cells a combination has.
+spec fn joined_total(left: [Axis], right: [Axis], join: Join) -> Int {
+  product(left.map(axis => joined_size(axis, right, join))) * total(missing_from(right, left))
+}
+
+spec fn joined_size(axis: Axis, others: [Axis], join: Join) -> Int {
+  index = others.find_where(other => other.name == axis.name) else return axis.size
+  axis.joined_size(others[index], join)
+}
+
+spec fn product(sizes: [Int]) -> Int {
+  last = sizes.last() else return 1
+  product(sizes[..sizes.size - 1]) * last
 }
 
 // Axes of one name have to be folded alike. Two others can only have a name in common if both

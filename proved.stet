@@ -1,12 +1,15 @@
 // This file is only here for its proofs, and the package's users can't import it.
 //
 // A generic function is proved for the types and closures that it's given. These pair the cells up,
-// which shows exactly which two were combined.
+// which shows exactly which two were combined. The claims about panics are here for the same
+// reason, since a caller's own closure may panic.
 
 import ./array { Array }
 import ./label { Label }
 
 pub fn pair_shared(left: Array<Int>, right: Array<Text>) -> Array<(Int, Text)> {
+  claim never panics except ["deep recursion", "deep values"]
+
   left.combine_shared(right, (mine, theirs) => (mine, theirs))
 }
 
@@ -16,6 +19,8 @@ pub fn pair_all(
   fill: Int,
   other_fill: Text,
 ) -> Array<(Int, Text)> {
+  claim never panics except ["deep recursion", "deep values"]
+
   left.combine_all(right, fill, other_fill, (mine, theirs) => (mine, theirs))
 }
 

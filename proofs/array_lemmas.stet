@@ -58,3 +58,21 @@ proof fn every_pair_covers<T: Owned + Copy>(
     if array.axes[index].has(label) { whole.axes[index].has(label) }
   }
 }
+
+proof fn total_is_product(axes: [Axis], sizes: [Int]) {
+  require axes.size == sizes.size, every index, axis in axes { axis.size == sizes[index] }
+  claim total(axes) == product(sizes)
+
+  last = axes.size - 1
+  if last >= 0 { total_is_product(axes[..last], sizes[..last]) }
+}
+
+proof fn joined_names_differ(joined: [Axis], left: [Axis], right: [Axis]) {
+  require names_differ(left), names_differ(right), joined.size == left.size
+  require every index, axis in left { joined[index].name == axis.name }
+  claim names_differ(joined + missing_from(right, left))
+
+  prove names_differ(missing_from(right, left))
+  prove names_differ(joined)
+  prove every axis in missing_from(right, left) { not has_axis(joined, axis.name) }
+}
