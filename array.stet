@@ -61,7 +61,8 @@ pub fn Array.map<T, U: Owned + Copy, E>(self, convert: fn(T) -> U fails E) -> Ar
 }
 
 pub fn Array.rename(self, name: Str, new_name: Str) -> Array<T> fails Problem {
-  claim succeeds == (has_axis(@axes, name) and (new_name == name or not has_axis(@axes, new_name)))
+  claim succeeds == can_rename(@axes, name, new_name)
+  claim never panics
   claim if succeeds {
     every point: List<Coordinate> {
       every new_point: List<Coordinate> {
@@ -131,6 +132,10 @@ pub spec fn Array.index_of(self, name: Str) -> Int? { @axes.find_where(axis => a
 pub spec fn Array.labels_along(self, name: Str) -> [Label] {
   index = @index_of(name) else return []
   @axes[index].label_list()
+}
+
+spec fn can_rename(axes: [Axis], name: Str, new_name: Str) -> Bool {
+  has_axis(axes, name) and (new_name == name or not has_axis(axes, new_name))
 }
 
 // Whether the array has a cell with the point's labels.

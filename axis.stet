@@ -31,8 +31,10 @@ type Layout = plain(Listing) | every_pair(Fold) | listed_pairs(Fold, Listing)
 internal data Fold {
   outer: Axis,
   inner: Axis,
-  inner_shift: Int,  // The inner axis's old index in the array, less the folded axis's new one.
+  inner_shift: Shift,  // The inner axis's old index in the array, less the folded axis's new one.
 }
+
+internal type Shift = Int where -max_count <= it <= max_count
 
 // Fails if a label is given twice.
 pub fn Axis.new(name: Str, labels: [any AsLabel]) -> Axis fails Problem {

@@ -6,6 +6,7 @@ part of array
 // axis's label changes fastest.
 pub fn Array.fold(self, outer_name: Str, inner_name: Str, name: Str) -> Array<T> fails Problem {
   claim if can_fold(@axes, outer_name, inner_name, name) { succeeds }
+  claim never panics except ["deep recursion", "deep values"]
   claim if succeeds { result.is_fold_of(self, name) }
 
   // Each cell is found under the pair of its two labels.
@@ -57,6 +58,7 @@ pub fn Array.fold(self, outer_name: Str, inner_name: Str, name: Str) -> Array<T>
 // Replaces a folded axis with the two that it was made of, as far apart as they were. If only some
 // pairs are left, each axis gets the labels that those use, and this fails if that leaves a gap.
 pub fn Array.unfold(self, name: Str) -> Array<T> fails Problem {
+  claim never panics except ["deep recursion", "deep values"]
   claim every original: Array<T> {
     if @is_fold_of(original, name) { succeeds and identical(result, original) }
   }
@@ -83,6 +85,8 @@ pub fn Array.unfold(self, name: Str) -> Array<T> fails Problem {
 
 // Unfolds an axis, and puts fill in any gaps.
 pub fn Array.unfold_filled(self, name: Str, fill: T) -> Array<T> fails Problem {
+  claim never panics except ["deep recursion", "deep values"]
+
   // No cell is lost or moved, and the fill only goes where there was none.
   claim if succeeds {
     every point: List<Coordinate> {
@@ -99,6 +103,7 @@ pub fn Array.unfold_filled(self, name: Str, fill: T) -> Array<T> fails Problem {
   fold = @axes[index].fold() else fail :not_folded(name)
   axes = replaced(@axes, index, Axis.of_fold(name, fold))
   alignment = Alignment(@axes, axes)
+  proof leads_into_source(alignment, @axes, axes)
   cells = List.filled_by(alignment.cell_count, cell => {
     if alignment.source_of(cell) is some(source) { @cells[source] } else { fill }
   })

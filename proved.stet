@@ -27,6 +27,8 @@ pub fn pair_all(
 // These list the cells that each summary is given. Any grouping of an axis can be written as a Map.
 
 pub fn list_along(array: Array<Int>, name: Str) -> Array<List<Int>> {
+  claim never panics
+
   array.reduce(name, cells => copy cells)
 }
 
@@ -36,6 +38,8 @@ pub fn list_groups(
   new_name: Str,
   groups: Map<Label, Label>,
 ) -> Array<List<Int>> {
+  claim never panics except ["deep recursion", "deep values"]
+
   array.regroup(name, new_name, label => groups.get(label) else label, cells => copy cells)
 }
 

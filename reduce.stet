@@ -9,6 +9,7 @@ pub fn Array.reduce<T, U: Owned + Copy, E>(
   name: Str,
   summarize: fn([T]) -> U fails E,
 ) -> Array<U> fails Problem | E {
+  claim succeeds == (@index_of(name) is some(at) and total(@axes.without(at)) <= 1 << 48)
   claim if succeeds {
     @index_of(name) is some(at)
       and identical(result.axes, @axes.without(at))
@@ -40,6 +41,8 @@ pub fn Array.regroup<T, G: AsLabel, U: Owned + Copy, E>(
 ) -> Array<U> fails Problem | E {
   spec grouping = @labels_along(name).map(label => Label(group_of(label)))
 
+  claim succeeds == can_rename(@axes, name, new_name)
+
   // Only that axis changes, and it has a label for each group.
   claim if succeeds {
     @index_of(name) is some(at)
@@ -62,6 +65,8 @@ pub fn Array.regroup<T, G: AsLabel, U: Owned + Copy, E>(
   groups = positions_by_group(@axes[index], group_of)
   axes = replaced(@axes, index, Axis(new_name, groups.keys()))
   proof changing_an_axis(@axes, axes, index)
+  proof pigeonhole(groups.keys(), group => group, grouping)
+  proof shrinking_an_axis(@axes, axes, index)
   Array(axes, @summaries(index, groups.values(), count_cells(axes), summarize))
 }
 
@@ -70,7 +75,7 @@ fn positions_by_group<G: AsLabel, E>(
   group_of: fn(Label) -> G fails E,
 ) -> Map<Label, List<Int>> fails E {
   spec grouping = axis.label_list().map(label => Label(group_of(label)))
-  claim if succeeds { has_groups(result, grouping) }
+  claim succeeds and has_groups(result, grouping)
 
   var groups = Map<Label, List<Int>>()
   for position in 0..axis.size {
@@ -93,6 +98,7 @@ fn Array.summaries<T, U: Owned + Copy, E>(
 ) -> List<U> fails Problem | E {
   proved require @can_group(index, groups)
   proved require cell_count == total(@axes[..index]) * groups.size * total(@axes[index + 1..])
+  claim if cell_count <= 1 << 48 { succeeds }
   claim if succeeds { result.size == cell_count }
   claim if succeeds {
     every point: List<Coordinate> {
@@ -118,6 +124,7 @@ fn Array.summaries<T, U: Owned + Copy, E>(
       identical(summary, summarize(@members(index, groups, cell)))
     }
 
+    proof block_fits(self, index, block)
     start = block * @axes[index].size * stride
     for number, group in groups {
       invariant cells.size == (block * groups.size + number) * stride
@@ -136,6 +143,7 @@ fn Array.summaries<T, U: Owned + Copy, E>(
         for done, position in group {
           invariant identical(members, @members(index, groups, cells.size)[..done])
 
+          proof digits_fit(self, index, block, position, first - start)
           members.push(@cells[first + position * stride])
         }
 

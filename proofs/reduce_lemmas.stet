@@ -23,6 +23,17 @@ spec fn Array.cell_in(self, index: Int, block: Int, position: Int, rest: Int) ->
   @cells[(block * @axes[index].size + position) * total(@axes[index + 1..]) + rest]
 }
 
+proof fn block_fits<T: Owned + Copy>(array: Array<T>, index: Int, block: Int) {
+  require 0 <= index < array.axes.size, 0 <= block < total(array.axes[..index])
+  require total(array.axes[index + 1..]) > 0
+  claim 0
+    <= block * array.axes[index].size
+    <= block * array.axes[index].size * total(array.axes[index + 1..])
+    <= array.cells.size
+
+  total_around(array.axes, index)
+}
+
 proof fn digits_fit<T: Owned + Copy>(
   array: Array<T>,
   index: Int,
