@@ -20,16 +20,20 @@ type Route {
   stride: Size,            // How far apart the target's cells are, along its axis of the same name.
   positions: List<Size?>,  // Where the source's axis has each label of the target's.
   source_size: Size,
-}
-  claim @stride > 0 and @positions.size > 0
+} where stride > 0 and positions.size > 0
   claim every position in @positions { (position else -1) < @source_size }
 
 // The target has to have each of the source's axes, with any labels, and may have others.
 internal fn Alignment.new(source: [Axis], target: [Axis]) -> Alignment fails Problem {
-  proved require total(source) <= max_count
-  claim if can_be_array(target) and has_names_of(target, source) { succeeds }
+  claim if can_be_array(source) and can_be_array(target) and has_names_of(target, source) {
+    succeeds
+  }
+
   claim if succeeds { names_differ(target) and result.cell_count == total(target) }
   claim if succeeds { result.lines_up(source, target) }
+  claim if succeeds { result.stays_in(source, target) } by {
+    leads_into_source(result, source, target)
+  }
 
   cell_count = count_cells(target)
   if cell_count == 0 or is_lined_up(source, target) {
@@ -37,12 +41,14 @@ internal fn Alignment.new(source: [Axis], target: [Axis]) -> Alignment fails Pro
   }
 
   // An empty axis already rules out every cell, and the sizes before it could overflow an offset.
-  if source.first_where(axis => axis.size == 0) is some(empty) {
+  if count_cells(source) == 0 {
+    empty =
+      source.first_where(axis => axis.size == 0) else panic("only an empty axis leaves no cells")
     return Alignment { cell_count, routes: [Route(empty, target)] }
   }
 
   routes = source.map(axis => Route(axis, target))
-  prove every count in 0..=routes.size { span(routes[..count]) <= max_count } by {
+  prove every count in 0..=routes.size { span(routes[..count]) <= total(source) } by {
     span_is_total(routes[..count], source[..count])
     total_splits(source, count)
   }
@@ -78,8 +84,7 @@ fn is_lined_up(source: [Axis], target: [Axis]) -> Bool {
 }
 
 fn Route.new(axis: Axis, target: [Axis]) -> Route fails Problem {
-  proved require can_be_array(target) and total(target) > 0
-  claim if has_axis(target, axis.name) { succeeds }
+  claim if can_be_array(target) and total(target) > 0 and has_axis(target, axis.name) { succeeds }
   claim if succeeds { result.source_size == axis.size }
   claim if succeeds {
     every point: List<Coordinate> {
@@ -129,8 +134,6 @@ internal fn Alignment.source_of(self, cell: Size) -> Size? {
 
 // The same, for a target that has no label that the source lacks.
 internal fn Alignment.known_source_of(self, cell: Size) -> Size {
-  proved require @leads_to(cell) >= 0
-
   @source_of(cell) else panic("the source has each of the target's labels")
 }
 
@@ -143,6 +146,14 @@ internal spec fn Alignment.lines_up(self, source: [Axis], target: [Axis]) -> Boo
       @leads_to(offset_of(target, point))
         == if covers(source, point) { offset_of(source, point) } else { -1 }
     }
+  }
+}
+
+// Whether no cell leads past the source's end, or leads nowhere though the source has all the
+// labels.
+internal spec fn Alignment.stays_in(self, source: [Axis], target: [Axis]) -> Bool {
+  every cell in 0..total(target) {
+    @leads_to(cell) < total(source) and (@leads_to(cell) >= 0 or not is_within(target, source))
   }
 }
 
@@ -184,9 +195,11 @@ proof fn span_is_total(routes: [Route], source: [Axis]) {
 }
 
 // What holds for every point of the target holds for each of its cells.
-internal proof fn leads_into_source(alignment: Alignment, source: [Axis], target: [Axis]) {
+proof fn leads_into_source(alignment: Alignment, source: [Axis], target: [Axis]) {
   require names_differ(target), target.size <= max_count, alignment.lines_up(source, target)
-  claim every cell in 0..total(target) {
+  claim alignment.stays_in(source, target)
+
+  prove every cell in 0..total(target) {
     alignment.leads_to(cell) < total(source)
       and (alignment.leads_to(cell) >= 0 or not is_within(target, source))
   } by {

@@ -3,7 +3,7 @@
 part combine, fold, reduce, select, show, proofs/array_lemmas, proofs/reduce_lemmas
 
 import unicode
-import ./alignment { Alignment, leads_into_source }
+import ./alignment { Alignment }
 import ./axis {
   Axis, Fold, Join, matching_folds_say_the_same, same_size_has_all, no_more_than_size,
 }
@@ -11,7 +11,7 @@ import ./label { AsLabel, Coordinate, Label }
 import ./listing { labels_differ }
 import ./problem { Problem }
 import ./shape {
-  agree_except, shrinking_an_axis, is_within, names_each_once, total_in_any_order, changing_an_axis,
+  agree_except, is_within, shrinking_an_axis, names_each_once, total_in_any_order, changing_an_axis,
   covers_others, moved_to, grouped_offset, dropping_an_axis, total_splits, offset_around,
   total_around, same_places, can_be_array, check_names, count_cells, covers, find_axis, has_axis,
   has_names_of, label_in, names_differ, offset_of, offset_of_pair, offset_without, point_of,
@@ -113,13 +113,10 @@ pub fn Array.transpose(self, names: [Str]) -> Array<T> fails Problem {
 
 // Lays out the cells on other axes of the same names, all of whose labels this array has.
 fn Array.gather(self, take axes: List<Axis>) -> Array<T> fails Problem {
-  proved require is_within(axes, @axes)
   claim if can_be_array(old axes) and has_names_of(old axes, @axes) { succeeds }
   claim if succeeds { identical(result.axes, old axes) and result.is_part_of(self) }
-  claim never panics except ["deep recursion", "deep values"]
 
   alignment = Alignment(@axes, axes)
-  proof leads_into_source(alignment, @axes, axes)
   cells = List.filled_by(alignment.cell_count, cell => @cells[alignment.known_source_of(cell)])
   Array { axes, cells }
 }

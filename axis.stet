@@ -123,10 +123,10 @@ internal fn Axis.label_at(self, position: Int) -> Label {
 internal fn Axis.renamed(self, name: Str) -> Axis { Axis { ..self, name } }
 
 // Returns an axis of the same name with other labels. A folded axis stays folded, and each of its
-// parts keeps the labels that are still in use.
+// parts keeps the labels that are still in use. So it can only be given pairs.
 internal fn Axis.with_labels(self, take labels: List<Label>) -> Axis fails Problem {
-  proved require every label in labels { @fits(label) }
-  claim succeeds == labels_differ(old labels)
+  spec all_fit = every label in old labels { @fits(label) }
+  claim if all_fit { succeeds == labels_differ(old labels) }
   claim if succeeds { result.folds_match(self) and result.lists(old labels) }
   claim never panics except ["deep recursion", "deep values"]
 
@@ -139,10 +139,10 @@ internal fn Axis.with_labels(self, take labels: List<Label>) -> Axis fails Probl
       seen is :pair(a, b) and outer.has(a) and inner.has(b)
     }
 
-    invariant every part in outer { old_fold.outer.fits(part) }
-    invariant every part in inner { old_fold.inner.fits(part) }
+    invariant every part in outer { not all_fit or old_fold.outer.fits(part) }
+    invariant every part in inner { not all_fit or old_fold.inner.fits(part) }
 
-    :pair(outer_label, inner_label) = label else panic("a folded axis is only given pairs")
+    :pair(outer_label, inner_label) = label else fail :no_such_label(@name, label)
     outer.add(outer_label)
     inner.add(inner_label)
   }

@@ -11,8 +11,11 @@ pub fn Array.combine_shared<T, U: Owned + Copy, V: Owned + Copy, E>(
   other: Array<U>,
   combine: fn(T, U) -> V fails E,
 ) -> Array<V> fails Problem | E {
-  claim succeeds == can_combine(@axes, other.axes, :shared)
-  claim if succeeds { never_disagree(@axes, other.axes) }
+  claim if E is nothing and can_combine(@axes, other.axes, :shared) { succeeds }
+  claim if succeeds {
+    can_line_up(@axes, other.axes) and never_disagree(@axes, other.axes)
+  }
+
   claim if succeeds { is_join(result.axes, @axes, other.axes, :shared) }
   claim if succeeds {
     every point: List<Coordinate> { result.has(point) == (@has(point) and other.has(point)) }
@@ -30,8 +33,6 @@ pub fn Array.combine_shared<T, U: Owned + Copy, V: Owned + Copy, E>(
   axes = joined_axes(@axes, other.axes, :shared)
   left = Alignment(@axes, axes)
   right = Alignment(other.axes, axes)
-  proof leads_into_source(left, @axes, axes)
-  proof leads_into_source(right, other.axes, axes)
   cells = List.filled_by(left.cell_count, cell => {
     combine(@cells[left.known_source_of(cell)], other.cells[right.known_source_of(cell)])
   })
@@ -48,8 +49,11 @@ pub fn Array.combine_all<T, U: Owned + Copy, V: Owned + Copy, E>(
   other_fill: U,
   combine: fn(T, U) -> V fails E,
 ) -> Array<V> fails Problem | E {
-  claim succeeds == can_combine(@axes, other.axes, :all)
-  claim if succeeds { never_disagree(@axes, other.axes) }
+  claim if E is nothing and can_combine(@axes, other.axes, :all) { succeeds }
+  claim if succeeds {
+    can_line_up(@axes, other.axes) and never_disagree(@axes, other.axes)
+  }
+
   claim if succeeds { is_join(result.axes, @axes, other.axes, :all) }
 
   // Each cell comes from those that have its labels, and a fill never replaces one that exists.
@@ -64,8 +68,6 @@ pub fn Array.combine_all<T, U: Owned + Copy, V: Owned + Copy, E>(
   axes = joined_axes(@axes, other.axes, :all)
   left = Alignment(@axes, axes)
   right = Alignment(other.axes, axes)
-  proof leads_into_source(left, @axes, axes)
-  proof leads_into_source(right, other.axes, axes)
   cells = List.filled_by(left.cell_count, cell => {
     combine(
       if left.source_of(cell) is some(source) { @cells[source] } else { fill },
@@ -77,17 +79,17 @@ pub fn Array.combine_all<T, U: Owned + Copy, V: Owned + Copy, E>(
 }
 
 fn joined_axes(left: [Axis], right: [Axis], join: Join) -> List<Axis> fails Problem {
-  proved require names_differ(left) and names_differ(right)
-  claim succeeds == can_line_up(left, right)
-  claim if succeeds {
+  spec are_arrays = names_differ(left) and names_differ(right)
+  claim if are_arrays { succeeds == can_line_up(left, right) }
+  claim if succeeds and are_arrays {
     never_disagree(left, right) and is_join(result, left, right, join)
   }
 
-  claim if succeeds {
+  claim if succeeds and are_arrays {
     names_differ(result) and has_names_of(result, left) and has_names_of(result, right)
   }
 
-  claim if succeeds { total(result) == joined_total(left, right, join) }
+  claim if succeeds and are_arrays { total(result) == joined_total(left, right, join) }
   claim never panics except ["deep recursion", "deep values"]
 
   added = unshared(right, left)
@@ -95,19 +97,23 @@ fn joined_axes(left: [Axis], right: [Axis], join: Join) -> List<Axis> fails Prob
   check_unrelated(left, added)
   joined = left.map(axis => joined_axis(axis, right, join))
 
-  proof lined_up_axes_agree(left, right)
-  proof joined_names_differ(joined, left, right)
+  prove if are_arrays { never_disagree(left, right) } by { lined_up_axes_agree(left, right) }
+  prove if are_arrays { names_differ(joined + added) } by {
+    joined_names_differ(joined, left, right)
+  }
+
   proof total_is_product(joined, left.map(axis => joined_size(axis, right, join)))
   proof total_splits(joined + added, joined.size)
   joined + added
 }
 
 fn joined_axis(axis: Axis, others: [Axis], join: Join) -> Axis fails Problem {
-  proved require names_differ(others)
-  claim succeeds == every other in others { other.name != axis.name or axis.folds_match(other) }
-  claim if succeeds {
-    is_joined(result, axis, others, join) and result.size == joined_size(axis, others, join)
+  claim if names_differ(others) {
+    succeeds == every other in others { other.name != axis.name or axis.folds_match(other) }
   }
+
+  claim if succeeds and names_differ(others) { is_joined(result, axis, others, join) }
+  claim if succeeds { result.size == joined_size(axis, others, join) }
 
   partner = others.first_where(other => other.name == axis.name) else return axis
   axis.joined(partner, join)

@@ -52,6 +52,7 @@ pub fn Array.fold(self, outer_name: Str, inner_name: Str, name: Str) -> Array<T>
     offset_of_pair(neighbors, point, axes, paired, index)
   }
 
+  prove is_within(neighbors, @axes)
   Array(axes, @gather(neighbors).cells)
 }
 
@@ -77,6 +78,7 @@ pub fn Array.unfold(self, name: Str) -> Array<T> fails Problem {
   whole = Axis.of_fold(name, fold)
   if whole.size != @axes[index].size { fail :missing_pairs(name) }
   proof same_size_has_all(@axes[index], whole)
+  prove is_within(@axes.with_item_at(index, whole), @axes)
   ordered = @gather(replaced(@axes, index, whole))
   proof same_cells(ordered, self)
   proof every_pair_covers(self, ordered, index, fold)
@@ -103,7 +105,6 @@ pub fn Array.unfold_filled(self, name: Str, fill: T) -> Array<T> fails Problem {
   fold = @axes[index].fold() else fail :not_folded(name)
   axes = replaced(@axes, index, Axis.of_fold(name, fold))
   alignment = Alignment(@axes, axes)
-  proof leads_into_source(alignment, @axes, axes)
   cells = List.filled_by(alignment.cell_count, cell => {
     if alignment.source_of(cell) is some(source) { @cells[source] } else { fill }
   })
@@ -119,12 +120,13 @@ pub fn Array.unfold_filled(self, name: Str, fill: T) -> Array<T> fails Problem {
 
 // Unfolds the axis at index, which has every pair of the fold in order.
 fn Array.split(take self, index: Size, fold: Fold) -> Array<T> fails Problem {
-  proved require index < @axes.size and identical(@axes[index].whole_fold(), some(fold))
+  require index < @axes.size
+  spec is_whole = identical((old @axes)[index].whole_fold(), some(fold))
   claim every original: Array<T> {
     if (old self).is_folded_at(index, fold, original) { succeeds and identical(result, original) }
   }
 
-  claim if succeeds {
+  claim if succeeds and is_whole {
     every point: List<Coordinate> {
       every paired: List<Coordinate> {
         if (old self).unfolds_to((old @axes)[index].name, paired, point) {
@@ -143,7 +145,7 @@ fn Array.split(take self, index: Size, fold: Fold) -> Array<T> fails Problem {
 
   prove every point: List<Coordinate> {
     every paired: List<Coordinate> {
-      if @unfolds_to(@axes[index].name, paired, point) {
+      if is_whole and @unfolds_to(@axes[index].name, paired, point) {
         covers(@axes, paired) == covers(neighbors, point)
           and (not covers(@axes, paired) or offset_of(@axes, paired) == offset_of(neighbors, point))
       }
@@ -152,6 +154,7 @@ fn Array.split(take self, index: Size, fold: Fold) -> Array<T> fails Problem {
     offset_of_pair(neighbors, point, @axes, paired, index)
   }
 
+  prove is_within(axes, neighbors)
   unfolded = Array(neighbors, @cells).gather(axes)
   prove every original: Array<T> {
     if (old self).is_folded_at(index, fold, original) { identical(unfolded, original) }

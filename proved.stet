@@ -45,6 +45,8 @@ pub fn list_groups(
 
 // Any test of an axis's labels can be written as a Set.
 pub fn keep_members(array: Array<Int>, name: Str, members: Set<Label>) -> Array<Int> {
+  claim never panics except ["deep recursion", "deep values"]
+
   array.keep_where(name, label => members.has(label))
 }
 

@@ -9,7 +9,10 @@ pub fn Array.reduce<T, U: Owned + Copy, E>(
   name: Str,
   summarize: fn([T]) -> U fails E,
 ) -> Array<U> fails Problem | E {
-  claim succeeds == (@index_of(name) is some(at) and total(@axes.without(at)) <= 1 << 48)
+  claim if E is nothing {
+    succeeds == (@index_of(name) is some(at) and total(@axes.without(at)) <= 1 << 48)
+  }
+
   claim if succeeds {
     @index_of(name) is some(at)
       and identical(result.axes, @axes.without(at))
@@ -41,7 +44,7 @@ pub fn Array.regroup<T, G: AsLabel, U: Owned + Copy, E>(
 ) -> Array<U> fails Problem | E {
   spec grouping = @labels_along(name).map(label => Label(group_of(label)))
 
-  claim succeeds == can_rename(@axes, name, new_name)
+  claim if E is nothing { succeeds == can_rename(@axes, name, new_name) }
 
   // Only that axis changes, and it has a label for each group.
   claim if succeeds {
@@ -75,7 +78,7 @@ fn positions_by_group<G: AsLabel, E>(
   group_of: fn(Label) -> G fails E,
 ) -> Map<Label, List<Int>> fails E {
   spec grouping = axis.label_list().map(label => Label(group_of(label)))
-  claim succeeds and has_groups(result, grouping)
+  claim if succeeds { has_groups(result, grouping) }
 
   var groups = Map<Label, List<Int>>()
   for position in 0..axis.size {
@@ -96,11 +99,11 @@ fn Array.summaries<T, U: Owned + Copy, E>(
   cell_count: Size,
   summarize: fn([T]) -> U fails E,
 ) -> List<U> fails Problem | E {
-  proved require @can_group(index, groups)
-  proved require cell_count == total(@axes[..index]) * groups.size * total(@axes[index + 1..])
-  claim if cell_count <= 1 << 48 { succeeds }
-  claim if succeeds { result.size == cell_count }
-  claim if succeeds {
+  require index < @axes.size and are_positions(groups, @axes[index].size)
+  spec is_counted = cell_count == total(@axes[..index]) * groups.size * total(@axes[index + 1..])
+  claim if E is nothing and is_counted and cell_count <= 1 << 48 { succeeds }
+  claim if succeeds and is_counted { result.size == cell_count }
+  claim if succeeds and is_counted {
     every point: List<Coordinate> {
       every number, group in groups {
         if covers_others(@axes, index, point) {
@@ -169,6 +172,10 @@ fn Array.summaries<T, U: Owned + Copy, E>(
   cells
 }
 
+fn are_positions(groups: [List<Int>], size: Size) -> Bool {
+  groups.all(group => group.all(position => 0 <= position < size))
+}
+
 // The cells at these positions of one axis, which have the point's labels on all the others.
 pub spec fn Array.along(self, index: Int, positions: [Int], point: [Coordinate]) -> [T] {
   require 0 <= index < @axes.size, covers_others(@axes, index, point)
@@ -184,12 +191,6 @@ spec fn in_group(grouping: [Label], group: Label) -> [Int] {
   claim (result.size > 0) == grouping.has(group)
 
   range_list(0, grouping.size).filter(position => grouping[position] == group)
-}
-
-spec fn Array.can_group(self, index: Int, groups: [List<Int>]) -> Bool {
-  0 <= index < @axes.size and every group in groups {
-    every position in group { 0 <= position < @axes[index].size }
-  }
 }
 
 spec fn has_groups(groups: Map<Label, List<Int>>, grouping: [Label]) -> Bool {

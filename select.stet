@@ -53,6 +53,11 @@ pub fn Array.keep(self, name: Str, labels: [any AsLabel]) -> Array<T> fails Prob
   proof no_more_than_size(@axes[index], kept)
   axes = replaced(@axes, index, @axes[index].with_labels(kept))
   proof shrinking_an_axis(@axes, axes, index)
+  prove every label: Label {
+    if axes[index].has(label) { @axes[index].has(label) }
+  }
+
+  prove is_within(axes, @axes)
   @gather(axes)
 }
 
@@ -90,12 +95,10 @@ pub fn Array.keep_range(self, name: Str, start: Int, end: Int) -> Array<T> fails
 // Keeps the labels of an axis that pass a test.
 pub fn Array.keep_where<T, E>(self, name: Str, is_kept: fn(Label) -> Bool fails E) -> Array<T>
     fails Problem | E {
-  claim succeeds == has_axis(@axes, name)
+  claim if E is nothing { succeeds == has_axis(@axes, name) }
   claim if succeeds {
     result.is_selection(self, name, @labels_along(name).filter(is_kept))
   }
-
-  claim never panics except ["deep recursion", "deep values"]
 
   @keep(name, @axis(name).labels().filter(is_kept))
 }

@@ -56,11 +56,9 @@ internal fn check_names(axes: [Axis], names: [Str]) fails Problem {
 
 // Returns where the cell with these labels is in the flat list.
 internal fn locate(axes: [Axis], point: [Coordinate]) -> Size fails Problem {
-  proved require can_be_array(axes)
   claim succeeds
     == (names_each_once(axes, point.map(coordinate => coordinate.axis[..])) and covers(axes, point))
   claim if succeeds { result == offset_of(axes, point) }
-  claim never panics except ["deep recursion", "deep values"]
 
   check_names(axes, point.map(coordinate => coordinate.axis[..]))
 

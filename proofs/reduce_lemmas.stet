@@ -1,5 +1,11 @@
 part of array
 
+spec fn Array.can_group(self, index: Int, groups: [List<Int>]) -> Bool {
+  0 <= index < @axes.size and every group in groups {
+    every position in group { 0 <= position < @axes[index].size }
+  }
+}
+
 // The cells that go into one cell of `summaries`.
 spec fn Array.members(self, index: Int, groups: [List<Int>], cell: Int) -> [T] {
   opaque
@@ -25,11 +31,11 @@ spec fn Array.cell_in(self, index: Int, block: Int, position: Int, rest: Int) ->
 
 proof fn block_fits<T: Owned + Copy>(array: Array<T>, index: Int, block: Int) {
   require 0 <= index < array.axes.size, 0 <= block < total(array.axes[..index])
-  require total(array.axes[index + 1..]) > 0
-  claim 0
-    <= block * array.axes[index].size
-    <= block * array.axes[index].size * total(array.axes[index + 1..])
-    <= array.cells.size
+  claim total(array.axes[index + 1..]) == 0
+    or 0
+      <= block * array.axes[index].size
+      <= block * array.axes[index].size * total(array.axes[index + 1..])
+      <= array.cells.size
 
   total_around(array.axes, index)
 }

@@ -208,6 +208,10 @@ internal proof fn shrinking_an_axis(axes: [Axis], changed: [Axis], index: Int) {
   require 0 <= index < axes.size, changed.size == axes.size
   require identical(changed, axes.with_item_at(index, changed[index]))
   claim if changed[index].size <= axes[index].size { total(changed) <= total(axes) }
+  claim if changed[index].name == axes[index].name
+      and (every label: Label { not changed[index].has(label) or axes[index].has(label) }) {
+    is_within(changed, axes)
+  }
 
   prove identical(changed.without(index), axes.without(index))
 
