@@ -99,6 +99,7 @@ fn joined_axes(left: [Axis], right: [Axis], join: Join) -> List<Axis> fails Prob
 
   prove if are_arrays { never_disagree(left, right) } by { lined_up_axes_agree(left, right) }
   prove if are_arrays { names_differ(joined + added) } by {
+    // The added axes are just those whose names aren't on the left.
     joined_names_differ(joined, left, right)
   }
 

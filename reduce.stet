@@ -27,9 +27,7 @@ pub fn Array.reduce<T, U: Owned + Copy, E>(
   var axes = @axes
   axis = axes.remove(index)
   every_position = List.filled_by(axis.size, position => position)
-  prove identical(every_position, range_list(0, axis.size))
   proof dropping_an_axis(@axes, index)
-  prove identical(axes, @axes.without(index))
   Array(axes, @summaries(index, [every_position], count_cells(axes), summarize))
 }
 

@@ -43,9 +43,6 @@ internal proof fn same_size_has_all(axis: Axis, whole: Axis) {
   }
 
   places = range_list(0, axis.size).map(position => whole.place(axis.label_of(position)))
-  prove every position, place in places {
-    place >= 0 and whole.label_of(place) == axis.label_of(position)
-  }
 
   pigeonhole_in_range(places, place => place, 0, whole.size)
   prove every label: Label {

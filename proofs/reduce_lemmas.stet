@@ -75,6 +75,7 @@ proof fn members_at<T: Owned + Copy>(
     groups[number].map(position => array.cell_in(index, block, position, rest)),
   )
 
+  // The cell's number has three digits: its block, its group and the rest.
   index_splits(block, number, groups.size)
   index_splits(block * groups.size + number, rest, total(array.axes[index + 1..]))
 }
@@ -107,7 +108,6 @@ proof fn members_are_along<T: Owned + Copy>(
     moved = moved_to(axes, index, position, point)
     offset_around(axes, index, moved)
     same_places(axes[..index], moved, axes[..index], point)
-    same_places(axes[index + 1..], moved, axes[index + 1..], point)
   }
 }
 

@@ -99,9 +99,6 @@ internal proof fn offset_of_pair(
   same_places(folded[..index], paired, apart[..index], point)
   same_places(folded[index + 1..], paired, apart[index + 2..], point)
   offset_splits(folded, paired, index + 1)
-  offset_splits(apart, point, index + 2)
-  prove offset_of(folded[..index + 1], paired)
-    == offset_of(folded[..index], paired) * folded[index].size + place_on(folded[index], paired)
   prove offset_of(apart[..index + 1], point)
     == offset_of(apart[..index], point) * apart[index].size + place_on(apart[index], point)
   prove offset_of(apart[..index + 2], point)
@@ -138,8 +135,6 @@ internal spec fn point_of(axes: [Axis], cell: Int) -> [Coordinate] {
 internal proof fn total_around(axes: [Axis], index: Int) {
   require 0 <= index < axes.size
   claim total(axes) == total(axes[..index]) * axes[index].size * total(axes[index + 1..])
-
-  total_splits(axes, index + 1)
 }
 
 internal proof fn offset_around(axes: [Axis], index: Int, point: [Coordinate]) {
@@ -150,8 +145,6 @@ internal proof fn offset_around(axes: [Axis], index: Int, point: [Coordinate]) {
     == (covers_others(axes, index, point) and place_on(axes[index], point) >= 0)
 
   offset_splits(axes, point, index + 1)
-  prove offset_of(axes[..index + 1], point)
-    == offset_of(axes[..index], point) * axes[index].size + place_on(axes[index], point)
 }
 
 internal proof fn dropping_an_axis(axes: [Axis], index: Int) {
@@ -163,9 +156,6 @@ internal proof fn dropping_an_axis(axes: [Axis], index: Int) {
   } by {
     offset_splits(axes.without(index), point, index)
   }
-
-  prove identical(axes.without(index)[..index], axes[..index])
-  prove identical(axes.without(index)[index..], axes[index + 1..])
 
   total_splits(axes.without(index), index)
 }
@@ -182,9 +172,6 @@ internal proof fn changing_an_axis(axes: [Axis], changed: [Axis], index: Int) {
   } by {
     offset_around(changed, index, point)
   }
-
-  prove identical(changed[..index], axes[..index])
-  prove identical(changed[index + 1..], axes[index + 1..])
 
   total_around(changed, index)
 }
@@ -212,9 +199,4 @@ internal proof fn shrinking_an_axis(axes: [Axis], changed: [Axis], index: Int) {
       and (every label: Label { not changed[index].has(label) or axes[index].has(label) }) {
     is_within(changed, axes)
   }
-
-  prove identical(changed.without(index), axes.without(index))
-
-  total_without(axes, index)
-  total_without(changed, index)
 }
