@@ -5,8 +5,8 @@ import ./axis { Axis, max_count }
 import ./label { Coordinate }
 import ./problem { Problem }
 import ./shape {
-  can_be_array, count_cells, covers, find_axis, has_axis, has_names_of, names_differ, offset_of,
-  place_on, is_within, point_of, position_is_digit, same_places, total, total_splits,
+  can_be_array, count_cells, covers, find_axis, has_axis, has_names_of, is_within, names_differ,
+  offset_of, place_on, point_of, position_is_digit, same_places, total, total_splits,
 }
 
 // There's a route for each of the source's axes, or none if no cell has to move.

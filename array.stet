@@ -5,17 +5,17 @@ part combine, fold, reduce, select, show, proofs/array_lemmas, proofs/reduce_lem
 import unicode
 import ./alignment { Alignment }
 import ./axis {
-  Axis, Fold, Join, matching_folds_say_the_same, same_size_has_all, no_more_than_size,
+  Axis, Fold, Join, matching_folds_say_the_same, no_more_than_size, same_size_has_all,
 }
 import ./label { AsLabel, Coordinate, Label }
 import ./listing { labels_differ }
 import ./problem { Problem }
 import ./shape {
-  agree_except, is_within, shrinking_an_axis, names_each_once, total_in_any_order, changing_an_axis,
-  covers_others, moved_to, grouped_offset, dropping_an_axis, total_splits, offset_around,
-  total_around, same_places, can_be_array, check_names, count_cells, covers, find_axis, has_axis,
-  has_names_of, label_in, names_differ, offset_of, offset_of_pair, offset_without, point_of,
-  replaced, total, total_of_pair, total_without,
+  agree_except, can_be_array, changing_an_axis, check_names, count_cells, covers, covers_others,
+  dropping_an_axis, find_axis, grouped_offset, has_axis, has_names_of, is_within, label_in,
+  moved_to, names_differ, names_each_once, offset_around, offset_of, offset_of_pair, offset_without,
+  point_of, replaced, same_places, shrinking_an_axis, total, total_around, total_in_any_order,
+  total_of_pair, total_splits, total_without,
 }
 
 // There's one cell for each choice of labels, and the last axis changes fastest. An array with no
