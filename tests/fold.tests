@@ -51,8 +51,19 @@ test "folding needs two different axes, and a name that's free" {
 
 test "unfolding needs a folded axis, whose parts' names are still free" {
   expect sales().unfold("month") fails :not_folded("month")
+  expect sales().unfold_filled("month", 0) fails :not_folded("month")
   taken = numbered([1, 1, 1]).fold("0", "1", "both").rename("2", "0")
   expect taken.unfold("both") fails :duplicate_axis("0")
+}
+
+test "a fold with a part's name is matched by its pairs, like any other" {
+  folded = sales().fold("region", "month", "region")
+  expect folded.get([at("region", Label.of_pair("south", "feb"))]) == 50
+
+  backward = folded.keep_at("region", [5, 4, 3, 2, 1, 0])
+  expect folded.combine_shared(backward, (a, b) => a + b).unfold("region")
+    == sales().map(cell => 2 * cell)
+  expect folded.combine_shared(sales(), (a, b) => a + b) fails :folded_differently(_)
 }
 
 test "an empty array can't be folded into too many labels" {

@@ -18,6 +18,15 @@ test "shuffled pairs unfold to the right cells" {
   expect shuffled.unfold("entry") == sales().keep_at("region", [1, 0]).keep_at("month", [2, 0, 1])
 }
 
+test "a folded axis has only pairs" {
+  expect entries().axis("entry").position("north") is none
+  expect entries().select("entry", "north") fails :no_such_label("entry", :text("north"))
+  expect entries().keep_range("entry", 0, 4).keep("entry", [3]) fails :no_such_label(
+    "entry",
+    :number(3),
+  )
+}
+
 test "a gap needs a fill value" {
   corners = entries().keep("entry", [Label.of_pair("north", "jan"), Label.of_pair("south", "mar")])
   expect corners.unfold("entry") fails :missing_pairs("entry")
