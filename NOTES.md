@@ -16,13 +16,13 @@
 
 ## Rules that must always hold
 1. Two cells are combined only if their labels agree on every axis that the arrays share, whatever
-   order the axes and the labels are in.
+   order the axes and the labels are in. That includes the axes inside a fold, at any depth.
 2. Combining keeps exactly the shared labels, or exactly all of them. A fill value is used only
    where an array has no cell.
 3. No axis has the same label twice, and no array has two axes of one name.
 4. Folding two axes together and unfolding them gives back the original array.
-5. An array has exactly one cell for each choice of labels, and selecting, reordering or folding
-   never moves a value to other labels.
+5. An array has exactly one cell for each choice of labels, and selecting, reordering, renaming,
+   folding or unfolding never moves a value to other labels.
 6. Reducing or regrouping counts every cell once, in its own group.
 
 ## Other rules
