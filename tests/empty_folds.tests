@@ -1,7 +1,7 @@
 // Combining folds that have no pairs, such as regions by no months. Their parts still have labels,
 // which unfolding brings back.
 
-import labeled { Array, Axis }
+import labeled { Array, Axis, Label }
 
 fn add(a: Int, b: Int) -> Int { a + b }
 
@@ -15,4 +15,67 @@ test "folds with no months keep the shared regions, or all of them" {
   targets = without_months(["south", "west"])
   expect sales.combine_shared(targets, add) == without_months(["south"])
   expect sales.combine_all(targets, 0, 0, add) == without_months(["north", "south", "west"])
+}
+
+const label_choices: List<List<Int>> = [[], [1, 2], [3, 2]]
+
+// A test that calls this runs for every choice of labels on each of three axes.
+fn each_array() -> Array<Int> {
+  Array.filled(["a", "b", "c"].map(name => Axis(name, each(label_choices))), 1)
+}
+
+// Puts all three axes in one fold, whose parts are c and a fold of a and b.
+fn folded(array: Array<Int>, outer: Str, inner: Str) -> Array<Int> {
+  array.fold("a", "b", "ab").fold(outer, inner, "top")
+}
+
+fn unfolded(array: Array<Int>) -> Array<Int> {
+  array.unfold_filled("top", 0).unfold_filled("ab", 0)
+}
+
+fn label_sets(array: Array<Int>) -> List<Set<Label>> {
+  array.axes.map(axis => Set.of(axis.labels()))
+}
+
+fn combined(left: Array<Int>, right: Array<Int>, keeps_all: Bool) -> Array<Int> {
+  if keeps_all { left.combine_all(right, 0, 0, add) } else { left.combine_shared(right, add) }
+}
+
+test "folding never adds a label to a combination, or favors the first array's" {
+  (left, right, keeps_all) = (each_array(), each_array(), each(false, true))
+  (outer, inner) = each(("ab", "c"), ("c", "ab"))
+  (mine, theirs) = (folded(left, outer, inner), folded(right, outer, inner))
+
+  kept = label_sets(unfolded(combined(mine, theirs, keeps_all)))
+  for index, allowed in label_sets(combined(left, right, keeps_all)) {
+    expect allowed.has_all(kept[index])
+  }
+
+  expect label_sets(unfolded(combined(theirs, mine, keeps_all))) == kept
+}
+
+fn expect_same_folded_or_not(left: Array<Int>, right: Array<Int>, keeps_all: Bool) {
+  (outer, inner) = each(("ab", "c"), ("c", "ab"))
+  (mine, theirs) = (folded(left, outer, inner), folded(right, outer, inner))
+  expect unfolded(combined(mine, theirs, keeps_all)) == combined(left, right, keeps_all)
+}
+
+test "an empty array shares the same labels with another, folded or not" {
+  (left, right) = (each_array(), each_array())
+  if left.cells.is_empty() or right.cells.is_empty() {
+    expect_same_folded_or_not(left, right, keeps_all: false)
+  }
+}
+
+test "arrays with the same empty axes keep all their labels, folded or not" {
+  (left, right) = (each_array(), each_array())
+  if left.axes.map(axis => axis.size == 0) == right.axes.map(axis => axis.size == 0) {
+    expect_same_folded_or_not(left, right, keeps_all: true)
+  }
+}
+
+test "combining never leaves a gap in a fold that has no pairs" {
+  (mine, theirs) = (folded(each_array(), "ab", "c"), folded(each_array(), "ab", "c"))
+  both = combined(mine, theirs, each(false, true))
+  if both.cells.is_empty() { expect both.unfold("top").cells.is_empty() }
 }
