@@ -37,6 +37,9 @@
   the inner axis as far from it as it was, or at the nearer end if there's no longer room.
 - After a folded axis's labels have changed, unfolding gives each part only the labels that are
   still in use, in order of first appearance. It's refused if another axis has taken a part's name.
+- A fold with an empty part has no pairs, but its other part keeps its labels. `combine_shared`
+  matches the parts one by one if either fold is empty, and `combine_all` does if both are. If that
+  would give both parts labels, neither keeps any, so an empty fold never has gaps.
 - Only `fold` makes an axis that can be unfolded. Regrouping one gives a plain axis.
 - Combining is refused if an axis is inside a fold in one array, and on its own or in a different
   fold in the other, even if both arrays have the fold. If an array has one name in several places,

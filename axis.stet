@@ -185,6 +185,24 @@ internal fn Axis.of_fold(name: Str, take fold: Fold) -> Axis fails Problem {
   Axis { name, size, layout: Frozen.of(:every_pair(fold)) }
 }
 
+// Returns a folded axis with no labels. Its parts keep theirs, unless both have some, which would
+// leave nothing but gaps to unfold.
+fn Axis.without_pairs(name: Str, take fold: Fold) -> Axis fails Problem {
+  claim succeeds and result.name == name and result.size == 0
+  claim if succeeds {
+    result.whole_fold() is some(kept)
+      and kept.outer.folds_match(old fold.outer)
+      and kept.inner.folds_match(old fold.inner)
+  }
+
+  if fold.outer.size > 0 and fold.inner.size > 0 {
+    fold.outer = fold.outer.with_labels([])
+    fold.inner = fold.inner.with_labels([])
+  }
+
+  Axis.of_fold(name, fold)
+}
+
 // Returns what this axis was made of, if it's a folded one.
 internal fn Axis.fold(self) -> Fold? {
   match @layout {
@@ -235,6 +253,18 @@ internal fn Axis.joined(self, other: Axis, join: Join) -> Axis fails Problem {
   // The pair (Oslo, Rome) doesn't mean the same in a fold of from and to as in one of to and from.
   if not @is_folded_like(other) { fail :folded_differently(@name) }
   if @is_labeled_like(other) { return self }
+
+  has_nothing_to_match = match join {
+    :shared => @size == 0 or other.size == 0
+    :all => @size == 0 and other.size == 0
+  }
+
+  // A fold of regions and no months has no pairs, but its regions still have to be lined up.
+  if has_nothing_to_match and @fold() is some(mine) and other.fold() is some(theirs) {
+    outer = mine.outer.joined(theirs.outer, join)
+    inner = mine.inner.joined(theirs.inner, join)
+    return Axis.without_pairs(@name, Fold { ..mine, outer, inner })
+  }
 
   prove every label: Label { @fits(label) == other.fits(label) } by {
     matching_folds_fit_the_same(self, other, label)

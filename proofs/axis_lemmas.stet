@@ -16,6 +16,16 @@ proof fn matches_itself(axis: Axis) {
   claim axis.folds_match(axis)
 }
 
+proof fn matching_is_transitive(a: Axis, b: Axis, c: Axis) {
+  about a.folds_match(b), b.folds_match(c)
+  claim if a.folds_match(b) and b.folds_match(c) { a.folds_match(c) }
+
+  if a.fold() is some(first) and b.fold() is some(second) and c.fold() is some(third) {
+    matching_is_transitive(first.outer, second.outer, third.outer)
+    matching_is_transitive(first.inner, second.inner, third.inner)
+  }
+}
+
 internal proof fn matching_folds_say_the_same(
   a: Axis,
   b: Axis,
