@@ -21,3 +21,34 @@ test "a long fold can be matched with a few of its pairs, on either side" {
   expect few.combine_shared(long_fold(), add) == few
   expect long_fold().combine_shared(few, add) == few.keep_at("entry", [1, 2, 0])
 }
+
+type Position = Int where 0 <= it < 1_000_000_000_000
+
+// This leaves out `keep_where` and `regroup`, whose closures have to see every label.
+test "no call lists a long fold's pairs for an answer that has few" (chosen: Set<Position>) {
+  (long, positions) = (long_fold(), chosen.keys())
+  few = long.keep_at("entry", positions)
+  expect long.keep("entry", few.axis("entry").labels()) == few
+
+  days = few.reduce("entry", cells => cells.sum())
+  expect long.reduce("entry", cells => cells.sum()) == days
+  for position in positions {
+    expect long.select_at("entry", position) == days
+    expect long.keep_range("entry", position, position + 1) == long.keep_at("entry", [position])
+  }
+
+  expect few.combine_shared(long, add) == few
+  expect long.combine_shared(few, add) == long.keep_at("entry", positions.sorted())
+}
+
+test "no call lists a long fold's pairs to leave them as they are" {
+  long = long_fold()
+  entry = long.axis("entry")
+  expect long.transpose(["day", "entry"]).axis("entry") == entry
+  expect long.rename("entry", "row").rename("row", "entry") == long
+  expect long.keep_where("day", _ => true) == long
+  expect long.regroup("day", "week", day => day, cells => cells.sum()).axis("entry") == entry
+  expect long.combine_shared(long, add) == long and long.combine_all(long, 0, 0, add) == long
+  expect long.unfold("entry").fold("ab", "c", "entry") == long
+  expect long.unfold_filled("entry", 0) == long.unfold("entry")
+}
