@@ -271,9 +271,25 @@ internal fn Axis.joined(self, other: Axis, join: Join) -> Axis fails Problem {
   }
 
   @with_labels(match join {
-    :shared => @labels().filter(label => other.find(label) is not none)
+    :shared => @shared_labels(other)
     :all => @labels() + other.labels().filter(label => @find(label) is none)
   })
+}
+
+// Returns the labels that both axes have, in this one's order. Only the shorter axis is listed,
+// since the other may be a fold whose pairs wouldn't fit in memory.
+fn Axis.shared_labels(self, other: Axis) -> List<Label> {
+  claim labels_differ(result) and result.size == @joined_size(other, :shared)
+  claim every label: Label { result.has(label) == (@has(label) and other.has(label)) }
+
+  if @size <= other.size {
+    return @labels().filter(label => other.find(label) is not none)
+  }
+
+  var labels = other.labels().filter(label => @find(label) is not none)
+  labels.sort_by_int(label => @find(label) else panic("both axes have it"))
+  proof counts_shared(self, other, labels)
+  labels
 }
 
 // The claims are written in terms of these definitions.

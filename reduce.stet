@@ -26,9 +26,14 @@ pub fn Array.reduce<T, U: Owned + Copy, E>(
   index = find_axis(@axes, name)
   var axes = @axes
   axis = axes.remove(index)
+  cell_count = count_cells(axes)
+
+  // An array with no cells may have a folded axis whose positions wouldn't fit in memory.
+  if cell_count == 0 { return Array(axes, List<U>()) }
+
   every_position = List.filled_by(axis.size, position => position)
   proof dropping_an_axis(@axes, index)
-  Array(axes, @summaries(index, [every_position], count_cells(axes), summarize))
+  Array(axes, @summaries(index, [every_position], cell_count, summarize))
 }
 
 // Replaces an axis with one that has a label for each group, such as months with quarters. Groups

@@ -82,3 +82,16 @@ internal proof fn no_more_than_size(axis: Axis, labels: [Label]) {
     pigeonhole_in_range(labels, label => axis.place(label), 0, axis.size)
   }
 }
+
+// The labels that two axes share are as many, whatever order they're listed in.
+proof fn counts_shared(a: Axis, b: Axis, labels: [Label]) {
+  require labels_differ(labels)
+  require every label: Label { labels.has(label) == (a.has(label) and b.has(label)) }
+  claim labels.size == a.joined_size(b, :shared)
+
+  in_order = a.label_list().filter(label => b.has(label))
+  prove labels_differ(a.label_list())
+  prove every label in labels { a.label_list()[a.place(label)] == label }
+  pigeonhole(labels, label => label, in_order)
+  pigeonhole(in_order, label => label, labels)
+}
