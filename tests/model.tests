@@ -144,6 +144,7 @@ fn Subject.regroup(edit self, name: Str, new_name: Str) {
   })
 
   @array = checked(@array.regroup(name, new_name, group_of, digest), expected)
+  expect @array.axis(new_name).labels() == labels[new_name]
   @replace([name], [:plain(new_name)])
 }
 
@@ -200,6 +201,9 @@ fn Subject.unfold(edit self, name: Str) {
 
   expected = points_of(labels).map(point => Row { point, value: matching(rows, point) else -1 })
   @array = checked(@array.unfold_filled(name, -1), expected)
+
+  // An empty fold's parts may have labels that no pair uses (empty_folds.tests).
+  if not pairs.is_empty() { expect labels_of(@array.axes) == labels }
   @replace([name], [outer_tree, inner_tree])
 }
 
@@ -274,6 +278,8 @@ fn check_combining(common: [Step], mine: [Step], theirs: [Step]) {
     left.combine_all(right, 1000, 2000, (a, b) => digest([a, b])),
     combined(left, right, all),
   )
+
+  expect labels_of(common_cells.axes) == shared and labels_of(all_cells.axes) == all
 
   // The results are still folded as their sources were.
   var trees = left_trees
