@@ -40,6 +40,11 @@ pub fn Array.new(take axes: List<Axis>, take cells: List<T>) -> Array<T> fails P
 }
 
 pub fn Array.filled(take axes: List<Axis>, value: T) -> Array<T> fails Problem {
+  claim succeeds == (names_differ(old axes) and total(old axes) <= 1 << 48)
+  claim if succeeds {
+    identical(result.axes, old axes) and every cell in result.cells { identical(cell, value) }
+  }
+
   cells = List.filled(count_cells(axes), value)
   Array { axes, cells }
 }
@@ -63,6 +68,13 @@ pub fn Array.map<T, U: Owned + Copy, E>(self, convert: fn(T) -> U fails E) -> Ar
 pub fn Array.rename(self, name: Str, new_name: Str) -> Array<T> fails Problem {
   claim succeeds == can_rename(@axes, name, new_name)
   claim never panics
+  claim if succeeds {
+    @index_of(name) is some(at)
+      and at < result.axes.size
+      and identical(result.axes, @axes.with_item_at(at, result.axes[at]))
+      and result.axes[at].is_renaming(@axes[at], new_name)
+  }
+
   claim if succeeds {
     every point: List<Coordinate> {
       every new_point: List<Coordinate> {
@@ -101,6 +113,13 @@ pub fn Array.transpose(self, names: [Str]) -> Array<T> fails Problem {
   claim if succeeds {
     result.axes.size == names.size
       and every index, name in names { result.axes[index].name == name }
+  }
+
+  // Each axis keeps the order of its labels, and how it's folded.
+  claim if succeeds {
+    every moved in result.axes {
+      any axis in @axes { identical(moved, axis) }
+    }
   }
 
   claim never panics except ["deep recursion", "deep values"]

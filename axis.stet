@@ -318,6 +318,11 @@ pub spec fn Axis.lists(self, labels: [Label]) -> Bool {
     and every label: Label { @has(label) == labels.has(label) }
 }
 
+// Whether this axis is the original under this name, with the same labels and folds.
+pub spec fn Axis.is_renaming(self, original: Axis, name: Str) -> Bool {
+  @name == name and identical(@layout, original.layout)
+}
+
 internal spec fn Axis.label_of(self, position: Int) -> Label {
   require 0 <= position < @size
   claim @place(result) == position

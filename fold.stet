@@ -88,6 +88,9 @@ pub fn Array.unfold(self, name: Str) -> Array<T> fails Problem {
 // Unfolds an axis, and puts fill in any gaps.
 pub fn Array.unfold_filled(self, name: Str, fill: T) -> Array<T> fails Problem {
   claim never panics except ["deep recursion", "deep values"]
+  claim every original: Array<T> {
+    if @is_fold_of(original, name) { succeeds and identical(result, original) }
+  }
 
   // No cell is lost or moved, and the fill only goes where there was none.
   claim if succeeds {
@@ -113,6 +116,11 @@ pub fn Array.unfold_filled(self, name: Str, fill: T) -> Array<T> fails Problem {
   proof every_pair_covers(self, filled, index, fold)
   prove every point: List<Coordinate> {
     if filled.has(point) { identical(filled.at(point), @at_or(point, fill)) }
+  }
+
+  // Straight after a fold, there's nothing to fill.
+  prove if @axes[index].whole_fold() is not none { identical(filled, self) } by {
+    same_cells(filled, self)
   }
 
   filled.split(index, fold)
