@@ -73,6 +73,4 @@ proof fn joined_names_differ(joined: [Axis], left: [Axis], right: [Axis]) {
   claim names_differ(joined + missing_from(right, left))
 
   prove names_differ(missing_from(right, left))
-  prove names_differ(joined)
-  prove every axis in missing_from(right, left) { not has_axis(joined, axis.name) }
 }

@@ -77,6 +77,8 @@ proof fn members_at<T: Owned + Copy>(
 
   // The cell's number has three digits: its block, its group and the rest.
   index_splits(block, number, groups.size)
+
+  // The first two then count as one digit beside the rest.
   index_splits(block * groups.size + number, rest, total(array.axes[index + 1..]))
 }
 

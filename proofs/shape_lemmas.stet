@@ -97,6 +97,8 @@ internal proof fn offset_of_pair(
   }
 
   same_places(folded[..index], paired, apart[..index], point)
+
+  // The axes after the pair are unchanged too, but one place further on.
   same_places(folded[index + 1..], paired, apart[index + 2..], point)
   offset_splits(folded, paired, index + 1)
   prove offset_of(apart[..index + 1], point)
