@@ -12,7 +12,19 @@
   is refused. Once they're unfolded, they line up as usual.
 - **May an array have an axis called region both inside a fold and on its own?** Here it may, as
   after a rename. Two arrays that both have it in both places can be combined, and it's matched in
-  each place. So an array can always be combined with itself.
+  each place. So an array can always be combined with itself. But selecting north then leaves the
+  fold's southern cells in. The alternative is to refuse the step that repeats the name.
+- **Should a regrouped fold remember its parts' names?** Here it's a plain axis, even if its labels
+  are still pairs. Combined with an array by region, its cell (north, jan) then meets the south's
+  too. The alternative is to refuse that, as for a fold.
+- **Should unfolding after a selection keep the parts' old order?** Here it goes by first
+  appearance, so dropping (north, jan) and unfolding with a fill gives the months feb, mar, jan.
+- **Should a part keep labels that no pair uses?** Here it mostly doesn't, since they'd be gaps. So
+  `combine_all` of a full fold and an empty one drops a region that only the empty one has, and
+  `combine_shared` of folds whose months all differ keeps no regions. Unfolded, both keep them.
+- **Should two folds give back the original in whichever order they're unfolded?** Here only the
+  reverse order is sure to. Folding a with c and then b with d, and unfolding them in that order,
+  gives the axes a, b, d, c. Each value is still under its labels.
 
 ## Rules that must always hold
 1. Two cells are combined only if their labels agree on every axis that the arrays share, whatever

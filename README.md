@@ -57,29 +57,33 @@ Values stay under their labels:
 - No axis has a label twice. Making one is refused exactly when a label is repeated.
 - No array has two axes of one name, and each has one cell for each choice of labels. A cell that `get` returns is the one with the labels that were asked for.
 - Each cell of a combination comes from the two cells with its labels, whatever order the axes and labels are in. A fill is used only where an array has no such cell. Each shared axis keeps exactly the shared labels, or exactly all of them.
-- That holds inside folds too, at any depth. Two axes are only lined up if they were folded alike, and if both arrays have regions anywhere, a cell in the north is never combined with one that isn't.
+- Cells are matched inside folds too, at any depth. Two axes are only lined up if they were folded alike, and if both arrays have regions anywhere, a cell in the north is never combined with one that isn't.
 - `transpose`, `rename` and every kind of selection leave each value under its own labels. `fold` puts it under the pair of them, even if the new axis has a part's name.
-- Unfolding a fold is never refused, and gives the original array, with its axes, labels and cells in the same order. After any other steps, unfolding loses no cell, puts each under the two labels of its pair, and uses a fill only where there was no cell.
+- `transpose` and `rename` keep the order of each axis's labels, and how it's folded.
+- Unfolding straight after a fold is never refused, with or without a fill, and gives the original array, with its axes, labels and cells in the same order. After any other steps, unfolding loses no cell, puts each under the two labels of its pair, and uses a fill only where there was no cell.
 - `reduce` and `regroup` give each summary just the cells of its own group, once each and in the axis's order. Every group gets a label, so no cell is left out.
 
 Valid calls are accepted, if your closure is one that can't fail:
+- An array can be made if its axes' names differ, and it has the right number of cells, up to 2^48.
 - `get` and `transpose` are refused exactly when they don't name each axis once, or `get` is given a label that isn't there.
 - A selection is refused exactly when its axis, a label, a position or its range isn't there, or it asks for one twice.
 - Two arrays can be combined if the result has at most 2^48 cells, their shared axes are folded alike, and any name that both have is in the same places in both.
 - Any two axes can be folded, if no third has the new name and they make at most 2^48 pairs.
 - `rename` and `regroup` are refused exactly when the axis is missing or another has the new name. `reduce` is refused exactly when the axis is missing or there would be over 2^48 cells.
 
-None of those methods of an array can panic, and nor can unfolding, unless your own closure or `AsLabel` does, memory runs out, or folds or pairs are nested deeply enough to fill the stack.
+Once an array is made, none of those methods can panic, and nor can unfolding, unless your own closure or `AsLabel` does, memory runs out, or folds or pairs are nested deeply enough to fill the stack.
 
 The proofs are checked for arrays of Int, for combining those with arrays of Text, and for closures that show which cells they were given (proved.stet). They start from Labels, and don't cover turning your values into them.
 
 ## What's only tested
-- Mapping and printing, and that making an array or an axis doesn't panic.
+- Mapping, printing and an axis's `position`, and that making an array or an axis doesn't panic.
 - Which `Problem` a refusal gives, and that your closure's failure is passed on.
 - The order of a combination's labels, and of groups.
 - That a renamed axis still unfolds, and that a regrouped one doesn't.
-- When unfolding is refused after other steps, which labels the parts then have, and where their axes go.
+- When unfolding is refused after other steps, which labels the parts then have, and where their axes go. The labels that are proved to be kept on a folded axis are its pairs.
 
-Besides examples, tests/model.tests compares random chains of operations with a plain model, and tests/fold_names.tests tries folds that differ in one place. test/large.stet runs on four million cells and on a million labels, and test/importer.sh checks that a program with claims of its own can use the package.
+Besides examples, tests/model.tests compares random chains of operations with a plain model. Others in tests/ try folds that differ in one place, have no pairs, or have too many to list. test/large.stet runs on four million cells and on a million labels, and test/importer.sh checks that a program with claims of its own can use the package.
 
 Indexes and arithmetic are also checked at run time. A result of more than 2^48 cells is refused, but a smaller one may still run out of memory.
+
+A fold doesn't store its pairs, but filtering or regrouping it lists them, and so does combining two that differ. That takes several hundred bytes a pair, so it's cheaper to unfold a large array first.
