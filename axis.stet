@@ -248,6 +248,8 @@ internal fn Axis.joined(self, other: Axis, join: Join) -> Axis fails Problem {
     }
   }
 
+  claim if succeeds { result.is_in_order_of(self, other) }
+  claim if succeeds { result.has_parts_in_order_of(self, other) }
   claim never panics except ["deep recursion", "deep values"]
 
   // The pair (Oslo, Rome) doesn't mean the same in a fold of from and to as in one of to and from.
@@ -316,6 +318,36 @@ pub spec fn Axis.lists(self, labels: [Label]) -> Bool {
   labels.size == @size
     and (every position, label in labels { @place(label) == position })
     and every label: Label { @has(label) == labels.has(label) }
+}
+
+// Whether this axis's labels from the first come in the first's order, and then those that only the
+// second has, in the second's.
+pub spec fn Axis.is_in_order_of(self, first: Axis, second: Axis) -> Bool {
+  every a: Label {
+    every b: Label {
+      if 0 <= @place(a) < @place(b) {
+        if first.has(b) {
+          0 <= first.place(a) < first.place(b)
+        } else {
+          first.has(a) or 0 <= second.place(a) < second.place(b)
+        }
+      }
+    }
+  }
+}
+
+// Whether that's true of each part inside this axis, at every depth, and the same part of those
+// two.
+pub spec fn Axis.has_parts_in_order_of(self, first: Axis, second: Axis) -> Bool {
+  match @layout {
+    :plain(_) => true
+    :every_pair(fold) | :listed_pairs(fold, _) => first.fold() is some(a)
+      and second.fold() is some(b)
+      and fold.outer.is_in_order_of(a.outer, b.outer)
+      and fold.inner.is_in_order_of(a.inner, b.inner)
+      and fold.outer.has_parts_in_order_of(a.outer, b.outer)
+      and fold.inner.has_parts_in_order_of(a.inner, b.inner)
+  }
 }
 
 // Whether this axis is the original under this name, with the same labels and folds.

@@ -214,9 +214,12 @@ spec fn is_joined(joined: Axis, axis: Axis, others: [Axis], join: Join) -> Bool 
     and (has_axis(others, axis.name) or identical(joined, axis))
     and every other in others {
       other.name != axis.name
-        or (axis.folds_match(other) and every label: Label {
-          joined.has(label) == join.keeps(axis.has(label), other.has(label))
-        })
+        or (axis.folds_match(other)
+          and joined.is_in_order_of(axis, other)
+          and joined.has_parts_in_order_of(axis, other)
+          and every label: Label {
+            joined.has(label) == join.keeps(axis.has(label), other.has(label))
+          })
     }
 }
 

@@ -112,11 +112,14 @@ pub spec fn Array.is_slice(self, original: Array<T>, name: Str, label: Label) ->
     }
 }
 
-// Whether this array is the original, with just these labels on one axis.
+// Whether this array is the original, with just these labels on one axis. If that's a fold, the
+// labels that its parts keep are in their old order.
 pub spec fn Array.is_selection(self, original: Array<T>, name: Str, labels: [Label]) -> Bool {
   @is_part_of(original) and @axes.size == original.axes.size and every at, axis in original.axes {
     if axis.name == name {
-      @axes[at].folds_match(axis) and @axes[at].lists(labels)
+      @axes[at].folds_match(axis)
+        and @axes[at].lists(labels)
+        and @axes[at].has_parts_in_order_of(axis, axis)
     } else {
       identical(@axes[at], axis)
     }

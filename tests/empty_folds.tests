@@ -54,6 +54,16 @@ test "folding never adds a label to a combination, or favors the first array's" 
   expect label_sets(unfolded(combined(theirs, mine, keeps_all))) == kept
 }
 
+test "folding never reorders the labels that a combination keeps" {
+  (left, right, keeps_all) = (each_array(), each_array(), each(false, true))
+  (outer, inner) = each(("ab", "c"), ("c", "ab"))
+  kept = unfolded(combined(folded(left, outer, inner), folded(right, outer, inner), keeps_all))
+  for axis in combined(left, right, keeps_all).axes {
+    labels = kept.axis(axis.name).labels()
+    expect labels == axis.labels().filter(label => labels.has(label))
+  }
+}
+
 fn expect_same_folded_or_not(left: Array<Int>, right: Array<Int>, keeps_all: Bool) {
   (outer, inner) = each(("ab", "c"), ("c", "ab"))
   (mine, theirs) = (folded(left, outer, inner), folded(right, outer, inner))

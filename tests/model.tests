@@ -3,6 +3,7 @@
 
 import labeled { Array, Axis, Label, at }
 import sim
+import ./orders { Order, halves }
 import ./trees { Tree, can_combine }
 
 type Point = Map<Text, Label>
@@ -71,8 +72,8 @@ fn shuffled<T: Copy>(items: [T]) -> List<T> {
 
 type Step = transpose | select | keep | reduce | regroup | rename | fold | unfold
 
-// An array, and the model's record of how each of its axes is folded.
-data Subject { array: Array<Int>, trees: Map<Text, Tree> }
+// An array, and the model's record of how each of its axes is folded and labeled.
+data Subject { array: Array<Int>, trees: Map<Text, Tree>, orders: Map<Text, Order> }
 
 // Takes a step on a random axis, and checks its result. No axis has had fresh_name yet.
 fn Subject.take_step(edit self, step: Step, fresh_name: Str) {
@@ -96,6 +97,7 @@ fn Subject.take_step(edit self, step: Step, fresh_name: Str) {
     :keep => {
       kept = shuffled(labels[name]).filter(_ => Sim.below(5) != 4)
       @array = checked(array.keep(name, kept), rows.filter(row => kept.has(row.point[name])))
+      @orders[name] = @orders[name].keep(kept)
     }
     :reduce => {
       labels.swap_remove(name)
@@ -126,9 +128,30 @@ fn Subject.other_names(self, replaced: [Text]) -> List<Text> {
   @trees.keys().filter(name => not replaced.has(name))
 }
 
-fn Subject.replace(edit self, names: [Text], trees: [Tree]) {
-  for name in names { @trees.swap_remove(name) }
-  for tree in trees { @trees[tree.name()] = tree }
+fn Subject.replace(edit self, names: [Text], axes: [(Tree, Order)]) {
+  for name in names {
+    @trees.swap_remove(name)
+    @orders.swap_remove(name)
+  }
+
+  for (tree, order) in axes {
+    @trees[tree.name()] = tree
+    @orders[tree.name()] = order
+  }
+}
+
+// Reads the labels at every depth, by unfolding an array that has only this axis.
+fn order_of(axis: Axis, tree: Tree) -> Order {
+  :folded(_, outer, inner) = tree else return Order { labels: axis.labels() }
+  unfolded = Array.filled([axis], 0).unfold_filled(axis.name, 0)
+  parts = [outer, inner].map(part => order_of(unfolded.axis(part.name()), part))
+  Order { labels: axis.labels(), parts }
+}
+
+fn Subject.check_orders(self) {
+  for axis in @array.axes {
+    expect order_of(axis, @trees[axis.name]) == @orders[axis.name]
+  }
 }
 
 fn Subject.regroup(edit self, name: Str, new_name: Str) {
@@ -145,7 +168,7 @@ fn Subject.regroup(edit self, name: Str, new_name: Str) {
 
   @array = checked(@array.regroup(name, new_name, group_of, digest), expected)
   expect @array.axis(new_name).labels() == labels[new_name]
-  @replace([name], [:plain(new_name)])
+  @replace([name], [(:plain(new_name), Order { labels: labels[new_name] })])
 }
 
 fn Subject.rename(edit self, name: Str, new_name: Str) {
@@ -156,7 +179,7 @@ fn Subject.rename(edit self, name: Str, new_name: Str) {
   })
 
   @array = checked(@array.rename(name, new_name), expected)
-  @replace([name], [@trees[name].renamed(new_name)])
+  @replace([name], [(@trees[name].renamed(new_name), @orders[name])])
 }
 
 fn Subject.fold(edit self, outer: Str, inner: Str, name: Str) {
@@ -172,7 +195,10 @@ fn Subject.fold(edit self, outer: Str, inner: Str, name: Str) {
   folded = checked(@array.fold(outer, inner, name), expected)
   expect folded.unfold(name) == @array
   @array = folded
-  @replace([outer, inner], [:folded(name, @trees[outer], @trees[inner])])
+
+  pairs = @orders[outer].labels.flat_map(a => @orders[inner].labels.map(b => Label.of_pair(a, b)))
+  order = Order { labels: pairs, parts: [@orders[outer], @orders[inner]] }
+  @replace([outer, inner], [(:folded(name, @trees[outer], @trees[inner]), order)])
 }
 
 fn Subject.unfold(edit self, name: Str) {
@@ -186,8 +212,9 @@ fn Subject.unfold(edit self, name: Str) {
 
   var labels = labels_of(@array.axes)
   pairs = labels.swap_remove(name) else panic("the array has the axis")
-  labels[outer] = Set.of(pairs.map(pair => halves(pair).0)).keys()
-  labels[inner] = Set.of(pairs.map(pair => halves(pair).1)).keys()
+  parts = @orders[name].parts
+  labels[outer] = parts[0].labels
+  labels[inner] = parts[1].labels
   if pairs.size < labels[outer].size * labels[inner].size {
     expect @array.unfold(name) fails :missing_pairs(_)
   } else {
@@ -195,21 +222,14 @@ fn Subject.unfold(edit self, name: Str) {
   }
 
   rows = rows_of(@array).map(row => {
-    (first, second) = halves(row.point[name])
+    [first, second] = halves(row.point[name])
     Row { ..row, point: having(having(lacking(row.point, name), outer, first), inner, second) }
   })
 
   expected = points_of(labels).map(point => Row { point, value: matching(rows, point) else -1 })
   @array = checked(@array.unfold_filled(name, -1), expected)
-
-  // An empty fold's parts may have labels that no pair uses (empty_folds.tests).
-  if not pairs.is_empty() { expect labels_of(@array.axes) == labels }
-  @replace([name], [outer_tree, inner_tree])
-}
-
-fn halves(label: Label) -> (Label, Label) {
-  :pair(outer, inner) = label else panic("a folded axis has pairs")
-  (outer, inner)
+  expect labels_of(@array.axes) == labels
+  @replace([name], [(outer_tree, parts[0]), (inner_tree, parts[1])])
 }
 
 // Returns the value of the row that agrees with the point on all of the row's axes.
@@ -218,7 +238,12 @@ fn matching(rows: [Row], point: Point) -> Int? {
 }
 
 fn after_steps(take subject: Subject, steps: [Step], prefix: Str) -> Subject {
-  for number, step in steps { subject.take_step(step, "{prefix}{number}") }
+  subject.check_orders()
+  for number, step in steps {
+    subject.take_step(step, "{prefix}{number}")
+    subject.check_orders()
+  }
+
   subject
 }
 
@@ -230,6 +255,7 @@ fn random_subject() -> Subject {
   Subject {
     array: Array(axes, List.filled_by(points_of(labels_of(axes)).size, cell => cell)),
     trees: Map.of(first_names, name => (name, Tree.plain(name))),
+    orders: Map.of(axes, axis => (axis.name, Order { labels: axis.labels() })),
   }
 }
 
@@ -255,8 +281,9 @@ test "folded arrays are combined or refused as in the model" (mine: [Step; 2], t
 fn check_combining(common: [Step], mine: [Step], theirs: [Step]) {
   base = after_steps(random_subject(), common, "common")
   negated = Subject { ..base, array: base.array.map(value => ~value) }
-  Subject { array: left, trees: left_trees } = after_steps(base, mine + [:keep, :transpose], "left")
-  Subject { array: right, trees: right_trees } =
+  Subject { array: left, trees: left_trees, orders: left_orders } =
+    after_steps(base, mine + [:keep, :transpose], "left")
+  Subject { array: right, trees: right_trees, orders: right_orders } =
     after_steps(negated, theirs + [:keep, :transpose], "right")
 
   if not can_combine(left_trees.values(), right_trees.values()) {
@@ -284,8 +311,13 @@ fn check_combining(common: [Step], mine: [Step], theirs: [Step]) {
   // The results are still folded as their sources were.
   var trees = left_trees
   for name, tree in right_trees { trees[name] = tree }
-  for array in [common_cells, all_cells] {
-    _ = after_steps(Subject { array, trees }, [:unfold, :unfold], "result")
+  for (array, keeps_all) in [(common_cells, false), (all_cells, true)] {
+    var orders = left_orders
+    for name, order in right_orders {
+      orders[name] = left_orders.get(name).map(first => first.combine(order, keeps_all)) else order
+    }
+
+    _ = after_steps(Subject { array, trees, orders }, [:unfold, :unfold], "result")
   }
 }
 

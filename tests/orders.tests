@@ -1,0 +1,45 @@
+// A model of the labels on an axis and on each part inside it, with all of them written out.
+
+import labeled { Label }
+
+// A plain axis has no parts, and a folded one has its outer and then its inner.
+pub data Order { labels: List<Label>, parts: List<Order> = [] }
+
+pub fn halves(label: Label) -> [Label; 2] {
+  :pair(outer, inner) = label else panic("a folded axis has pairs")
+  [outer, inner]
+}
+
+pub fn Order.keep(self, labels: [Label]) -> Order {
+  if @labels.is_empty() { self } else { @narrowed(labels) }
+}
+
+// Strikes out the parts' labels that these don't use.
+fn Order.narrowed(self, labels: [Label]) -> Order {
+  parts = List.filled_by(@parts.size, side => {
+    used = labels.map(label => halves(label)[side])
+    @parts[side].narrowed(@parts[side].labels.filter(label => used.has(label)))
+  })
+
+  Order { labels, parts }
+}
+
+fn Order.followed_by(self, other: Order) -> Order {
+  Order {
+    labels: Set.of(@labels + other.labels).keys(),
+    parts: List.filled_by(@parts.size, side => @parts[side].followed_by(other.parts[side])),
+  }
+}
+
+pub fn Order.combine(self, other: Order, keeps_all: Bool) -> Order {
+  sizes = [@labels.size, other.labels.size]
+  if not @parts.is_empty() and if keeps_all { sizes == [0, 0] } else { sizes.has(0) } {
+    parts = List.filled_by(2, side => @parts[side].combine(other.parts[side], keeps_all))
+    empty = Order { labels: [], parts }
+    return if parts.any(part => part.labels.is_empty()) { empty } else { empty.narrowed([]) }
+  }
+
+  both = @followed_by(other)
+  shared = @labels.filter(label => other.labels.has(label))
+  both.narrowed(if keeps_all { both.labels } else { shared })
+}
