@@ -17,8 +17,6 @@
 - **Should a regrouped fold remember its parts' names?** Here it's a plain axis, even if its labels
   are still pairs. Combined with an array by region, its cell (north, jan) then meets the south's
   too. The alternative is to refuse that, as for a fold.
-- **Should unfolding after a selection keep the parts' old order?** Here it goes by first
-  appearance, so dropping (north, jan) and unfolding with a fill gives the months feb, mar, jan.
 - **Should a part keep labels that no pair uses?** Here it mostly doesn't, since they'd be gaps. So
   `combine_all` of a full fold and an empty one drops a region that only the empty one has, and
   `combine_shared` of folds whose months all differ keeps no regions. Unfolded, both keep them.
@@ -36,6 +34,8 @@
 5. An array has exactly one cell for each choice of labels, and selecting, reordering, renaming,
    folding or unfolding never moves a value to other labels.
 6. Reducing or regrouping counts every cell once, in its own group.
+7. Selecting on a folded axis never changes the order of the labels that its parts keep, and
+   combining never changes the order of the first array's. That holds at every depth.
 
 ## Other rules
 - The number 1 and the text "1" are different labels. Texts are compared exactly, including case.
@@ -48,7 +48,9 @@
 - A folded axis takes the outer axis's place, and the inner label changes fastest. Unfolding puts
   the inner axis as far from it as it was, or at the nearer end if there's no longer room.
 - After a folded axis's labels have changed, unfolding gives each part only the labels that are
-  still in use, in order of first appearance. It's refused if another axis has taken a part's name.
+  still in use. It's refused if another axis has taken a part's name.
+- The first array's parts set a combination's order, even if its fold has no pairs. A label that a
+  selection has dropped from a part no longer counts as that array's.
 - A fold with an empty part has no pairs, but its other part keeps its labels. `combine_shared`
   matches the parts one by one if either fold is empty, and `combine_all` does if both are. If that
   would give both parts labels, neither keeps any, so an empty fold never has gaps.

@@ -50,6 +50,8 @@ Cells can be of any type that's owned and can be copied. A label is a text, an I
 
 If only one of two arrays has an axis, the other's cells are repeated along it. The result has the first array's axes and labels in their order, and then the second's. Arrays that are folded differently have to be unfolded before they're combined.
 
+A fold's parts keep their labels in order, at every depth, however its pairs are selected or reordered. After combining, each part has the first array's labels and then the second's, as if they weren't folded.
+
 A call that's refused fails with a `Problem`, such as `:duplicate_label(axis, label)`, which prints as a sentence. problem.stet lists them. A failure of your own closure is passed on to you.
 
 ## What's proved
@@ -62,6 +64,10 @@ Values stay under their labels:
 - `transpose` and `rename` keep the order of each axis's labels, and how it's folded.
 - Unfolding straight after a fold is never refused, with or without a fill, and gives the original array, with its axes, labels and cells in the same order. After any other steps, unfolding loses no cell, puts each under the two labels of its pair, and uses a fill only where there was no cell.
 - `reduce` and `regroup` give each summary just the cells of its own group, once each and in the axis's order. Every group gets a label, so no cell is left out.
+
+Labels stay in order:
+- After any selection that keeps a folded axis, the labels left on its parts are in their old order, at every depth.
+- On each shared axis of a combination, and each part inside it, the first array's labels are in their old order. Those that only the second has come after them, in its order.
 
 Valid calls are accepted, if your closure is one that can't fail:
 - An array can be made if its axes' names differ, and it has the right number of cells, up to 2^48.
@@ -78,9 +84,9 @@ The proofs are checked for arrays of Int, for combining those with arrays of Tex
 ## What's only tested
 - Mapping, printing and an axis's `position`, and that making an array or an axis doesn't panic.
 - Which `Problem` a refusal gives, and that your closure's failure is passed on.
-- The order of a combination's labels, and of groups.
+- The order of groups.
 - That a renamed axis still unfolds, and that a regrouped one doesn't.
-- When unfolding is refused after other steps, which labels the parts then have, and where their axes go. The labels that are proved to be kept on a folded axis are its pairs.
+- When unfolding is refused after other steps, which labels the parts then have, that their axes come out in the parts' order of labels, and where those axes go. The labels that are proved to be kept on a folded axis are its pairs.
 
 Besides examples, tests/model.tests compares random chains of operations with a plain model. Others in tests/ try folds that differ in one place, have no pairs, or have too many to list. test/large.stet runs on four million cells and on a million labels, and test/importer.sh checks that a program with claims of its own can use the package.
 

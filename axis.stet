@@ -122,38 +122,49 @@ internal fn Axis.label_at(self, position: Int) -> Label {
 
 internal fn Axis.renamed(self, name: Str) -> Axis { Axis { ..self, name } }
 
-// Returns an axis of the same name with other labels. A folded axis stays folded, and each of its
-// parts keeps the labels that are still in use. So it can only be given pairs.
+// Returns this axis with only these of its labels, in the order given.
 internal fn Axis.with_labels(self, take labels: List<Label>) -> Axis fails Problem {
-  spec all_fit = every label in old labels { @fits(label) }
-  claim if all_fit { succeeds == labels_differ(old labels) }
+  @with_labels_of_either(labels, self)
+}
+
+// Returns an axis of the same name with these labels, each of which is from this axis or the other.
+// A folded axis stays folded, and each of its parts keeps the labels that are still in use: first
+// this axis's, in the order that it has them, and then the other's.
+fn Axis.with_labels_of_either(self, take labels: List<Label>, other: Axis) -> Axis fails Problem {
+  spec are_known = @folds_match(other)
+    and every label in old labels { @has(label) or other.has(label) }
+  claim if are_known { succeeds == labels_differ(old labels) }
   claim if succeeds { result.folds_match(self) and result.lists(old labels) }
+  claim if succeeds and are_known { result.has_parts_in_order_of(self, other) }
   claim never panics except ["deep recursion", "deep values"]
 
   if @has_exactly(labels) { return self }
-  old_fold = @fold() else return Axis(@name, labels)
+  mine = @fold() else return Axis(@name, labels)
+  theirs = other.fold() else fail :folded_differently(@name)
 
-  var outer = Set<Label>(), inner = Set<Label>()
+  var outer = Set<Int>(), inner = Set<Int>()
   for position, label in labels {
     invariant every seen in labels[..position] {
-      seen is :pair(a, b) and outer.has(a) and inner.has(b)
+      seen is :pair(a, b)
+        and outer.has(rank_of(a, mine.outer, theirs.outer))
+        and inner.has(rank_of(b, mine.inner, theirs.inner))
     }
 
-    invariant every part in outer { not all_fit or old_fold.outer.fits(part) }
-    invariant every part in inner { not all_fit or old_fold.inner.fits(part) }
+    invariant every rank in outer { is_rank(rank, mine.outer, theirs.outer) }
+    invariant every rank in inner { is_rank(rank, mine.inner, theirs.inner) }
 
     :pair(outer_label, inner_label) = label else fail :no_such_label(@name, label)
-    outer.add(outer_label)
-    inner.add(inner_label)
+    outer.add(find_rank(outer_label, mine.outer, theirs.outer))
+    inner.add(find_rank(inner_label, mine.inner, theirs.inner))
   }
 
   fold = Fold {
-    outer: old_fold.outer.with_labels(outer.into_list()),
-    inner: old_fold.inner.with_labels(inner.into_list()),
-    inner_shift: old_fold.inner_shift,
+    outer: mine.outer.with_ranks(outer, theirs.outer),
+    inner: mine.inner.with_ranks(inner, theirs.inner),
+    inner_shift: mine.inner_shift,
   }
 
-  // The same labels always get the same layout, or `==` would tell them apart.
+  // The same parts and pairs always get the same layout, or `==` would tell them apart.
   if fold.outer.size.checked_mul(fold.inner.size) == labels.size {
     whole = Axis.of_fold(@name, fold)
     if whole.has_exactly(labels) { return whole }
@@ -161,6 +172,40 @@ internal fn Axis.with_labels(self, take labels: List<Label>) -> Axis fails Probl
 
   size = labels.size
   Axis { name: @name, size, layout: Frozen.of(:listed_pairs(fold, Listing(@name, labels))) }
+}
+
+// A label's rank is where it first appears, if the second axis's labels follow the first's.
+fn find_rank(label: Label, first: Axis, second: Axis) -> Int fails Problem {
+  claim succeeds == (first.has(label) or second.has(label))
+  claim if succeeds {
+    result == rank_of(label, first, second) and is_rank(result, first, second)
+  }
+
+  first.find(label) else (first.size + second.locate(label))
+}
+
+// Returns this axis with the labels of these ranks, lowest first. It lists no others, since it may
+// be a fold whose pairs wouldn't fit in memory.
+fn Axis.with_ranks(self, ranks: Set<Int>, other: Axis) -> Axis fails Problem {
+  proved require every rank in ranks { is_rank(rank, self, other) }
+  claim if @folds_match(other) {
+    succeeds and result.is_in_order_of(self, other) and result.has_parts_in_order_of(self, other)
+  }
+
+  claim if succeeds {
+    result.folds_match(self)
+      and every label: Label { result.has(label) == ranks.has(rank_of(label, self, other)) }
+  }
+
+  claim never panics except ["deep recursion", "deep values"]
+
+  var sorted = ranks.keys()
+  sorted.sort_by_int(rank => rank)
+  labels =
+    sorted.map(rank => if rank < @size { @label_at(rank) } else { other.label_at(rank - @size) })
+  prove every at, label in labels { rank_of(label, self, other) == sorted[at] }
+  prove are_in_order(labels, self, other)
+  @with_labels_of_either(labels, other)
 }
 
 fn Axis.has_exactly(self, labels: [Label]) -> Bool {
@@ -193,6 +238,10 @@ fn Axis.without_pairs(name: Str, take fold: Fold) -> Axis fails Problem {
     result.whole_fold() is some(kept)
       and kept.outer.folds_match(old fold.outer)
       and kept.inner.folds_match(old fold.inner)
+      and kept.outer.is_in_order_of(old fold.outer, old fold.outer)
+      and kept.inner.is_in_order_of(old fold.inner, old fold.inner)
+      and kept.outer.has_parts_in_order_of(old fold.outer, old fold.outer)
+      and kept.inner.has_parts_in_order_of(old fold.inner, old fold.inner)
   }
 
   if fold.outer.size > 0 and fold.inner.size > 0 {
@@ -268,14 +317,13 @@ internal fn Axis.joined(self, other: Axis, join: Join) -> Axis fails Problem {
     return Axis.without_pairs(@name, Fold { ..mine, outer, inner })
   }
 
-  prove every label: Label { @fits(label) == other.fits(label) } by {
-    matching_folds_fit_the_same(self, other, label)
-  }
-
-  @with_labels(match join {
+  labels = match join {
     :shared => @shared_labels(other)
     :all => @labels() + other.labels().filter(label => @find(label) is none)
-  })
+  }
+
+  prove are_in_order(labels, self, other)
+  @with_labels_of_either(labels, other)
 }
 
 // Returns the labels that both axes have, in this one's order. Only the shorter axis is listed,
@@ -283,6 +331,7 @@ internal fn Axis.joined(self, other: Axis, join: Join) -> Axis fails Problem {
 fn Axis.shared_labels(self, other: Axis) -> List<Label> {
   claim labels_differ(result) and result.size == @joined_size(other, :shared)
   claim every label: Label { result.has(label) == (@has(label) and other.has(label)) }
+  claim are_in_order(result, self, other)
 
   if @size <= other.size {
     return @labels().filter(label => other.find(label) is not none)
@@ -320,18 +369,43 @@ pub spec fn Axis.lists(self, labels: [Label]) -> Bool {
     and every label: Label { @has(label) == labels.has(label) }
 }
 
+// This is -1 if neither axis has the label.
+spec fn rank_of(label: Label, first: Axis, second: Axis) -> Int {
+  if first.has(label) or not second.has(label) {
+    first.place(label)
+  } else {
+    first.size + second.place(label)
+  }
+}
+
+// Whether some label has this rank.
+spec fn is_rank(rank: Int, first: Axis, second: Axis) -> Bool {
+  0 <= rank < first.size + second.size
+    and (rank < first.size or not first.has(second.label_of(rank - first.size)))
+}
+
+// Whether a is before b, in a list of the first axis's labels and then those that only the second
+// has.
+spec fn comes_before(a: Label, b: Label, first: Axis, second: Axis) -> Bool {
+  if first.has(b) {
+    0 <= first.place(a) < first.place(b)
+  } else {
+    second.has(b) and (first.has(a) or 0 <= second.place(a) < second.place(b))
+  }
+}
+
+spec fn are_in_order(labels: [Label], first: Axis, second: Axis) -> Bool {
+  every later in 0..labels.size {
+    every earlier in 0..later { comes_before(labels[earlier], labels[later], first, second) }
+  }
+}
+
 // Whether this axis's labels from the first come in the first's order, and then those that only the
 // second has, in the second's.
 pub spec fn Axis.is_in_order_of(self, first: Axis, second: Axis) -> Bool {
   every a: Label {
     every b: Label {
-      if 0 <= @place(a) < @place(b) {
-        if first.has(b) {
-          0 <= first.place(a) < first.place(b)
-        } else {
-          first.has(a) or 0 <= second.place(a) < second.place(b)
-        }
-      }
+      if 0 <= @place(a) < @place(b) { comes_before(a, b, first, second) }
     }
   }
 }
@@ -425,15 +499,4 @@ pub spec fn Axis.says(self, label: Label, coordinate: Coordinate) -> Bool {
 // Whether the label is a pair of labels that the parts have.
 internal spec fn Fold.has(self, label: Label) -> Bool {
   label is :pair(outer, inner) and @outer.has(outer) and @inner.has(inner)
-}
-
-// Whether the label could be on this axis, with a pair wherever there's a fold.
-internal spec fn Axis.fits(self, label: Label) -> Bool {
-  claim result or not @has(label)
-
-  match @layout {
-    :plain(_) => true
-    :every_pair(fold) | :listed_pairs(fold, _) =>
-      label is :pair(outer, inner) and fold.outer.fits(outer) and fold.inner.fits(inner)
-  }
 }

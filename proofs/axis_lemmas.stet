@@ -62,13 +62,29 @@ internal proof fn same_size_has_all(axis: Axis, whole: Axis) {
   }
 }
 
-proof fn matching_folds_fit_the_same(a: Axis, b: Axis, label: Label) {
-  require a.folds_match(b)
-  claim a.fits(label) == b.fits(label)
+proof fn has_its_own_order(axis: Axis, other: Axis) {
+  about axis.has_parts_in_order_of(axis, other)
+  claim if axis.folds_match(other) { axis.has_parts_in_order_of(axis, other) }
 
-  if a.fold() is some(mine) and b.fold() is some(theirs) and label is :pair(outer, inner) {
-    matching_folds_fit_the_same(mine.outer, theirs.outer, outer)
-    matching_folds_fit_the_same(mine.inner, theirs.inner, inner)
+  if axis.fold() is some(mine) and other.fold() is some(theirs) {
+    has_its_own_order(mine.outer, theirs.outer)
+    has_its_own_order(mine.inner, theirs.inner)
+  }
+}
+
+// Dropping labels from an axis's parts leaves the rest in order.
+proof fn order_is_inherited(kept: Axis, axis: Axis, first: Axis, second: Axis) {
+  about kept.has_parts_in_order_of(axis, axis), axis.has_parts_in_order_of(first, second)
+  claim if kept.has_parts_in_order_of(axis, axis) and axis.has_parts_in_order_of(first, second) {
+    kept.has_parts_in_order_of(first, second)
+  }
+
+  if kept.fold() is some(few)
+      and axis.fold() is some(all)
+      and first.fold() is some(a)
+      and second.fold() is some(b) {
+    order_is_inherited(few.outer, all.outer, a.outer, b.outer)
+    order_is_inherited(few.inner, all.inner, a.inner, b.inner)
   }
 }
 

@@ -47,6 +47,12 @@ fn main() {
   timed("fold and unfold", () => stock.fold("day", "shop", "visit").unfold("visit") == stock)
   timed("unfold a flat array", () => flat.unfold("entry").unfold("shelf") == stock)
 
+  timed("reverse a million pairs, combine and unfold", () => {
+    backward = flat.keep_at("entry", List.filled_by(1_000_000, step => 999_999 - step))
+    both = backward.combine_all(flat.keep_range("entry", 1, 9), 0, 0, (a, _) => a)
+    both.unfold("entry").unfold("shelf") == stock.keep_range("shop", 0, 50)
+  })
+
   timed("get 40,000 cells", () => {
     first_day = axes[0].labels().flat_map(shop => {
       axes[1].labels()

@@ -15,7 +15,7 @@ test "labels that no pair uses any more are gone after unfolding" {
 
 test "shuffled pairs unfold to the right cells" {
   shuffled = entries().keep_at("entry", [5, 0, 4, 1, 2, 3])
-  expect shuffled.unfold("entry") == sales().keep_at("region", [1, 0]).keep_at("month", [2, 0, 1])
+  expect shuffled.unfold("entry") == sales()
 }
 
 test "a folded axis has only pairs" {
