@@ -18,6 +18,14 @@ test "an array prints with one axis, no axes or no cells" {
   expect "{sales().keep_range("month", 0, 0)}" == "no cells (region: 2, month: 0)"
 }
 
+test "a newline is replaced in an array with no axes" {
+  expect "{Array<Text>([], ["x\ny"])}" == "x\u{fffd}y"
+}
+
+test "a newline is replaced in an array with no cells" {
+  expect "{Array.filled([Axis("re\ngion", List<Text>())], 0)}" == "no cells (re\u{fffd}gion: 0)"
+}
+
 test "a problem says what was wrong, and where" {
   expect "{Problem.duplicate_label("month", Label("jan"))}"
     == "the label jan appears twice on the axis month"
