@@ -26,6 +26,45 @@ test "a newline is replaced in an array with no cells" {
   expect "{Array.filled([Axis("re\ngion", List<Text>())], 0)}" == "no cells (re\u{fffd}gion: 0)"
 }
 
+// Reads back what a table shows for a cell with this text.
+fn in_a_table(text: Str) -> Text {
+  row = "{Array<Text>([Axis("x", [0])], ["<{text}>"])}".lines()[1]
+  row.trim_start().trim_prefix("<").trim_suffix(">")
+}
+
+// Prints an array of each shape, with the text in all of its names, labels and cells.
+fn printed_shapes(text: Str) -> List<Text> {
+  (a, b, empty) = (Axis("a{text}", [text]), Axis("b{text}", [text]), Axis(text, List<Text>()))
+  pairs = Array.filled([a, b], 0).fold(a.name, b.name, "c{text}").axes[0]
+  shapes: List<List<Axis>> = [[], [a], [a, b], [pairs], [empty], [a, empty], [empty, pairs]]
+  shapes.map(axes => "{Array<Text>.filled(axes, text)}")
+}
+
+const odd_texts: List<Text> = [
+  "\n",
+  "\r",
+  "\t",
+  "\u{1b}[2J",
+  "\u{9b}",
+  "\u{200e}",
+  "\u{2028}",
+  "\u{202e}",
+  "\u{200d}",
+  " ",
+  "",
+]
+
+test "every shape of array replaces just what a table does" (before: Text, after: Text) {
+  for odd in odd_texts {
+    text = "{before}{odd}{after}"
+    shown = in_a_table(text)
+    expect not shown.chars.any(c => c.is_unsafe_to_print())
+    expect printed_shapes(text) == printed_shapes(shown)
+    expect "{Array<Text>([], [text])}" == shown
+    expect "{Array.filled([Axis(text, List<Text>())], 0)}" == "no cells ({shown}: 0)"
+  }
+}
+
 test "a problem says what was wrong, and where" {
   expect "{Problem.duplicate_label("month", Label("jan"))}"
     == "the label jan appears twice on the axis month"
