@@ -1,6 +1,10 @@
 # Notes
 
 ## Open questions
+- **Should the text of a `Label` or a `Problem` replace control characters too?** Here only an
+  array's does. Callers group and filter by a label's text, and a failure that ends `main` is
+  already shown with escapes such as `\x1b`, which say exactly which label was wrong. But
+  `Console.print("{problem}")` sends them to the terminal raw.
 - **Does the fill value stand in for a missing input, or for the result?** Here it stands in for the
   input, so sales of 5 with no target and a fill of 0 give 5 - 0. Each array has its own fill, since
   their cells may be of different types.
@@ -54,6 +58,8 @@
 - A fold with an empty part has no pairs, but its other part keeps its labels. `combine_shared`
   matches the parts one by one if either fold is empty, and `combine_all` does if both are. If that
   would give both parts labels, neither keeps any, so an empty fold never has gaps.
+- A printed array of any shape leaves out the invisible marks U+200E, U+200F and U+061C. Other
+  direction controls, and line and paragraph separators, become U+FFFD as control characters do.
 - Only `fold` makes an axis that can be unfolded. Regrouping one gives a plain axis.
 - Combining is refused if an axis is inside a fold in one array, and on its own or in a different
   fold in the other, even if both arrays have the fold. If an array has one name in several places,

@@ -54,6 +54,8 @@ A fold's parts keep their labels in order, at every depth, however its pairs are
 
 A call that's refused fails with a `Problem`, such as `:duplicate_label(axis, label)`, which prints as a sentence. problem.stet lists them. A failure of your own closure is passed on to you.
 
+A printed array shows each control character in a name, a label or a cell as �, even if it has no axes or no cells. The text of a `Label` or a `Problem` keeps them, so pass it through `printf.replace_control_chars` before you print untrusted labels that way.
+
 ## What's proved
 Values stay under their labels:
 - No axis has a label twice. Making one is refused exactly when a label is repeated.

@@ -4,9 +4,9 @@ part of array
 
 Array<T: Owned + Copy + Shown> is Shown {
   fn text(self) -> Text {
-    across = @axes.last() else return "{@cells[0]}"
+    across = @axes.last() else return as_in_table("{@cells[0]}")
     if @cells.is_empty() {
-      return "no cells ({@axes.map(axis => "{axis.name}: {axis.size}").join(", ")})"
+      return "no cells ({@axes.map(axis => "{as_in_table(axis.name)}: {axis.size}").join(", ")})"
     }
 
     down = @axes[..@axes.size - 1]
@@ -24,6 +24,10 @@ Array<T: Owned + Copy + Shown> is Shown {
     unicode.format_table(rows, alignments).trim_suffix("\n")
   }
 }
+
+// Makes a text safe for a terminal. `printf.replace_control_chars` would differ from a table, which
+// leaves out three invisible direction marks.
+fn as_in_table(text: Str) -> Text { unicode.format_table([[text]], []).trim_suffix("\n") }
 
 fn row_headings(axes: [Axis]) -> List<List<Text>> {
   var headings: List<List<Text>> = [[]]
