@@ -17,6 +17,27 @@ test "folds with no months keep the shared regions, or all of them" {
   expect sales.combine_all(targets, 0, 0, add) == without_months(["north", "south", "west"])
 }
 
+test "a combination unfolds with its axes in the first array's order" {
+  // Folds with no pairs, and those with some, are combined by different code.
+  month = Axis("month", ["jan"][..each(0, 1)])
+  sales = Array.filled([Axis("region", ["north", "south"]), month], 0)
+  targets = Array.filled([month, Axis("region", ["south", "west"])], 0)
+  (mine, theirs) =
+    (sales.fold("region", "month", "entry"), targets.fold("region", "month", "entry"))
+  expect mine.combine_all(theirs, 0, 0, add).unfold("entry").axes
+    == [Axis("region", ["north", "south", "west"]), month]
+  expect theirs.combine_all(mine, 0, 0, add).unfold("entry").axes
+    == [month, Axis("region", ["south", "west", "north"])]
+  expect mine.combine_shared(theirs, add).unfold("entry").axes == [Axis("region", ["south"]), month]
+}
+
+test "if combining empty folds would give both parts labels, neither keeps any" {
+  (no_regions, no_months) = (Axis("region", List<Text>()), Axis("month", List<Text>()))
+  january = Array.filled([no_regions, Axis("month", ["jan"])], 0).fold("region", "month", "entry")
+  both = without_months(["north", "south"]).combine_all(january, 0, 0, add)
+  expect both.unfold("entry").axes == [no_regions, no_months]
+}
+
 const label_choices: List<List<Int>> = [[], [1, 2], [3, 2]]
 
 // A test that calls this runs for every choice of labels on each of three axes.
