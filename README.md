@@ -70,6 +70,7 @@ Values stay under their labels:
 Labels stay in order:
 - After any selection that keeps a folded axis, the labels left on its parts are in their old order, at every depth.
 - On each shared axis of a combination, and each part inside it, the first array's labels are in their old order. Those that only the second has come after them, in its order.
+- A selected or combined fold keeps the first array's record of which part came first, and how far apart they were.
 
 Valid calls are accepted, if your closure is one that can't fail:
 - An array can be made if its axes' names differ, and it has the right number of cells, up to 2^48.

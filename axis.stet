@@ -244,6 +244,15 @@ fn Axis.without_pairs(name: Str, take fold: Fold) -> Axis fails Problem {
       and kept.inner.has_parts_in_order_of(old fold.inner, old fold.inner)
   }
 
+  // Neither part is favored, and labels are only dropped to avoid gaps.
+  claim if succeeds and result.fold() is some(kept) {
+    if old fold.outer.size * old fold.inner.size == 0 {
+      identical(kept, old fold)
+    } else {
+      kept.outer.size == 0 and kept.inner.size == 0
+    }
+  }
+
   if fold.outer.size > 0 and fold.inner.size > 0 {
     fold.outer = fold.outer.with_labels([])
     fold.inner = fold.inner.with_labels([])
@@ -410,13 +419,14 @@ pub spec fn Axis.is_in_order_of(self, first: Axis, second: Axis) -> Bool {
   }
 }
 
-// Whether that's true of each part inside this axis, at every depth, and the same part of those
-// two.
+// Whether each part inside this axis, at every depth, is in the order of the same part of those
+// two, and is to be unfolded as far from its partner as the first's is.
 pub spec fn Axis.has_parts_in_order_of(self, first: Axis, second: Axis) -> Bool {
   match @layout {
     :plain(_) => true
     :every_pair(fold) | :listed_pairs(fold, _) => first.fold() is some(a)
       and second.fold() is some(b)
+      and fold.inner_shift == a.inner_shift
       and fold.outer.is_in_order_of(a.outer, b.outer)
       and fold.inner.is_in_order_of(a.inner, b.inner)
       and fold.outer.has_parts_in_order_of(a.outer, b.outer)
