@@ -56,6 +56,13 @@ A call that's refused fails with a `Problem`, such as `:duplicate_label(axis, la
 
 A printed array shows each control character in a name, a label or a cell as �, even if it has no axes or no cells. The text of a `Label` or a `Problem` keeps them, so pass it through `printf.replace_control_chars` before you print untrusted labels that way.
 
+## What may surprise you
+- **Arrays with no axis name in common give every pairing of their cells,** even if a name is only misspelled. Sales by "region" and targets by "regoin" combine into an array with both axes.
+- **Selecting acts on the axis of that name that stands on its own,** and not on one inside a fold. If an array has region in both places, selecting north leaves the fold's southern cells in.
+- **A regrouped fold is a plain axis, and its parts are no longer matched,** even if its labels are still pairs. Combined with an array by region, its cell (north, jan) meets the south's too.
+- **A folded combination may drop labels that no pair uses.** `combine_all` of a full fold and an empty one loses a region that only the empty one has. Unfold first to keep it.
+- **Several folds are only sure to restore the axes' order when unfolded in reverse order.** Otherwise each value is still under its labels, and `transpose` puts the axes back.
+
 ## What's proved
 Values stay under their labels:
 - No axis has a label twice. Making one is refused exactly when a label is repeated.
