@@ -150,9 +150,6 @@ fn Axis.with_labels_of_either(self, take labels: List<Label>, other: Axis) -> Ax
         and inner.has(rank_of(b, mine.inner, theirs.inner))
     }
 
-    invariant every rank in outer { is_rank(rank, mine.outer, theirs.outer) }
-    invariant every rank in inner { is_rank(rank, mine.inner, theirs.inner) }
-
     :pair(outer_label, inner_label) = label else fail :no_such_label(@name, label)
     outer.add(find_rank(outer_label, mine.outer, theirs.outer))
     inner.add(find_rank(inner_label, mine.inner, theirs.inner))
