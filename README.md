@@ -96,10 +96,10 @@ The proofs are checked for arrays of Int, for combining those with arrays of Tex
 - Which `Problem` a refusal gives, and that your closure's failure is passed on.
 - The order of groups.
 - That a renamed axis still unfolds, and that a regrouped one doesn't.
-- When unfolding is refused after other steps, which labels the parts then have, that their axes come out in the parts' order of labels, and where those axes go. The labels that are proved to be kept on a folded axis are its pairs.
+- When unfolding is refused after other steps, which labels the parts then have, that unfolding leaves those labels in their order, and where the parts' axes go. The labels that are proved to be kept on a folded axis are its pairs.
 
 Besides examples, tests/model.tests compares random chains of operations with a plain model. Others in tests/ try folds that differ in one place, have no pairs, or have too many to list. test/large.stet runs on four million cells and on a million labels, and test/importer.sh checks that a program with claims of its own can use the package.
 
 Indexes and arithmetic are also checked at run time. A result of more than 2^48 cells is refused, but a smaller one may still run out of memory.
 
-A fold doesn't store its pairs, but filtering or regrouping it lists them, and so does combining two that differ. That takes several hundred bytes a pair, so it's cheaper to unfold a large array first.
+A fold doesn't store its pairs, but filtering, reordering or regrouping it lists them, and so does combining two that differ. That takes several hundred bytes a pair, so it's cheaper to unfold a large array first.
