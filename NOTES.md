@@ -1,14 +1,7 @@
 # Notes
 
 ## Open questions
-- **Should the text of a `Label` or a `Problem` replace control characters too?** Here only an
-  array's does. Callers group and filter by a label's text, and a failure that ends `main` is
-  already shown with escapes such as `\x1b`, which say exactly which label was wrong. But
-  `Console.print("{problem}")` sends them to the terminal raw.
-- **Should a fold close up when an axis that stood between its parts is dropped?** Here it keeps the
-  distance. So with a, x, b, folding a and b, selecting on x, combining with an array by y and
-  unfolding gives a, y, b. In a fold of a fold, that extra room can also unfold the first array's
-  own axes in another order than they'd have alone. Each value is still under its labels.
+None.
 
 ## Rules that must always hold
 1. Two cells are combined only if their labels agree on every axis that the arrays share, whatever
@@ -23,6 +16,12 @@
 6. Reducing or regrouping counts every cell once, in its own group.
 7. Selecting on a folded axis never changes the order of the labels that its parts keep, and
    combining never changes the order of the first array's. That holds at every depth.
+8. Unless building or posting is refused, every row's value is used exactly once, for the cell with
+   that row's labels.
+9. Building from an array's rows, on its own whole axes, gives an equal array, with no summary or
+   fill needed.
+10. Posting changes no existing cell that no row names, and never reorders existing labels, even
+    inside a fold.
 
 ## Other rules
 - The number 1 and the text "1" are different labels. Texts are compared exactly, including case.
@@ -37,6 +36,10 @@
   axis in common give every pairing of their cells.
 - A folded axis takes the outer axis's place, and the inner label changes fastest. Unfolding puts
   the inner axis as far from it as it was, or at the nearer end if there's no longer room.
+- A fold keeps the distance between its parts, even if an axis that stood between them is dropped.
+  So with a, x, b, folding a and b, selecting on x, combining with an array by y and unfolding gives
+  a, y, b. In a fold of a fold, that room can also unfold the first array's own axes in another
+  order than they'd have alone.
 - Several folds are only sure to restore the axes' order when unfolded in reverse order. Folding a
   with c and then b with d, and unfolding them in that order, gives the axes a, b, d, c.
 - After a folded axis's labels have changed, unfolding gives each part only the labels that are
@@ -48,8 +51,9 @@
 - A fold with an empty part has no pairs, but its other part keeps its labels. `combine_shared`
   matches the parts one by one if either fold is empty, and `combine_all` does if both are. If that
   would give both parts labels, neither keeps any, so an empty fold never has gaps.
-- A printed array of any shape leaves out the invisible marks U+200E, U+200F and U+061C. Other
-  direction controls, and line and paragraph separators, become U+FFFD as control characters do.
+- A printed array of any shape, and a refusal's sentence, leave out the invisible marks U+200E,
+  U+200F and U+061C. Other direction controls, and line and paragraph separators, become U+FFFD as
+  control characters do. What a refusal carries, and a label's own text, keep them all.
 - Only `fold` makes an axis that can be unfolded. Regrouping one gives a plain axis, even if its
   labels are still pairs, so its parts are no longer matched.
 - An array may have a name both inside a fold and on its own, as after a rename. Selecting acts on
@@ -58,3 +62,13 @@
 - Combining is refused if an axis is inside a fold in one array, and on its own or in a different
   fold in the other, even if both arrays have the fold. If an array has one name in several places,
   the other has to have it in all of those places and no others, or nowhere.
+- Building and posting refuse two axes of one name first, then the first bad row of any kind, then
+  too many cells, and then the first gap. The caller's closure isn't called if any of those applies.
+- Finding a bad row or a gap takes memory for the rows, and not for every cell of the result.
+- A row with several faults is refused for its names before its labels, as `get` is, and for the
+  first bad label in the axes' order.
+- Building summarizes its cells in the cells' order.
+- With no fill, posting refuses a label that isn't a pair as one that the fold lacks. With a fill,
+  the refusal gives the row's own axis and whole label, however deep the missing pair is.
+- A fold that gains a pair keeps only the labels in use on each part. So posting (south, jan) to an
+  empty fold of north and south by no months drops north.
