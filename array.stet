@@ -10,6 +10,7 @@ import ./axis {
 import ./label { AsLabel, Coordinate, Label }
 import ./listing { labels_differ }
 import ./problem { Problem }
+import ./safe_text { as_in_table }
 import ./shape {
   agree_except, can_be_array, changing_an_axis, check_names, count_cells, covers, covers_others,
   dropping_an_axis, find_axis, grouped_offset, has_axis, has_names_of, is_within, label_in,

@@ -1,4 +1,5 @@
 import ./label { Label }
+import ./safe_text { as_in_table }
 
 // Why a call was refused. Each Text is the name of an axis.
 pub type Problem =
@@ -17,7 +18,7 @@ pub type Problem =
 
 Problem is Shown {
   fn text(self) -> Text {
-    match self {
+    sentence = match self {
       :duplicate_axis(axis) => "the axis {axis} appears twice"
       :duplicate_label(axis, label) => "the label {label} appears twice on the axis {axis}"
       :no_such_axis(axis) => "there's no axis called {axis}"
@@ -32,5 +33,8 @@ Problem is Shown {
         "the axes need {needed.with_noun("cell", "cells")}, not {given}"
       :too_large => "there would be more cells or labels than a list can hold"
     }
+
+    // Names and labels may come from outside.
+    as_in_table(sentence)
   }
 }

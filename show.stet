@@ -25,10 +25,6 @@ Array<T: Owned + Copy + Shown> is Shown {
   }
 }
 
-// Makes a text safe for a terminal. `printf.replace_control_chars` would differ from a table, which
-// leaves out three invisible direction marks.
-fn as_in_table(text: Str) -> Text { unicode.format_table([[text]], []).trim_suffix("\n") }
-
 fn row_headings(axes: [Axis]) -> List<List<Text>> {
   var headings: List<List<Text>> = [[]]
   for axis in axes {

@@ -70,3 +70,34 @@ test "a problem says what was wrong, and where" {
     == "the label jan appears twice on the axis month"
   expect "{Problem.wrong_cell_count(6, 5)}" == "the axes need 6 cells, not 5"
 }
+
+// Prints each problem that carries a name or a label, with the text in all of them.
+fn printed_problems(text: Str) -> List<Text> {
+  label = Label.of_pair(text, text)
+  problems: List<Problem> = [
+    :duplicate_axis(text),
+    :duplicate_label(text, label),
+    :no_such_axis(text),
+    :no_such_label(text, label),
+    :no_such_position(text, 0),
+    :no_such_range(text, 0, 1),
+    :axis_left_out(text),
+    :not_folded(text),
+    :missing_pairs(text),
+    :folded_differently(text),
+  ]
+  problems.map(problem => "{problem}")
+}
+
+test "every problem's sentence replaces just what a table does" (before: Text, after: Text) {
+  for odd in odd_texts {
+    text = "{before}{odd}{after}"
+    shown = in_a_table(text)
+    expect printed_problems(text) == printed_problems("@").map(line => line.replace("@", shown))
+  }
+}
+
+test "a problem's label, and that label's own text, keep a newline" {
+  expect sales().select("region", "we\nst") fails :no_such_label("region", :text("we\nst"))
+  expect "{Label("we\nst")}" == "we\nst"
+}

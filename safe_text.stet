@@ -1,0 +1,5 @@
+import unicode
+
+// Makes a text safe for a terminal. `printf.replace_control_chars` would differ from a table, which
+// leaves out three invisible direction marks.
+internal fn as_in_table(text: Str) -> Text { unicode.format_table([[text]], []).trim_suffix("\n") }
