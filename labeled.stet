@@ -7,12 +7,14 @@ import ./array
 import ./axis
 import ./label
 import ./problem
+import ./row
 
 pub type Array<T: Owned + Copy> = array.Array<T>
 pub type Axis = axis.Axis
 pub type Coordinate = label.Coordinate
 pub type Label = label.Label
 pub type Problem = problem.Problem
+pub type Row<T: Owned + Copy> = row.Row<T>
 pub trait AsLabel = label.AsLabel
 
 // One part of a point, as in `sales.get([at("region", "north"), at("year", 2026)])`.

@@ -80,6 +80,18 @@ internal fn locate(axes: [Axis], point: [Coordinate]) -> Size fails Problem {
   offset
 }
 
+// Returns the labels of a cell in the flat list, in the axes' order.
+internal fn point_at(axes: [Axis], cell: Size) -> List<Coordinate> {
+  var point = List<Coordinate>(), rest = cell
+  point.reserve(axes.size)
+  for axis in reverse axes {
+    point.insert(0, Coordinate { axis: axis.name, label: axis.label_at(rest % axis.size) })
+    rest /= axis.size
+  }
+
+  point
+}
+
 // The claims are written in terms of these definitions.
 
 internal spec fn names_differ(axes: [Axis]) -> Bool { axes.all_distinct(axis => axis.name) }

@@ -52,3 +52,5 @@ test "no call lists a long fold's pairs to leave them as they are" {
   expect long.unfold("entry").fold("ab", "c", "entry") == long
   expect long.unfold_filled("entry", 0) == long.unfold("entry")
 }
+
+test "a long fold with no cells lists no rows" { expect long_fold().rows().is_empty() }

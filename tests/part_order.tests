@@ -1,21 +1,12 @@
 // The order of a fold's parts' labels, after its pairs are selected or combined.
 
 import labeled { Array, Axis, Label }
+import ./samples { folded, grid, stock }
 
 fn add(a: Int, b: Int) -> Int { a + b }
 
-fn grid(regions: [Str], months: [Str], cells: [Int]) -> Array<Int> {
-  Array([Axis("region", regions), Axis("month", months)], cells)
-}
-
-fn folded(array: Array<Int>) -> Array<Int> { array.fold("region", "month", "entry") }
-
 fn pairs(given: [(Str, Str)]) -> List<Label> {
   given.map(((region, month)) => Label.of_pair(region, month))
-}
-
-fn stock() -> Array<Int> {
-  grid(["north", "south"], ["jan", "feb", "mar"], [1, 2, 3, 4, 5, 6])
 }
 
 test "dropping the first pair leaves the months in order" {

@@ -1,4 +1,4 @@
-import labeled { Array, Axis }
+import labeled { Array, Axis, Label, Row, at }
 
 pub fn sales() -> Array<Int> {
   region = Axis("region", ["north", "south"])
@@ -8,3 +8,24 @@ pub fn sales() -> Array<Int> {
 
 // Five of these have more choices of labels than an Int can count.
 pub fn long_axis(name: Str) -> Axis { Axis(name, List.filled_by(10_000, n => n)) }
+
+pub fn grid(regions: [Str], months: [Str], cells: [Int]) -> Array<Int> {
+  Array([Axis("region", regions), Axis("month", months)], cells)
+}
+
+pub fn folded(array: Array<Int>) -> Array<Int> { array.fold("region", "month", "entry") }
+
+pub fn stock() -> Array<Int> {
+  grid(["north", "south"], ["jan", "feb", "mar"], [1, 2, 3, 4, 5, 6])
+}
+
+// Has just the entries (south, mar) and (north, jan).
+pub fn stock_corners() -> Array<Int> { folded(stock()).keep_at("entry", [5, 0]) }
+
+pub fn sale(region: Str, month: Str, value: Int) -> Row<Int> {
+  Row([at("region", region), at("month", month)], value)
+}
+
+pub fn entry(region: Str, month: Str, value: Int) -> Row<Int> {
+  Row([at("entry", Label.of_pair(region, month))], value)
+}
