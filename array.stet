@@ -10,7 +10,7 @@ import ./axis {
 import ./label { AsLabel, Coordinate, Label }
 import ./listing { labels_differ }
 import ./problem { Problem }
-import ./row { Row }
+import ./row { AxisPlan, Repeats, Row, planned_axes }
 import ./safe_text { as_in_table }
 import ./shape {
   agree_except, can_be_array, changing_an_axis, check_names, count_cells, covers, covers_others,

@@ -11,6 +11,7 @@ import ./row
 
 pub type Array<T: Owned + Copy> = array.Array<T>
 pub type Axis = axis.Axis
+pub type AxisPlan = row.AxisPlan
 pub type Coordinate = label.Coordinate
 pub type Label = label.Label
 pub type Problem = problem.Problem

@@ -1,4 +1,4 @@
-import ./label { Label }
+import ./label { Coordinate, Label }
 import ./safe_text { as_in_table }
 
 // Why a call was refused. Each Text is the name of an axis.
@@ -15,6 +15,9 @@ pub type Problem =
   | folded_differently(Text)
   | wrong_cell_count(Int, Int)  // How many were needed, and how many were given.
   | too_large
+  | bad_row(Int, Problem)          // The first bad row, counting from 0, and what's wrong with it.
+  | repeats_row(Int)               // A bad row's reason, with the earlier row for the same cell.
+  | missing_row(List<Coordinate>)  // The point of the first cell that has no row.
 
 Problem is Shown {
   fn text(self) -> Text {
@@ -32,9 +35,18 @@ Problem is Shown {
       :wrong_cell_count(needed, given) =>
         "the axes need {needed.with_noun("cell", "cells")}, not {given}"
       :too_large => "there would be more cells or labels than a list can hold"
+      :bad_row(row, why) => "in row {row}, {why}"
+      :repeats_row(earlier) => "the point is a repeat of row {earlier}"
+      :missing_row(point) => "there's no row for {describe_cell(point)}"
     }
 
     // Names and labels may come from outside.
     as_in_table(sentence)
   }
+}
+
+fn describe_cell(point: [Coordinate]) -> Text {
+  if point.is_empty() { return "the only cell" }
+  coordinates = point.map(coordinate => "{coordinate.axis} {coordinate.label}")
+  "the cell at {coordinates.join(", ")}"
 }

@@ -16,14 +16,18 @@ internal fn replaced(axes: [Axis], index: Size, take axis: Axis) -> List<Axis> {
   changed
 }
 
+internal fn check_names_differ(axes: [Axis]) fails Problem {
+  for index, axis in axes {
+    if axes[..index].any(earlier => earlier.name == axis.name) { fail :duplicate_axis(axis.name) }
+  }
+}
+
 // Returns how many cells an array with these axes has, or fails if there can be no such array.
 internal fn count_cells(axes: [Axis]) -> Size fails Problem {
   claim succeeds == can_be_array(axes)
   claim if succeeds { result == total(axes) }
 
-  for index, axis in axes {
-    if axes[..index].any(earlier => earlier.name == axis.name) { fail :duplicate_axis(axis.name) }
-  }
+  check_names_differ(axes)
 
   // An empty axis leaves no cells, however large the others are.
   if axes.any(axis => axis.size == 0) { return 0 }
@@ -54,6 +58,12 @@ internal fn check_names(axes: [Axis], names: [Str]) fails Problem {
   }
 }
 
+// Returns the label that a point gives on an axis, which it has to name.
+internal fn label_on(point: [Coordinate], name: Str) -> read Label {
+  coordinate = point.first_where(given => given.axis == name) else panic("it was checked")
+  coordinate.label
+}
+
 // Returns where the cell with these labels is in the flat list.
 internal fn locate(axes: [Axis], point: [Coordinate]) -> Size fails Problem {
   claim succeeds
@@ -63,10 +73,7 @@ internal fn locate(axes: [Axis], point: [Coordinate]) -> Size fails Problem {
   check_names(axes, point.map(coordinate => coordinate.axis[..]))
 
   // Every label is looked up first, since the sizes before an empty axis could overflow.
-  positions = axes.map(axis => {
-    coordinate = point.first_where(given => given.axis == axis.name) else panic("it was checked")
-    axis.locate(coordinate.label)
-  })
+  positions = axes.map(axis => axis.locate(label_on(point, axis.name)))
 
   var offset = 0
   for index, axis in axes {

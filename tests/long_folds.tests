@@ -1,6 +1,6 @@
 // A fold can have far more pairs than memory holds. A call that needs few of them mustn't list all.
 
-import labeled { Array, Axis }
+import labeled { Array, Axis, AxisPlan, Row, at }
 import ./samples { long_axis }
 
 // Has a million million pairs on the axis "entry", and no days.
@@ -54,3 +54,12 @@ test "no call lists a long fold's pairs to leave them as they are" {
 }
 
 test "a long fold with no cells lists no rows" { expect long_fold().rows().is_empty() }
+
+test "a gap or a bad row is found without a place for each of a long fold's cells" {
+  entry = long_fold().axis("entry")
+  plans: List<AxisPlan> = [:whole(entry)]
+  first = Row([at("entry", entry.label(0))], 1)
+  expect Array.from_rows_filled(plans, [first, first], 0) fails :bad_row(1, :repeats_row(0))
+  expect Array.from_rows(plans, [first]) fails :missing_row(point)
+    and point == [at("entry", entry.label(1))]
+}

@@ -29,3 +29,14 @@ pub fn sale(region: Str, month: Str, value: Int) -> Row<Int> {
 pub fn entry(region: Str, month: Str, value: Int) -> Row<Int> {
   Row([at("entry", Label.of_pair(region, month))], value)
 }
+
+// Row 2 repeats row 0, and names its month first.
+pub fn log() -> List<Row<Int>> {
+  [
+    sale("south", "feb", 5),
+    sale("north", "jan", 10),
+    Row([at("month", "feb"), at("region", "south")], 7),
+    sale("north", "mar", 4),
+    sale("south", "jan", 20),
+  ]
+}

@@ -1,4 +1,4 @@
-import labeled { Array, Axis, Label, Problem }
+import labeled { Array, Axis, Label, Problem, at }
 import ./samples { sales }
 
 test "the last axis goes across, and the others down" {
@@ -69,6 +69,10 @@ test "a problem says what was wrong, and where" {
   expect "{Problem.duplicate_label("month", Label("jan"))}"
     == "the label jan appears twice on the axis month"
   expect "{Problem.wrong_cell_count(6, 5)}" == "the axes need 6 cells, not 5"
+  expect "{Problem.bad_row(2, :repeats_row(0))}" == "in row 2, the point is a repeat of row 0"
+  expect "{Problem.missing_row([at("region", "south"), at("month", "mar")])}"
+    == "there's no row for the cell at region south, month mar"
+  expect "{Problem.missing_row([])}" == "there's no row for the only cell"
 }
 
 // Prints each problem that carries a name or a label, with the text in all of them.
@@ -85,6 +89,8 @@ fn printed_problems(text: Str) -> List<Text> {
     :not_folded(text),
     :missing_pairs(text),
     :folded_differently(text),
+    :bad_row(0, :no_such_label(text, label)),
+    :missing_row([at(text, label), at(text, text)]),
   ]
   problems.map(problem => "{problem}")
 }
