@@ -1,6 +1,6 @@
 // An array with named axes. Its methods return a new array, and leave the original as it was.
 
-part build, combine, fold, reduce, select, show, proofs/array_lemmas, proofs/reduce_lemmas
+part build, combine, fold, post, reduce, select, show, proofs/array_lemmas, proofs/reduce_lemmas
 
 import unicode
 import ./alignment { Alignment }
@@ -10,7 +10,7 @@ import ./axis {
 import ./label { AsLabel, Coordinate, Label }
 import ./listing { labels_differ }
 import ./problem { Problem }
-import ./row { AxisPlan, Repeats, Row, planned_axes }
+import ./row { AxisPlan, Repeats, Row, locate_rows, planned_axes }
 import ./safe_text { as_in_table }
 import ./shape {
   agree_except, can_be_array, changing_an_axis, check_names, count_cells, covers, covers_others,

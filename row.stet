@@ -3,7 +3,7 @@
 import ./axis { Axis }
 import ./label { Coordinate, Label }
 import ./problem { Problem }
-import ./shape { check_names, check_names_differ, label_on }
+import ./shape { check_names, check_names_differ, label_on, locate }
 
 // A value, and the cell that it's for. The point names each axis once, in any order.
 pub data Row<T: Owned + Copy> { point: List<Coordinate>, value: T }
@@ -60,4 +60,14 @@ internal fn labels_used<T: Owned + Copy>(rows: [Row<T>], name: Str) -> List<Labe
   var labels = Set<Label>()
   for row in rows { labels.add(label_on(row.point, name)) }
   labels.keys()
+}
+
+// Returns where each row's cell is in the flat list, or refuses the first row that has none.
+internal fn locate_rows<T: Owned + Copy>(axes: [Axis], rows: [Row<T>]) -> List<Size> fails Problem {
+  var offsets = List<Size>()
+  for number, row in rows {
+    offsets.push(locate(axes, row.point) catch why { fail :bad_row(number, why) })
+  }
+
+  offsets
 }
