@@ -10,7 +10,7 @@ import ./axis {
 import ./label { AsLabel, Coordinate, Label }
 import ./listing { labels_differ }
 import ./problem { Problem }
-import ./row { AxisPlan, Repeats, Row, locate_rows, planned_axes }
+import ./row { AxisPlan, Repeats, Row, grown_axes, locate_rows, planned_axes }
 import ./safe_text { as_in_table }
 import ./shape {
   agree_except, can_be_array, changing_an_axis, check_names, count_cells, covers, covers_others,
@@ -139,6 +139,16 @@ fn Array.gather(self, take axes: List<Axis>) -> Array<T> fails Problem {
 
   alignment = Alignment(@axes, axes)
   cells = List.filled_by(alignment.cell_count, cell => @cells[alignment.known_source_of(cell)])
+  Array { axes, cells }
+}
+
+// The same for axes with any labels. A cell that this array lacks gets fill.
+fn Array.gather_filled(self, take axes: List<Axis>, fill: T) -> Array<T> fails Problem {
+  alignment = Alignment(@axes, axes)
+  cells = List.filled_by(alignment.cell_count, cell => {
+    if alignment.source_of(cell) is some(source) { @cells[source] } else { fill }
+  })
+
   Array { axes, cells }
 }
 

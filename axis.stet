@@ -349,6 +349,39 @@ fn Axis.shared_labels(self, other: Axis) -> List<Label> {
   labels
 }
 
+// Whether the label is a pair wherever this axis has a fold, at any depth.
+internal fn Axis.can_hold(self, label: Label) -> Bool {
+  match @layout {
+    :plain(_) => true
+    :every_pair(fold) | :listed_pairs(fold, _) =>
+      label is :pair(outer, inner) and fold.outer.can_hold(outer) and fold.inner.can_hold(inner)
+  }
+}
+
+// Returns this axis with these new labels at its end. If a fold gains any, each of its parts has
+// the labels in use: its own in their order, and then new ones in order of first appearance.
+internal fn Axis.extended(self, labels: [Label]) -> Axis fails Problem {
+  if labels.is_empty() { self } else { @joined(@relabeled(labels), :all) }
+}
+
+// Returns an axis that's folded like this one, but has just these labels, in order of first
+// appearance at every depth. It's only fit to be joined, since it lists even a whole fold's pairs.
+fn Axis.relabeled(self, labels: [Label]) -> Axis fails Problem {
+  distinct = Set.of(labels).keys()
+  mine = @fold() else return Axis(@name, distinct)
+
+  var outer = List<Label>(), inner = List<Label>()
+  for label in distinct {
+    :pair(outer_label, inner_label) = label else fail :pair_needed(@name, label)
+    outer.push(outer_label)
+    inner.push(inner_label)
+  }
+
+  fold = Fold { ..mine, outer: mine.outer.relabeled(outer), inner: mine.inner.relabeled(inner) }
+  size = distinct.size
+  Axis { name: @name, size, layout: Frozen.of(:listed_pairs(fold, Listing(@name, distinct))) }
+}
+
 // The claims are written in terms of these definitions.
 
 // A label's position, or -1 if the axis doesn't have it.

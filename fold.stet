@@ -106,13 +106,7 @@ pub fn Array.unfold_filled(self, name: Str, fill: T) -> Array<T> fails Problem {
 
   index = find_axis(@axes, name)
   fold = @axes[index].fold() else fail :not_folded(name)
-  axes = replaced(@axes, index, Axis.of_fold(name, fold))
-  alignment = Alignment(@axes, axes)
-  cells = List.filled_by(alignment.cell_count, cell => {
-    if alignment.source_of(cell) is some(source) { @cells[source] } else { fill }
-  })
-
-  filled = Array { axes, cells }
+  filled = @gather_filled(replaced(@axes, index, Axis.of_fold(name, fold)), fill)
   proof every_pair_covers(self, filled, index, fold)
   prove every point: List<Coordinate> {
     if filled.has(point) { identical(filled.at(point), @at_or(point, fill)) }

@@ -13,6 +13,19 @@ pub fn Array.post<T, V: Owned + Copy, E>(
   @updated(offsets, rows, update)
 }
 
+// The same, but a label that the array lacks goes at the end of its axis, and each new cell starts
+// as fill. A folded axis gains only the pairs that the rows name, and refuses other labels.
+pub fn Array.post_filled<T, V: Owned + Copy, E>(
+  self,
+  rows: [Row<V>],
+  fill: T,
+  update: fn(T, V) -> T fails E,
+) -> Array<T> fails Problem | E {
+  axes = grown_axes(@axes, rows)
+  offsets = locate_rows(axes, rows)
+  @gather_filled(axes, fill).updated(offsets, rows, update)
+}
+
 // Applies each row to the cell at its offset.
 fn Array.updated<T, V: Owned + Copy, E>(
   take self,

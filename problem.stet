@@ -16,6 +16,7 @@ pub type Problem =
   | wrong_cell_count(Int, Int)  // How many were needed, and how many were given.
   | too_large
   | bad_row(Int, Problem)          // The first bad row, counting from 0, and what's wrong with it.
+  | pair_needed(Text, Label)       // A bad row's reason, with a label that a fold can't gain.
   | repeats_row(Int)               // A bad row's reason, with the earlier row for the same cell.
   | missing_row(List<Coordinate>)  // The point of the first cell that has no row.
 
@@ -36,6 +37,8 @@ Problem is Shown {
         "the axes need {needed.with_noun("cell", "cells")}, not {given}"
       :too_large => "there would be more cells or labels than a list can hold"
       :bad_row(row, why) => "in row {row}, {why}"
+      :pair_needed(axis, label) =>
+        "the label {label} isn't a pair wherever the axis {axis} is folded"
       :repeats_row(earlier) => "the point is a repeat of row {earlier}"
       :missing_row(point) => "there's no row for {describe_cell(point)}"
     }

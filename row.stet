@@ -3,7 +3,7 @@
 import ./axis { Axis }
 import ./label { Coordinate, Label }
 import ./problem { Problem }
-import ./shape { check_names, check_names_differ, label_on, locate }
+import ./shape { check_names, check_names_differ, count_choices, label_on, locate }
 
 // A value, and the cell that it's for. The point names each axis once, in any order.
 pub data Row<T: Owned + Copy> { point: List<Coordinate>, value: T }
@@ -52,6 +52,27 @@ fn AxisPlan.axis_for<T: Owned + Copy>(self, rows: [Row<T>]) -> Axis fails Proble
   match self {
     :whole(axis) => axis
     :named(name) => Axis(name, labels_used(rows, name))
+  }
+}
+
+// Returns the axes with the rows' new labels at their ends, or refuses the first bad row.
+internal fn grown_axes<T: Owned + Copy>(axes: [Axis], rows: [Row<T>]) -> List<Axis> fails Problem {
+  for number, row in rows {
+    check_new_point(axes, row.point) catch why { fail :bad_row(number, why) }
+  }
+
+  gains = axes.map(axis => labels_used(rows, axis.name).filter(label => axis.find(label) is none))
+
+  // Too many cells are refused first, since growing a fold lists its pairs, which may fill memory.
+  _ = count_choices(List.filled_by(axes.size, index => axes[index].size + gains[index].size))
+  List.filled_by(axes.size, index => axes[index].extended(gains[index]))
+}
+
+fn check_new_point(axes: [Axis], point: [Coordinate]) fails Problem {
+  check_names(axes, point.map(coordinate => coordinate.axis[..]))
+  for axis in axes {
+    label = label_on(point, axis.name)
+    if not axis.can_hold(label) { fail :pair_needed(axis.name, label) }
   }
 }
 

@@ -28,17 +28,18 @@ internal fn count_cells(axes: [Axis]) -> Size fails Problem {
   claim if succeeds { result == total(axes) }
 
   check_names_differ(axes)
+  count_choices(axes.map(axis => axis.size))
+}
 
+// Returns how many cells axes of these sizes make, or fails if that's too many.
+internal fn count_choices(sizes: [Int]) -> Size fails Problem {
   // An empty axis leaves no cells, however large the others are.
-  if axes.any(axis => axis.size == 0) { return 0 }
+  if sizes.has(0) { return 0 }
 
   var count = 1
-  for index, axis in axes {
-    invariant 1 <= count <= max_count and count == total(axes[..index])
-
-    proof total_splits(axes, index + 1)
-    if count > max_count / axis.size { fail :too_large }
-    count *= axis.size
+  for size in sizes {
+    if count > max_count / size { fail :too_large }
+    count *= size
   }
 
   count

@@ -1,6 +1,6 @@
 // A fold can have far more pairs than memory holds. A call that needs few of them mustn't list all.
 
-import labeled { Array, Axis, AxisPlan, Row, at }
+import labeled { Array, Axis, AxisPlan, Label, Row, at }
 import ./samples { long_axis }
 
 // Has a million million pairs on the axis "entry", and no days.
@@ -62,4 +62,13 @@ test "a gap or a bad row is found without a place for each of a long fold's cell
   expect Array.from_rows_filled(plans, [first, first], 0) fails :bad_row(1, :repeats_row(0))
   expect Array.from_rows(plans, [first]) fails :missing_row(point)
     and point == [at("entry", entry.label(1))]
+}
+
+test "posting doesn't list a long fold's pairs for no rows, or for a call that's refused" {
+  new_entry = Label.of_pair(Label.of_pair(-1, 0), 0)
+  rows = List.filled_by(1000, day => Row([at("entry", new_entry), at("day", day)], 1))
+  expect long_fold().post_filled(rows[..0], 0, add) == long_fold()
+  expect long_fold().post_filled(rows, 0, add) fails :too_large
+  expect long_fold().post_filled([rows[0], Row([], 1)], 0, add) fails :bad_row(1, _)
+  expect long_fold().post_filled(rows + [Row([], 1)], 0, add) fails :bad_row(1000, _)
 }

@@ -1,5 +1,5 @@
-import labeled { Array, Row, at }
-import ./samples { entry, log, sale, stock, stock_corners }
+import labeled { Array, Axis, Label, Row, at }
+import ./samples { entry, folded, grid, log, sale, stock, stock_corners }
 
 fn add(cell: Int, value: Int) -> Int { cell + value }
 
@@ -34,6 +34,7 @@ test "a refused label keeps its newline, but not in the sentence" {
 test "a posted row has to name each axis" {
   rows = log() + [Row([at("region", "north")], 1)]
   expect stock().post(rows, add) fails :bad_row(5, :axis_left_out("month"))
+  expect stock().post_filled(rows, 0, add) fails :bad_row(5, :axis_left_out("month"))
 }
 
 data Unwanted {}
@@ -42,5 +43,58 @@ fn refuse(_cell: Int, _value: Int) -> Int { fail Unwanted {} }
 
 test "an update's failure is passed on, unless a row is refused" {
   expect stock().post(log(), refuse) fails Unwanted {}
+  expect stock().post_filled(news(), 0, refuse) fails Unwanted {}
   expect stock().post(log() + news(), refuse) fails :bad_row(5, _)
+}
+
+test "with a fill, new labels go at the end, and new cells start as the fill" {
+  cells = [1, 2, 3, 108, 4, 5, 6, 100, 100, 109, 100, 100]
+  expect stock().post_filled(news(), 100, add)
+    == grid(["north", "south", "west"], ["jan", "feb", "mar", "apr"], cells)
+}
+
+test "a fold gains only the pairs that rows name, and stays folded" {
+  rows: List<Row<Int>> = [
+    entry("west", "feb", 9),
+    entry("north", "mar", 2),
+    entry("south", "mar", 1),
+  ]
+  grown = stock_corners().post_filled(rows, 0, add)
+  expect grown.rows() == [
+    entry("south", "mar", 7),
+    entry("north", "jan", 1),
+    entry("west", "feb", 9),
+    entry("north", "mar", 2),
+  ]
+  expect grown.unfold_filled("entry", 0)
+    == grid(["north", "south", "west"], ["jan", "mar", "feb"], [1, 2, 0, 0, 7, 0, 0, 0, 9])
+  expect stock_corners()
+    .post_filled(rows + [Row([at("entry", "north")], 1)], 0, add) fails :bad_row(
+      3,
+      :pair_needed("entry", :text("north")),
+    )
+}
+
+test "a fold that grows to have every pair in order equals a fresh one" {
+  north = folded(stock().keep("region", ["north"]))
+  expect north.post_filled(folded(stock()).rows()[3..], 0, add) == folded(stock())
+}
+
+test "an empty fold keeps its parts until it gains a pair, and then those in use" {
+  empty = folded(grid(["north", "east", "south"], [], []))
+  expect empty.post_filled(List<Row<Int>>(), 0, add) == empty
+
+  rows = [entry("west", "jan", 1), entry("south", "jan", 2), entry("north", "jan", 3)]
+  expect empty.post_filled(rows, 0, add).unfold("entry")
+    == grid(["north", "south", "west"], ["jan"], [3, 2, 1])
+}
+
+test "a label needs a pair at each depth of a fold" {
+  lines =
+    folded(Array.filled(stock().axes + [Axis("item", ["tea"])], 0)).fold("entry", "item", "line")
+  shallow = Label.of_pair("north", "tea")
+  expect lines.post_filled([Row([at("line", shallow)], 1)], 0, add) fails problem
+    and problem == :bad_row(0, :pair_needed("line", shallow))
+    and "{problem}"
+      == "in row 0, the label (north, tea) isn't a pair wherever the axis line is folded"
 }

@@ -90,6 +90,7 @@ fn printed_problems(text: Str) -> List<Text> {
     :missing_pairs(text),
     :folded_differently(text),
     :bad_row(0, :no_such_label(text, label)),
+    :bad_row(0, :pair_needed(text, label)),
     :missing_row([at(text, label), at(text, text)]),
   ]
   problems.map(problem => "{problem}")
