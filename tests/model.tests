@@ -6,12 +6,12 @@ import sim
 import ./orders { Order, halves }
 import ./trees { Tree, can_combine }
 
-type Point = Map<Text, Label>
+pub type Point = Map<Text, Label>
 
 data Row { point: Point, value: Int }
 
 // Lists every choice of labels, with the last axis changing fastest.
-fn points_of(labels: Map<Text, List<Label>>) -> List<Point> {
+pub fn points_of(labels: Map<Text, List<Label>>) -> List<Point> {
   var points: List<Point> = [Map()]
   for name, choices in labels {
     points = points.flat_map(point => choices.map(label => having(point, name, label)))
@@ -27,7 +27,7 @@ fn having(take point: Point, name: Str, label: Label) -> Point {
 
 fn lacking(point: Point, name: Str) -> Point { point.filter((key, _) => key != name) }
 
-fn labels_of(axes: [Axis]) -> Map<Text, List<Label>> {
+pub fn labels_of(axes: [Axis]) -> Map<Text, List<Label>> {
   Map.of(axes, axis => (axis.name, axis.labels()))
 }
 
@@ -49,7 +49,7 @@ fn checked(take array: Array<Int>, expected: [Row]) -> Array<Int> {
 }
 
 // A value that's lost, repeated or out of order changes the answer.
-fn digest(values: [Int]) -> Int {
+pub fn digest(values: [Int]) -> Int {
   var hash = 17
   for value in values { hash = hash *% 1_000_003 +% value }
   hash
@@ -64,16 +64,16 @@ fn summaries(points: [Point], rows: [Row], key: fn(Point) -> Point) -> List<Row>
   })
 }
 
-fn shuffled<T: Copy>(items: [T]) -> List<T> {
+pub fn shuffled<T: Copy>(items: [T]) -> List<T> {
   var mixed = List<T>()
   for item in items { mixed.insert(Sim.below(mixed.size + 1), item) }
   mixed
 }
 
-type Step = transpose | select | keep | reduce | regroup | rename | fold | unfold
+pub type Step = transpose | select | keep | reduce | regroup | rename | fold | unfold
 
 // An array, and the model's record of how each of its axes is folded and labeled.
-data Subject { array: Array<Int>, trees: Map<Text, Tree>, orders: Map<Text, Order> }
+pub data Subject { array: Array<Int>, trees: Map<Text, Tree>, orders: Map<Text, Order> }
 
 // Takes a step on a random axis, and checks its result. No axis has had fresh_name yet.
 fn Subject.take_step(edit self, step: Step, fresh_name: Str) {
@@ -141,7 +141,7 @@ fn Subject.replace(edit self, names: [Text], axes: [(Tree, Order)]) {
 }
 
 // Reads the labels at every depth, by unfolding an array that has only this axis.
-fn order_of(axis: Axis, tree: Tree) -> Order {
+pub fn order_of(axis: Axis, tree: Tree) -> Order {
   :folded(_, outer, inner) = tree else return Order { labels: axis.labels() }
   unfolded = Array.filled([axis], 0).unfold_filled(axis.name, 0)
   parts = [outer, inner].map(part => order_of(unfolded.axis(part.name()), part))
@@ -237,7 +237,7 @@ fn matching(rows: [Row], point: Point) -> Int? {
   rows.first_where(row => row.point.all((name, label) => point[name] == label))?.value
 }
 
-fn after_steps(take subject: Subject, steps: [Step], prefix: Str) -> Subject {
+pub fn after_steps(take subject: Subject, steps: [Step], prefix: Str) -> Subject {
   subject.check_orders()
   for number, step in steps {
     subject.take_step(step, "{prefix}{number}")
@@ -250,7 +250,7 @@ fn after_steps(take subject: Subject, steps: [Step], prefix: Str) -> Subject {
 const first_names: List<Text> = ["a", "b", "c", "d"]
 
 // Empty axes come about when a step keeps none of their labels.
-fn random_subject() -> Subject {
+pub fn random_subject() -> Subject {
   axes = first_names.map(name => Axis(name, shuffled([0, 1, 2])[Sim.below(3)..]))
   Subject {
     array: Array(axes, List.filled_by(points_of(labels_of(axes)).size, cell => cell)),

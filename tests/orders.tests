@@ -43,3 +43,15 @@ pub fn Order.combine(self, other: Order, keeps_all: Bool) -> Order {
   shared = @labels.filter(label => other.labels.has(label))
   both.narrowed(if keeps_all { both.labels } else { shared })
 }
+
+// The order after rows with these labels are posted with a fill.
+pub fn Order.grow(self, labels: [Label]) -> Order {
+  var grown = self
+  for label in labels { grown.add(label) }
+  if grown.labels == @labels { self } else { grown.narrowed(grown.labels) }
+}
+
+fn Order.add(edit self, label: Label) {
+  @labels.push_unique(label)
+  for side in 0..@parts.size { @parts[side].add(halves(label)[side]) }
+}

@@ -98,3 +98,9 @@ test "a label needs a pair at each depth of a fold" {
     and "{problem}"
       == "in row 0, the label (north, tea) isn't a pair wherever the axis line is folded"
 }
+
+test "a fold that has grown still unfolds its parts to their old places" {
+  visits = stock().fold("month", "region", "visit")
+  grown = visits.post_filled([Row([at("visit", Label.of_pair("feb", "west"))], 9)], 0, add)
+  expect grown.unfold_filled("visit", 0) == stock().post_filled([sale("west", "feb", 9)], 0, add)
+}
