@@ -42,6 +42,12 @@ test "an axis still unfolds after others are moved or dropped" {
   expect dropped.unfold("both") == original.select_at("1", 2)
 }
 
+test "a fold keeps the distance between its parts when an axis between them is dropped" {
+  dropped = numbered([2, 3, 2]).fold("0", "2", "both").select_at("1", 0)
+  wider = dropped.combine_shared(Array([Axis("y", [0])], [0]), (a, b) => a + b)
+  expect wider.unfold("both").axes.map(axis => axis.name) == ["0", "y", "2"]
+}
+
 test "folding needs two different axes, and a name that's free" {
   expect sales().fold("month", "month", "both") fails :duplicate_axis("month")
   expect sales().fold("year", "month", "both") fails :no_such_axis("year")
