@@ -1,6 +1,6 @@
 // Runs each operation on four million cells, checks a result of each, and prints how long it took.
 
-import labeled { Array, Axis, Label, at }
+import labeled { Array, Axis, AxisPlan, Label, Row, at }
 
 data WrongAnswer { operation: Text }
 
@@ -12,6 +12,32 @@ fn timed<E>(operation: Str, is_right: fn() -> Bool fails E) fails WrongAnswer | 
 
 fn numbered_axis(name: Str, size: Size) -> Axis {
   Axis(name, List.filled_by(size, number => "{name} {number}"))
+}
+
+fn time_rows() {
+  shop_and_item: List<AxisPlan> = [:named("shop"), :named("item")]
+  diagonal = List.filled_by(100_000, i => Row([at("shop", i), at("item", i)], 1))
+  timed("find a gap among ten thousand million cells", () => {
+    _ = Array.from_rows(shop_and_item, diagonal) catch :missing_row(point) {
+      return point == [at("shop", 0), at("item", 1)]
+    }
+
+    false
+  })
+
+  pairs = List.filled_by(100_000, i => Row([at("shelf", Label.of_pair(i, i))], 1))
+  timed("post 100,000 pairs to an empty fold", () => {
+    empty = Array<Int>.from_rows(shop_and_item, []).fold("shop", "item", "shelf")
+    empty.post_filled(pairs, 0, (cell, value) => cell + value).cells == List.filled(100_000, 1)
+  })
+
+  visits = List.filled_by(1_000_000, i => Row([at("shop", i % 1000), at("day", i % 7)], 1))
+  timed("sum a million rows", () => {
+    counts = Array.summarize_rows([:named("shop"), :named("day")], visits, values => values.sum())
+    counts.cells.size == 7000
+      and counts.cells.sum() == 1_000_000
+      and counts.get([at("shop", 0), at("day", 0)]) == 143
+  })
 }
 
 fn main() {
@@ -68,4 +94,19 @@ fn main() {
     backward = Array([Axis("id", ids.reversed())], ids.reversed())
     forward.combine_all(backward, 1, 2, (a, b) => a - b).cells.all(gap => gap == 0)
   })
+
+  timed("list a million rows, build from them and post them", () => {
+    quarter = stock.keep_range("shop", 0, 50)
+    rows = quarter.rows()
+    Array.from_rows(quarter.axes.map(axis => :whole(axis)), rows) == quarter
+      and turned.post(rows, (cell, value) => cell - value).cells.sum()
+        == total - quarter.cells.sum()
+  })
+
+  timed("post a new day", () => {
+    row = Row([at("shop", "shop 0"), at("item", "item 0"), at("day", "day 100")], 1)
+    stock.post_filled([row], 0, (cell, value) => cell + value).cells.sum() == total + 1
+  })
+
+  time_rows()
 }
