@@ -89,14 +89,14 @@ test "an empty fold keeps its parts until it gains a pair, and then those in use
     == grid(["north", "south", "west"], ["jan"], [3, 2, 1])
 }
 
-test "a label needs a pair at each depth of a fold" {
-  lines =
-    folded(Array.filled(stock().axes + [Axis("item", ["tea"])], 0)).fold("entry", "item", "line")
-  shallow = Label.of_pair("north", "tea")
+test "a label needs a pair at each depth of a fold, on either side" {
+  (outer, inner) = each(("entry", "item"), ("item", "entry"))
+  lines = folded(Array.filled(stock().axes + [Axis("item", ["tea"])], 0)).fold(outer, inner, "line")
+  shallow = Label.of_pair("tea", "tea")
   expect lines.post_filled([Row([at("line", shallow)], 1)], 0, add) fails problem
     and problem == :bad_row(0, :pair_needed("line", shallow))
     and "{problem}"
-      == "in row 0, the label (north, tea) isn't a pair wherever the axis line is folded"
+      == "in row 0, the label (tea, tea) isn't a pair wherever the axis line is folded"
 }
 
 test "a fold that has grown still unfolds its parts to their old places" {
