@@ -16,8 +16,9 @@ import ./shape {
   agree_except, can_be_array, changing_an_axis, check_names, count_cells, covers, covers_others,
   dropping_an_axis, find_axis, grouped_offset, has_axis, has_names_of, is_within, label_in,
   moved_to, names_differ, names_each_once, offset_around, offset_of, offset_of_pair, offset_without,
-  point_at, point_of, replaced, same_places, shrinking_an_axis, total, total_around,
-  total_in_any_order, total_of_pair, total_splits, total_without,
+  point_at, point_of, product, total_is_product, is_point_at, replaced, same_places,
+  shrinking_an_axis, total, total_around, total_in_any_order, total_of_pair, total_splits,
+  total_without,
 }
 
 // There's one cell for each choice of labels, and the last axis changes fastest. An array with no

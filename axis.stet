@@ -367,11 +367,18 @@ internal fn Axis.extended(self, labels: [Label]) -> Axis fails Problem {
 // Returns an axis that's folded like this one, but has just these labels, in order of first
 // appearance at every depth. It's only fit to be joined, since it lists even a whole fold's pairs.
 fn Axis.relabeled(self, labels: [Label]) -> Axis fails Problem {
+  claim if succeeds {
+    @folds_match(result) and every label: Label { result.has(label) == labels.has(label) }
+  }
+
   distinct = Set.of(labels).keys()
   mine = @fold() else return Axis(@name, distinct)
 
   var outer = List<Label>(), inner = List<Label>()
-  for label in distinct {
+  for position, label in distinct {
+    invariant outer.size == position and inner.size == position
+    invariant every at in 0..position { distinct[at] == :pair(outer[at], inner[at]) }
+
     :pair(outer_label, inner_label) = label else fail :pair_needed(@name, label)
     outer.push(outer_label)
     inner.push(inner_label)

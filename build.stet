@@ -4,6 +4,12 @@ part of array
 
 // Returns a row for each cell, in the cells' order. Each point is in the axes' order.
 pub fn Array.rows(self) -> List<Row<T>> {
+  claim result.size == @cells.size and every cell, row in result {
+    is_point_at(@axes, cell, row.point) and identical(row.value, @cells[cell])
+  }
+
+  claim never panics except ["deep recursion", "deep values"]
+
   List.filled_by(@cells.size, cell => Row(point_at(@axes, cell), @cells[cell]))
 }
 

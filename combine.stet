@@ -155,11 +155,6 @@ spec fn joined_size(axis: Axis, others: [Axis], join: Join) -> Int {
   axis.joined_size(others[index], join)
 }
 
-spec fn product(sizes: [Int]) -> Int {
-  last = sizes.last() else return 1
-  product(sizes[..sizes.size - 1]) * last
-}
-
 // Axes of one name have to be folded alike. Two others can only have a name in common if both
 // arrays have both of them.
 spec fn can_line_up(left: [Axis], right: [Axis]) -> Bool {

@@ -77,7 +77,7 @@ fn check_new_point(axes: [Axis], point: [Coordinate]) fails Problem {
 }
 
 // Returns the rows' labels on an axis that they all name, in order of first appearance.
-internal fn labels_used<T: Owned + Copy>(rows: [Row<T>], name: Str) -> List<Label> {
+internal fn labels_used<T: Owned + Copy>(rows: [Row<T>], name: Str) -> List<Label> fails Problem {
   var labels = Set<Label>()
   for row in rows { labels.add(label_on(row.point, name)) }
   labels.keys()

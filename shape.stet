@@ -17,6 +17,8 @@ internal fn replaced(axes: [Axis], index: Size, take axis: Axis) -> List<Axis> {
 }
 
 internal fn check_names_differ(axes: [Axis]) fails Problem {
+  claim succeeds == names_differ(axes)
+
   for index, axis in axes {
     if axes[..index].any(earlier => earlier.name == axis.name) { fail :duplicate_axis(axis.name) }
   }
@@ -28,16 +30,24 @@ internal fn count_cells(axes: [Axis]) -> Size fails Problem {
   claim if succeeds { result == total(axes) }
 
   check_names_differ(axes)
+  proof total_is_product(axes, axes.map(axis => axis.size))
   count_choices(axes.map(axis => axis.size))
 }
 
 // Returns how many cells axes of these sizes make, or fails if that's too many.
 internal fn count_choices(sizes: [Int]) -> Size fails Problem {
+  require sizes.all(size => size >= 0)
+  claim succeeds == (product(sizes) <= max_count)
+  claim if succeeds { result == product(sizes) }
+
   // An empty axis leaves no cells, however large the others are.
   if sizes.has(0) { return 0 }
 
   var count = 1
-  for size in sizes {
+  for index, size in sizes {
+    invariant 1 <= count <= max_count and count == product(sizes[..index])
+
+    proof product_grows(sizes, index + 1)
     if count > max_count / size { fail :too_large }
     count *= size
   }
@@ -59,22 +69,29 @@ internal fn check_names(axes: [Axis], names: [Str]) fails Problem {
   }
 }
 
-// Returns the label that a point gives on an axis, which it has to name.
-internal fn label_on(point: [Coordinate], name: Str) -> read Label {
-  coordinate = point.first_where(given => given.axis == name) else panic("it was checked")
+// Returns the label that a point gives on an axis.
+internal fn label_on(point: [Coordinate], name: Str) -> read Label fails Problem {
+  claim succeeds == (label_in(point, name) is not none)
+  claim if succeeds { label_in(point, name) == result }
+
+  coordinate = point.first_where(given => given.axis == name) else fail :axis_left_out(name)
   coordinate.label
 }
 
 // Returns where the cell with these labels is in the flat list.
 internal fn locate(axes: [Axis], point: [Coordinate]) -> Size fails Problem {
+  proved require total(axes) <= max_count
   claim succeeds
     == (names_each_once(axes, point.map(coordinate => coordinate.axis[..])) and covers(axes, point))
   claim if succeeds { result == offset_of(axes, point) }
+  claim never panics except ["deep recursion", "deep values"]
 
   check_names(axes, point.map(coordinate => coordinate.axis[..]))
 
   // Every label is looked up first, since the sizes before an empty axis could overflow.
   positions = axes.map(axis => axis.locate(label_on(point, axis.name)))
+  prove every index, axis in axes { positions[index] == place_on(axis, point) }
+  prove covers(axes, point)
 
   var offset = 0
   for index, axis in axes {
@@ -90,13 +107,22 @@ internal fn locate(axes: [Axis], point: [Coordinate]) -> Size fails Problem {
 
 // Returns the labels of a cell in the flat list, in the axes' order.
 internal fn point_at(axes: [Axis], cell: Size) -> List<Coordinate> {
+  proved require names_differ(axes) and cell < total(axes)
+  claim is_point_at(axes, cell, result)
+  claim never panics except ["deep recursion", "deep values"]
+
   var point = List<Coordinate>(), rest = cell
   point.reserve(axes.size)
-  for axis in reverse axes {
-    point.insert(0, Coordinate { axis: axis.name, label: axis.label_at(rest % axis.size) })
+  for index, axis in reverse axes {
+    invariant 0 <= rest < total(axes[..index])
+    invariant point + point_of(axes[..index], rest) == point_of(axes, cell)
+
+    point.push(Coordinate { axis: axis.name, label: axis.label_at(rest % axis.size) })
     rest /= axis.size
   }
 
+  point.reverse()
+  proof reversed_point(axes, cell, point)
   point
 }
 
@@ -130,6 +156,13 @@ internal spec fn total(axes: [Axis]) -> Int {
 
   last = axes.last() else return 1
   total(axes[..axes.size - 1]) * last.size
+}
+
+internal spec fn product(sizes: [Int]) -> Int {
+  claim (result == 0) == sizes.has(0)
+
+  last = sizes.last() else return 1
+  product(sizes[..sizes.size - 1]) * last
 }
 
 internal spec fn label_in(point: [Coordinate], name: Str) -> Label? {
@@ -169,6 +202,14 @@ internal spec fn offset_of(axes: [Axis], point: [Coordinate]) -> Int {
 
   last = axes.last() else return 0
   offset_of(axes[..axes.size - 1], point) * last.size + place_on(last, point)
+}
+
+// Whether the point names the axes in their order, and has the labels of this cell.
+internal spec fn is_point_at(axes: [Axis], cell: Int, point: [Coordinate]) -> Bool {
+  point.size == axes.size
+    and (every index, axis in axes { point[index].axis == axis.name })
+    and covers(axes, point)
+    and offset_of(axes, point) == cell
 }
 
 // Whether the point gives a position on each axis but the one at index.

@@ -59,14 +59,6 @@ proof fn every_pair_covers<T: Owned + Copy>(
   }
 }
 
-proof fn total_is_product(axes: [Axis], sizes: [Int]) {
-  require axes.size == sizes.size, every index, axis in axes { axis.size == sizes[index] }
-  claim total(axes) == product(sizes)
-
-  last = axes.size - 1
-  if last >= 0 { total_is_product(axes[..last], sizes[..last]) }
-}
-
 proof fn joined_names_differ(joined: [Axis], left: [Axis], right: [Axis]) {
   require names_differ(left), names_differ(right), joined.size == left.size
   require every index, axis in left { joined[index].name == axis.name }

@@ -122,6 +122,7 @@ internal proof fn offset_without(axes: [Axis], point: [Coordinate], index: Int) 
 internal spec fn point_of(axes: [Axis], cell: Int) -> [Coordinate] {
   require names_differ(axes), 0 <= cell < total(axes)
   claim result.size == axes.size
+  claim every index, coordinate in result { coordinate.axis == axes[axes.size - 1 - index].name }
   claim covers(axes, result) and offset_of(axes, result) == cell
 
   last = axes.last() else return []
@@ -201,4 +202,36 @@ internal proof fn shrinking_an_axis(axes: [Axis], changed: [Axis], index: Int) {
       and (every label: Label { not changed[index].has(label) or axes[index].has(label) }) {
     is_within(changed, axes)
   }
+}
+
+internal proof fn total_is_product(axes: [Axis], sizes: [Int]) {
+  require axes.size == sizes.size, every index, axis in axes { axis.size == sizes[index] }
+  claim total(axes) == product(sizes)
+
+  last = axes.size - 1
+  if last >= 0 { total_is_product(axes[..last], sizes[..last]) }
+}
+
+proof fn product_grows(sizes: [Int], at: Int) {
+  require 0 <= at <= sizes.size, every size in sizes { size > 0 }
+  claim 1 <= product(sizes[..at]) <= product(sizes)
+
+  if sizes.size > 0 {
+    product_grows(sizes[..sizes.size - 1], min(at, sizes.size - 1))
+  }
+}
+
+// `point_of` names the axes from last to first.
+proof fn reversed_point(axes: [Axis], cell: Int, point: [Coordinate]) {
+  require names_differ(axes), 0 <= cell < total(axes), point == point_of(axes, cell).reversed()
+  claim is_point_at(axes, cell, point)
+
+  backward = point_of(axes, cell)
+  prove every index, axis in axes {
+    point[index] == backward[axes.size - 1 - index] and point[index].axis == axis.name
+  }
+
+  prove every index, axis in axes { label_in(point, axis.name) == point[index].label }
+  prove every index, axis in axes { label_in(backward, axis.name) == point[index].label }
+  same_places(axes, point, axes, backward)
 }
