@@ -10,15 +10,18 @@ import ./axis {
 import ./label { AsLabel, Coordinate, Label }
 import ./listing { labels_differ }
 import ./problem { Problem }
-import ./row { AxisPlan, Repeats, Row, grown_axes, locate_rows, planned_axes }
+import ./row {
+  AxisPlan, Repeats, Row, grown_has_room, one_more_row, values_at, can_gain, grown_total, is_grown,
+  grown_axes, locate_rows, planned_axes,
+}
 import ./safe_text { as_in_table }
 import ./shape {
-  agree_except, can_be_array, changing_an_axis, check_names, count_cells, covers, covers_others,
-  dropping_an_axis, find_axis, grouped_offset, has_axis, has_names_of, is_within, label_in,
-  moved_to, names_differ, names_each_once, offset_around, offset_of, offset_of_pair, offset_without,
-  point_at, point_of, product, total_is_product, is_point_at, replaced, same_places,
-  shrinking_an_axis, total, total_around, total_in_any_order, total_of_pair, total_splits,
-  total_without,
+  agree, names_a_cell, same_offset, agree_except, can_be_array, changing_an_axis, check_names,
+  count_cells, covers, covers_others, dropping_an_axis, find_axis, grouped_offset, has_axis,
+  has_names_of, is_within, label_in, moved_to, names_differ, names_each_once, offset_around,
+  offset_of, offset_of_pair, offset_without, point_at, point_of, product, total_is_product,
+  is_point_at, replaced, same_places, shrinking_an_axis, total, total_around, total_in_any_order,
+  total_of_pair, total_splits, total_without,
 }
 
 // There's one cell for each choice of labels, and the last axis changes fastest. An array with no
@@ -145,6 +148,13 @@ fn Array.gather(self, take axes: List<Axis>) -> Array<T> fails Problem {
 
 // The same for axes with any labels. A cell that this array lacks gets fill.
 fn Array.gather_filled(self, take axes: List<Axis>, fill: T) -> Array<T> fails Problem {
+  claim if can_be_array(old axes) and has_names_of(old axes, @axes) { succeeds }
+  claim if succeeds {
+    identical(result.axes, old axes) and every point: List<Coordinate> {
+      if result.has(point) { identical(result.at(point), @at_or(point, fill)) }
+    }
+  }
+
   alignment = Alignment(@axes, axes)
   cells = List.filled_by(alignment.cell_count, cell => {
     if alignment.source_of(cell) is some(source) { @cells[source] } else { fill }

@@ -8,7 +8,7 @@ pub fn Array.rows(self) -> List<Row<T>> {
     is_point_at(@axes, cell, row.point) and identical(row.value, @cells[cell])
   }
 
-  claim never panics except ["deep recursion", "deep values"]
+  claim never panics except ["deep recursion"]
 
   List.filled_by(@cells.size, cell => Row(point_at(@axes, cell), @cells[cell]))
 }

@@ -6,6 +6,7 @@
 
 import ./array { Array }
 import ./label { Label }
+import ./row { Row }
 
 pub fn pair_shared(left: Array<Int>, right: Array<Text>) -> Array<(Int, Text)> {
   claim never panics except ["deep recursion", "deep values"]
@@ -57,4 +58,22 @@ pub fn fold_then_unfold(original: Array<Int>, outer: Str, inner: Str, name: Str)
 
   folded = original.fold(outer, inner, name) catch _ { return none }
   folded.unfold(name)
+}
+
+// These keep each cell's history, which shows every value that it's been given.
+
+pub fn post_history(array: Array<List<Int>>, rows: [Row<Int>]) -> Array<List<Int>> {
+  claim never panics except ["deep recursion", "deep values"]
+
+  array.post(rows, (cell, value) => cell + [value])
+}
+
+pub fn grow_history(
+  array: Array<List<Int>>,
+  rows: [Row<Int>],
+  fill: List<Int>,
+) -> Array<List<Int>> {
+  claim never panics except ["deep recursion", "deep values"]
+
+  array.post_filled(rows, fill, (cell, value) => cell + [value])
 }

@@ -81,8 +81,7 @@ internal fn label_on(point: [Coordinate], name: Str) -> read Label fails Problem
 // Returns where the cell with these labels is in the flat list.
 internal fn locate(axes: [Axis], point: [Coordinate]) -> Size fails Problem {
   proved require total(axes) <= max_count
-  claim succeeds
-    == (names_each_once(axes, point.map(coordinate => coordinate.axis[..])) and covers(axes, point))
+  claim succeeds == names_a_cell(axes, point)
   claim if succeeds { result == offset_of(axes, point) }
   claim never panics except ["deep recursion", "deep values"]
 
@@ -109,7 +108,7 @@ internal fn locate(axes: [Axis], point: [Coordinate]) -> Size fails Problem {
 internal fn point_at(axes: [Axis], cell: Size) -> List<Coordinate> {
   proved require names_differ(axes) and cell < total(axes)
   claim is_point_at(axes, cell, result)
-  claim never panics except ["deep recursion", "deep values"]
+  claim never panics except ["deep recursion"]
 
   var point = List<Coordinate>(), rest = cell
   point.reserve(axes.size)
@@ -170,7 +169,12 @@ internal spec fn label_in(point: [Coordinate], name: Str) -> Label? {
   point[index].label
 }
 
-// Whether two points give the same label on each of the axes, apart from the one with this name.
+// Whether two points give the same label on each of the axes.
+internal spec fn agree(axes: [Axis], a: [Coordinate], b: [Coordinate]) -> Bool {
+  every axis in axes { label_in(a, axis.name) == label_in(b, axis.name) }
+}
+
+// The same, apart from the axis with this name.
 internal spec fn agree_except(axes: [Axis], name: Str, a: [Coordinate], b: [Coordinate]) -> Bool {
   every axis in axes {
     axis.name == name or label_in(a, axis.name) == label_in(b, axis.name)
@@ -187,6 +191,11 @@ internal spec fn place_on(axis: Axis, point: [Coordinate]) -> Int {
 // Whether the point gives a position on each axis. It may name other axes too.
 internal spec fn covers(axes: [Axis], point: [Coordinate]) -> Bool {
   every axis in axes { place_on(axis, point) >= 0 }
+}
+
+// Whether the point names each axis once and no others, with a label that the axis has.
+internal spec fn names_a_cell(axes: [Axis], point: [Coordinate]) -> Bool {
+  names_each_once(axes, point.map(coordinate => coordinate.axis[..])) and covers(axes, point)
 }
 
 // Whether each point that picks a cell from these axes also picks one from the others.

@@ -111,3 +111,26 @@ proof fn counts_shared(a: Axis, b: Axis, labels: [Label]) {
   pigeonhole(labels, label => label, in_order)
   pigeonhole(in_order, label => label, labels)
 }
+
+// Whatever an axis is joined with, its own parts' labels come first.
+proof fn first_parts_lead(axis: Axis, first: Axis, second: Axis) {
+  about axis.has_parts_in_order_of(first, second), axis.has_parts_grown_from(first)
+  claim if axis.has_parts_in_order_of(first, second) { axis.has_parts_grown_from(first) }
+
+  if axis.fold() is some(fold) and first.fold() is some(a) and second.fold() is some(b) {
+    first_parts_lead(fold.outer, a.outer, b.outer)
+    first_parts_lead(fold.inner, a.inner, b.inner)
+  }
+}
+
+proof fn extends_itself(axis: Axis, labels: [Label]) {
+  about axis.extends(axis, labels)
+  claim if labels.size == 0 { axis.extends(axis, labels) }
+
+  first_parts_lead(axis, axis, axis)
+  prove every label: Label {
+    if axis.has(label) { axis.label_list()[axis.place(label)] == label }
+  }
+
+  prove axis.lists(axis.label_list())
+}

@@ -235,3 +235,18 @@ proof fn reversed_point(axes: [Axis], cell: Int, point: [Coordinate]) {
   prove every index, axis in axes { label_in(backward, axis.name) == point[index].label }
   same_places(axes, point, axes, backward)
 }
+
+// Two points have the same cell exactly when they have the same labels.
+internal proof fn same_offset(axes: [Axis], a: [Coordinate], b: [Coordinate]) {
+  require covers(axes, a), covers(axes, b)
+  claim (offset_of(axes, a) == offset_of(axes, b)) == agree(axes, a, b)
+
+  if axes.last() is some(last) {
+    earlier = axes[..axes.size - 1]
+    same_offset(earlier, a, b)
+    index_splits(offset_of(earlier, a), place_on(last, a), last.size)
+    index_splits(offset_of(earlier, b), place_on(last, b), last.size)
+    prove (place_on(last, a) == place_on(last, b))
+      == (label_in(a, last.name) == label_in(b, last.name))
+  }
+}
