@@ -11,8 +11,9 @@ import ./label { AsLabel, Coordinate, Label }
 import ./listing { labels_differ }
 import ./problem { Problem }
 import ./row {
-  AxisPlan, Repeats, Row, grown_has_room, one_more_row, values_at, can_gain, grown_total, is_grown,
-  grown_axes, locate_rows, planned_axes,
+  AxisPlan, Repeats, Row, grown_has_room, no_repeats, are_planned, can_build, first_bad_row,
+  has_no_gaps, have_own_names, plans_become_axes, values_by_offset, values_in, one_more_row,
+  values_at, can_gain, grown_total, is_grown, grown_axes, locate_rows, planned_axes,
 }
 import ./safe_text { as_in_table }
 import ./shape {

@@ -6,7 +6,7 @@
 
 import ./array { Array }
 import ./label { Label }
-import ./row { Row }
+import ./row { AxisPlan, Row }
 
 pub fn pair_shared(left: Array<Int>, right: Array<Text>) -> Array<(Int, Text)> {
   claim never panics except ["deep recursion", "deep values"]
@@ -42,6 +42,18 @@ pub fn list_groups(
   claim never panics except ["deep recursion", "deep values"]
 
   array.regroup(name, new_name, label => groups.get(label) else label, cells => copy cells)
+}
+
+pub fn list_rows(plans: [AxisPlan], rows: [Row<Int>]) -> Array<List<Int>> {
+  claim never panics except ["deep recursion", "deep values"]
+
+  Array.summarize_rows(plans, rows, values => copy values)
+}
+
+pub fn list_rows_filled(plans: [AxisPlan], rows: [Row<Int>], fill: List<Int>) -> Array<List<Int>> {
+  claim never panics except ["deep recursion", "deep values"]
+
+  Array.summarize_rows_filled(plans, rows, fill, values => copy values)
 }
 
 // Any test of an axis's labels can be written as a Set.

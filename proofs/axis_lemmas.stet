@@ -123,14 +123,18 @@ proof fn first_parts_lead(axis: Axis, first: Axis, second: Axis) {
   }
 }
 
+internal proof fn lists_its_labels(axis: Axis) {
+  claim axis.lists(axis.label_list())
+
+  prove every label: Label {
+    if axis.has(label) { axis.label_list()[axis.place(label)] == label }
+  }
+}
+
 proof fn extends_itself(axis: Axis, labels: [Label]) {
   about axis.extends(axis, labels)
   claim if labels.size == 0 { axis.extends(axis, labels) }
 
   first_parts_lead(axis, axis, axis)
-  prove every label: Label {
-    if axis.has(label) { axis.label_list()[axis.place(label)] == label }
-  }
-
-  prove axis.lists(axis.label_list())
+  lists_its_labels(axis)
 }

@@ -36,3 +36,138 @@ internal proof fn grown_has_room<T: Owned + Copy>(grown: [Axis], axes: [Axis], r
     prove if axis.has(label) { axis.label_list()[axis.place(label)] == label }
   }
 }
+
+spec fn have_names_of(axes: [Axis], plans: [AxisPlan]) -> Bool {
+  axes.size == plans.size and every index, plan in plans { axes[index].name == plan.axis_name() }
+}
+
+// A point's labels in the plans' order. It's only used for points that name every axis.
+spec fn labels_for(plans: [AxisPlan], point: [Coordinate]) -> [Label] {
+  plans.map(plan => label_in(point, plan.axis_name()) else Label.number(0))
+}
+
+proof fn same_labels(plans: [AxisPlan], a: [Coordinate], b: [Coordinate]) {
+  require suits(plans, a), suits(plans, b)
+  claim (labels_for(plans, a) == labels_for(plans, b)) == are_alike(plans, a, b)
+
+  prove every index, plan in plans {
+    label_in(a, plan.axis_name()) == labels_for(plans, a)[index]
+      and label_in(b, plan.axis_name()) == labels_for(plans, b)[index]
+  }
+}
+
+// What's said of the plans holds of the axes that they make.
+internal proof fn plans_become_axes<T: Owned + Copy>(
+  axes: [Axis],
+  plans: [AxisPlan],
+  rows: [Row<T>],
+  repeats: Repeats,
+) {
+  require are_planned(axes, plans, rows),
+    axes.size <= max_count,
+    have_own_names(plans),
+    first_bad_row(plans, rows, repeats) is none
+  claim names_differ(axes) and total(axes) == product(plans.map(plan => plan.labels(rows).size))
+  claim every row in rows { names_a_cell(axes, row.point) }
+  claim has_no_gaps(plans, rows)
+    == every cell in 0..total(axes) { values_in(axes, rows, cell).size > 0 }
+
+  prove have_names_of(axes, plans)
+
+  total_is_product(axes, plans.map(plan => plan.labels(rows).size))
+  prove every number, row in rows { names_a_cell(axes, row.point) } by {
+    prove is_good_row(plans, rows, number, repeats)
+    row_has_a_cell(axes, plans, rows, number)
+  }
+
+  gaps_are_empty_cells(axes, plans, rows)
+}
+
+proof fn row_has_a_cell<T: Owned + Copy>(
+  axes: [Axis],
+  plans: [AxisPlan],
+  rows: [Row<T>],
+  number: Int,
+) {
+  require are_planned(axes, plans, rows), 0 <= number < rows.size, suits(plans, rows[number].point)
+  claim names_a_cell(axes, rows[number].point)
+
+  prove have_names_of(axes, plans)
+  prove covers(axes, rows[number].point)
+}
+
+proof fn gaps_are_empty_cells<T: Owned + Copy>(axes: [Axis], plans: [AxisPlan], rows: [Row<T>]) {
+  require are_planned(axes, plans, rows),
+    names_differ(axes),
+    axes.size <= max_count,
+    every row in rows { covers(axes, row.point) }
+  claim has_no_gaps(plans, rows)
+    == every cell in 0..total(axes) { values_in(axes, rows, cell).size > 0 }
+
+  prove have_names_of(axes, plans)
+  prove every index, plan in plans { axes[index].lists(plan.labels(rows)) } by {
+    lists_its_labels(axes[index])
+  }
+
+  prove every point: List<Coordinate> { is_choice(plans, rows, point) == covers(axes, point) }
+  prove every point: List<Coordinate> {
+    every row in rows {
+      are_alike(plans, row.point, point) == agree(axes, row.point, point)
+    }
+  }
+
+  values_by_offset(axes, rows)
+  prove every cell in 0..total(axes) {
+    if has_no_gaps(plans, rows) { values_in(axes, rows, cell).size > 0 }
+  } by {
+    prove covers(axes, point_of(axes, cell))
+    prove is_choice(plans, rows, point_of(axes, cell))
+  }
+}
+
+// The values of the rows whose cell is at this offset.
+internal spec fn values_in<T: Owned + Copy>(axes: [Axis], rows: [Row<T>], cell: Int) -> [T] {
+  last = rows.last() else return []
+  earlier = values_in(axes, rows[..rows.size - 1], cell)
+  if offset_of(axes, last.point) == cell { earlier + [last.value] } else { earlier }
+}
+
+internal proof fn values_by_offset<T: Owned + Copy>(axes: [Axis], rows: [Row<T>]) {
+  require every row in rows { covers(axes, row.point) }
+  claim every point: List<Coordinate> {
+    if covers(axes, point) {
+      identical(values_at(axes, rows, point), values_in(axes, rows, offset_of(axes, point)))
+    }
+  }
+
+  if rows.size > 0 {
+    values_by_offset(axes, rows[..rows.size - 1])
+    one_more_row(axes, rows, rows.size - 1)
+  }
+}
+
+internal proof fn no_repeats<T: Owned + Copy>(axes: [Axis], plans: [AxisPlan], rows: [Row<T>]) {
+  require are_planned(axes, plans, rows), first_bad_row(plans, rows, :refused) is none
+  claim every point: List<Coordinate> { values_at(axes, rows, point).size <= 1 }
+
+  prove have_names_of(axes, plans)
+  prove every later in 0..rows.size {
+    every earlier in 0..later { not agree(axes, rows[earlier].point, rows[later].point) }
+  } by {
+    prove is_good_row(plans, rows, later, :refused)
+  }
+
+  prove every point: List<Coordinate> { values_at(axes, rows, point).size <= 1 } by {
+    one_row_at_most(axes, rows, point)
+  }
+}
+
+proof fn one_row_at_most<T: Owned + Copy>(axes: [Axis], rows: [Row<T>], point: [Coordinate]) {
+  require every later in 0..rows.size {
+    every earlier in 0..later { not agree(axes, rows[earlier].point, rows[later].point) }
+  }
+
+  claim values_at(axes, rows, point).size <= 1
+
+  if rows.size > 0 { one_row_at_most(axes, rows[..rows.size - 1], point) }
+}
