@@ -6,7 +6,7 @@
 
 import ./array { Array }
 import ./label { Label }
-import ./row { AxisPlan, Row }
+import ./row { AxisPlan, Row, own_rows_are_accepted, values_at }
 
 pub fn pair_shared(left: Array<Int>, right: Array<Text>) -> Array<(Int, Text)> {
   claim never panics except ["deep recursion", "deep values"]
@@ -88,4 +88,21 @@ pub fn grow_history(
   claim never panics except ["deep recursion", "deep values"]
 
   array.post_filled(rows, fill, (cell, value) => cell + [value])
+}
+
+// An array's rows always build it again on its own axes, with no summary or fill.
+pub fn list_then_build(original: Array<Int>) -> Array<Int> {
+  claim succeeds and identical(result, original)
+
+  plans = original.axes.map(axis => AxisPlan.whole(axis))
+  rows = original.rows()
+  proof own_rows_are_accepted(original.axes, plans, rows)
+  rebuilt = Array.from_rows(plans, rows)
+  prove identical(rebuilt.axes, original.axes)
+  prove every cell, row in rows { rebuilt.cells[cell] == row.value } by {
+    prove rebuilt.has(row.point)
+    prove values_at(rebuilt.axes, rows, row.point).has(row.value)
+  }
+
+  rebuilt
 }

@@ -9,7 +9,7 @@ import ./problem { Problem }
 import ./shape {
   check_names, check_names_differ, count_choices, label_in, label_on, locate, names_a_cell,
   names_each_once, offset_of, product, total, total_is_product, agree, covers, has_names_of,
-  is_within, names_differ, same_offset, point_of,
+  is_point_at, can_be_array, is_within, names_differ, same_offset, point_of,
 }
 
 // A value, and the cell that it's for. The point names each axis once, in any order.

@@ -171,3 +171,31 @@ proof fn one_row_at_most<T: Owned + Copy>(axes: [Axis], rows: [Row<T>], point: [
 
   if rows.size > 0 { one_row_at_most(axes, rows[..rows.size - 1], point) }
 }
+
+// A row for each cell leaves no bad row, no repeat and no gap.
+internal proof fn own_rows_are_accepted<T: Owned + Copy>(
+  axes: [Axis],
+  plans: [AxisPlan],
+  rows: [Row<T>],
+) {
+  require can_be_array(axes), axes.size <= max_count, plans.size == axes.size
+  require every index, plan in plans { plan is :whole(axis) and identical(axis, axes[index]) }
+  require rows.size == total(axes), every cell, row in rows { is_point_at(axes, cell, row.point) }
+  claim can_build(plans, rows, :refused) and has_no_gaps(plans, rows)
+
+  prove are_planned(axes, plans, rows) and have_names_of(axes, plans)
+  prove every row in rows { suits(plans, row.point) }
+  prove every later in 0..rows.size {
+    every earlier in 0..later { not are_alike(plans, rows[earlier].point, rows[later].point) }
+  } by {
+    same_offset(axes, rows[earlier].point, rows[later].point)
+  }
+
+  prove first_bad_row(plans, rows, :refused) is none
+
+  plans_become_axes(axes, plans, rows, :refused)
+  values_by_offset(axes, rows)
+  prove every cell in 0..total(axes) { values_in(axes, rows, cell).size > 0 } by {
+    prove values_at(axes, rows, rows[cell].point).size > 0
+  }
+}
