@@ -101,7 +101,6 @@ pub fn list_then_build(original: Array<Int>) -> Array<Int> {
   prove identical(rebuilt.axes, original.axes)
   prove every cell, row in rows { rebuilt.cells[cell] == row.value } by {
     prove rebuilt.has(row.point)
-    prove values_at(rebuilt.axes, rows, row.point).has(row.value)
   }
 
   rebuilt

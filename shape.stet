@@ -113,7 +113,6 @@ internal fn point_at(axes: [Axis], cell: Size) -> List<Coordinate> {
   var point = List<Coordinate>(), rest = cell
   point.reserve(axes.size)
   for index, axis in reverse axes {
-    invariant 0 <= rest < total(axes[..index])
     invariant point + point_of(axes[..index], rest) == point_of(axes, cell)
 
     point.push(Coordinate { axis: axis.name, label: axis.label_at(rest % axis.size) })

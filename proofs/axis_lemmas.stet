@@ -135,6 +135,5 @@ proof fn extends_itself(axis: Axis, labels: [Label]) {
   about axis.extends(axis, labels)
   claim if labels.size == 0 { axis.extends(axis, labels) }
 
-  first_parts_lead(axis, axis, axis)
   lists_its_labels(axis)
 }

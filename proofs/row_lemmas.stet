@@ -49,11 +49,6 @@ spec fn labels_for(plans: [AxisPlan], point: [Coordinate]) -> [Label] {
 proof fn same_labels(plans: [AxisPlan], a: [Coordinate], b: [Coordinate]) {
   require suits(plans, a), suits(plans, b)
   claim (labels_for(plans, a) == labels_for(plans, b)) == are_alike(plans, a, b)
-
-  prove every index, plan in plans {
-    label_in(a, plan.axis_name()) == labels_for(plans, a)[index]
-      and label_in(b, plan.axis_name()) == labels_for(plans, b)[index]
-  }
 }
 
 // What's said of the plans holds of the axes that they make.
@@ -72,11 +67,8 @@ internal proof fn plans_become_axes<T: Owned + Copy>(
   claim has_no_gaps(plans, rows)
     == every cell in 0..total(axes) { values_in(axes, rows, cell).size > 0 }
 
-  prove have_names_of(axes, plans)
-
   total_is_product(axes, plans.map(plan => plan.labels(rows).size))
   prove every number, row in rows { names_a_cell(axes, row.point) } by {
-    prove is_good_row(plans, rows, number, repeats)
     row_has_a_cell(axes, plans, rows, number)
   }
 
@@ -91,9 +83,6 @@ proof fn row_has_a_cell<T: Owned + Copy>(
 ) {
   require are_planned(axes, plans, rows), 0 <= number < rows.size, suits(plans, rows[number].point)
   claim names_a_cell(axes, rows[number].point)
-
-  prove have_names_of(axes, plans)
-  prove covers(axes, rows[number].point)
 }
 
 proof fn gaps_are_empty_cells<T: Owned + Copy>(axes: [Axis], plans: [AxisPlan], rows: [Row<T>]) {
@@ -104,7 +93,6 @@ proof fn gaps_are_empty_cells<T: Owned + Copy>(axes: [Axis], plans: [AxisPlan], 
   claim has_no_gaps(plans, rows)
     == every cell in 0..total(axes) { values_in(axes, rows, cell).size > 0 }
 
-  prove have_names_of(axes, plans)
   prove every index, plan in plans { axes[index].lists(plan.labels(rows)) } by {
     lists_its_labels(axes[index])
   }
@@ -121,7 +109,6 @@ proof fn gaps_are_empty_cells<T: Owned + Copy>(axes: [Axis], plans: [AxisPlan], 
     if has_no_gaps(plans, rows) { values_in(axes, rows, cell).size > 0 }
   } by {
     prove covers(axes, point_of(axes, cell))
-    prove is_choice(plans, rows, point_of(axes, cell))
   }
 }
 
@@ -149,13 +136,6 @@ internal proof fn values_by_offset<T: Owned + Copy>(axes: [Axis], rows: [Row<T>]
 internal proof fn no_repeats<T: Owned + Copy>(axes: [Axis], plans: [AxisPlan], rows: [Row<T>]) {
   require are_planned(axes, plans, rows), first_bad_row(plans, rows, :refused) is none
   claim every point: List<Coordinate> { values_at(axes, rows, point).size <= 1 }
-
-  prove have_names_of(axes, plans)
-  prove every later in 0..rows.size {
-    every earlier in 0..later { not agree(axes, rows[earlier].point, rows[later].point) }
-  } by {
-    prove is_good_row(plans, rows, later, :refused)
-  }
 
   prove every point: List<Coordinate> { values_at(axes, rows, point).size <= 1 } by {
     one_row_at_most(axes, rows, point)
@@ -191,11 +171,6 @@ internal proof fn own_rows_are_accepted<T: Owned + Copy>(
     same_offset(axes, rows[earlier].point, rows[later].point)
   }
 
-  prove first_bad_row(plans, rows, :refused) is none
-
   plans_become_axes(axes, plans, rows, :refused)
   values_by_offset(axes, rows)
-  prove every cell in 0..total(axes) { values_in(axes, rows, cell).size > 0 } by {
-    prove values_at(axes, rows, rows[cell].point).size > 0
-  }
 }

@@ -227,12 +227,8 @@ proof fn reversed_point(axes: [Axis], cell: Int, point: [Coordinate]) {
   claim is_point_at(axes, cell, point)
 
   backward = point_of(axes, cell)
-  prove every index, axis in axes {
-    point[index] == backward[axes.size - 1 - index] and point[index].axis == axis.name
-  }
 
   prove every index, axis in axes { label_in(point, axis.name) == point[index].label }
-  prove every index, axis in axes { label_in(backward, axis.name) == point[index].label }
   same_places(axes, point, axes, backward)
 }
 
@@ -244,9 +240,5 @@ internal proof fn same_offset(axes: [Axis], a: [Coordinate], b: [Coordinate]) {
   if axes.last() is some(last) {
     earlier = axes[..axes.size - 1]
     same_offset(earlier, a, b)
-    index_splits(offset_of(earlier, a), place_on(last, a), last.size)
-    index_splits(offset_of(earlier, b), place_on(last, b), last.size)
-    prove (place_on(last, a) == place_on(last, b))
-      == (label_in(a, last.name) == label_in(b, last.name))
   }
 }
