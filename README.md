@@ -29,6 +29,62 @@ west             -5   -6
 
 demo/main.stet shows more. Build it with `stet build demo/main.stet -o tmp/demo`, and run `tmp/demo`.
 
+## From rows to a table and back
+A `Row` is a `point` and a `value`. The point names each axis once, in any order, and gives a folded axis by that axis's own name, with a pair.
+
+```stet
+import local/labeled { Array, Axis, Row, at }
+
+fn sale(region: Str, month: Str, amount: Int) -> Row<Int> {
+  Row([at("region", region), at("month", month)], amount)
+}
+
+fn main() {
+  log = [sale("south", "feb", 5), sale("north", "jan", 10), sale("south", "feb", 7)]
+  month = Axis("month", ["jan", "feb"])
+
+  // The regions come from the rows. Repeats are summed, and a cell with no row is 0.
+  sales = Array.summarize_rows_filled([:named("region"), :whole(month)], log, 0, sold => sold.sum())
+
+  // More rows arrive. West is new, so its cells start as 0.
+  today = [sale("west", "feb", 9), sale("north", "jan", 1)]
+  totals = sales.post_filled(today, 0, (total, amount) => total + amount)
+  Console.print("{totals}")
+
+  for row in totals.rows() {
+    Console.print("{row.point.map(coordinate => coordinate.label)} {row.value}")
+  }
+}
+```
+```text
+region  month:  jan  feb
+south             0   12
+north            11    0
+west              0    9
+[south, jan] 0
+[south, feb] 12
+[north, jan] 11
+[north, feb] 0
+[west, jan] 0
+[west, feb] 9
+```
+
+To build, give a plan for each axis, in order. `:named(name)` makes a plain axis of the rows' labels, in order of first appearance. `:whole(axis)` keeps that axis exactly, folded or not, and refuses a row with any other label. The call that you choose says what happens to repeats and gaps:
+
+| | A cell with no row is refused | It gets a fill |
+|-|-|-|
+| **A second row for a cell is refused** | `Array.from_rows(plans, rows)` | `Array.from_rows_filled(plans, rows, fill)` |
+| **A cell's rows are summarized** | `Array.summarize_rows(plans, rows, summarize)` | `Array.summarize_rows_filled(plans, rows, fill, summarize)` |
+
+A summary gets the values of each cell that has rows, even just one, in the rows' order, and may return another type. The fill is the finished cell, and isn't summarized.
+
+`post(rows, update)` applies rows in order, where `update` makes a new cell from a cell and a row's value, which may be of another type. It refuses a label that the array lacks. `post_filled(rows, fill, update)` puts that label at the end of its axis instead, and starts each new cell as the fill. A folded axis gains only the pairs that rows name, and stays folded, so sparse data stays small. Its labels have to be pairs wherever it has a fold.
+
+| A refusal | What it means |
+|-|-|
+| `:bad_row(number, why)` | The first bad row, counting from 0. `why` is a `Problem` too: one that `get` would give, `:repeats_row(earlier)` or `:pair_needed(axis, label)` |
+| `:missing_row(point)` | No row is bad, and this is the first gap in the cells' order |
+
 ## Calls
 Cells can be of any type that's owned and can be copied. A label is a text, an Int or a `Label.of_pair(a, b)`, and your own types can serve as labels through the trait `AsLabel`. Positions count from 0. No call changes the array that it's given.
 
@@ -36,6 +92,7 @@ Cells can be of any type that's owned and can be copied. A label is a text, an I
 |-|-|
 | `Axis(name, labels)` | An axis, which has `name`, `size`, `labels()`, `label(position)` and `position(label)` |
 | `Array(axes, cells)`, `Array.filled(axes, value)` | An array, which has `axes`, `cells` and `axis(name)`, and prints as a table |
+| `rows()` | A row for each cell, in the cells' order, with each point in the axes' order |
 | `get([at(axis, label), …])` | One cell. Name each axis once, in any order |
 | `select(axis, label)`, `select_at(axis, position)` | The cells at one label or position, without that axis |
 | `keep(axis, labels)`, `keep_at(axis, positions)` | Only those labels or positions, in the order given |
@@ -54,7 +111,7 @@ A fold's parts keep their labels in order, at every depth, however its pairs are
 
 A call that's refused fails with a `Problem`, such as `:duplicate_label(axis, label)`, which prints as a sentence. problem.stet lists them. A failure of your own closure is passed on to you.
 
-A printed array shows each control character in a name, a label or a cell as �, even if it has no axes or no cells. The text of a `Label` or a `Problem` keeps them, so pass it through `printf.replace_control_chars` before you print untrusted labels that way.
+A printed array shows each control character in a name, a label or a cell as �, even if it has no axes or no cells. So does a `Problem`'s sentence. The names and labels that a `Problem` carries keep them, as does the text of a `Label`, so pass those through `printf.replace_control_chars` before you print untrusted ones.
 
 ## What may surprise you
 - **Arrays with no axis name in common give every pairing of their cells,** even if a name is only misspelled. Sales by "region" and targets by "regoin" combine into an array with both axes.
@@ -62,6 +119,8 @@ A printed array shows each control character in a name, a label or a cell as �
 - **A regrouped fold is a plain axis, and its parts are no longer matched,** even if its labels are still pairs. Combined with an array by region, its cell (north, jan) meets the south's too.
 - **A folded combination may drop labels that no pair uses.** `combine_all` of a full fold and an empty one loses a region that only the empty one has. Unfold first to keep it.
 - **Several folds are only sure to restore the axes' order when unfolded in reverse order.** Otherwise each value is still under its labels, and `transpose` puts the axes back.
+- **A fold keeps the distance between its parts, even if an axis between them is dropped.** With a, x, b, folding a and b, selecting on x, combining with an array by y and unfolding gives a, y, b. In a fold of a fold, that can also change the order of the first array's own axes. Each value is still under its labels.
+- **An empty fold that gains a pair drops the labels that no pair uses.** Posting (south, jan) to a fold of north and south by no months loses north.
 
 ## What's proved
 Values stay under their labels:
@@ -73,11 +132,16 @@ Values stay under their labels:
 - `transpose` and `rename` keep the order of each axis's labels, and how it's folded.
 - Unfolding straight after a fold is never refused, with or without a fill, and gives the original array, with its axes, labels and cells in the same order. After any other steps, unfolding loses no cell, puts each under the two labels of its pair, and uses a fill only where there was no cell.
 - `reduce` and `regroup` give each summary just the cells of its own group, once each and in the axis's order. Every group gets a label, so no cell is left out.
+- `rows` gives each cell once, in order, with its own labels. Building from those on the array's own whole axes is never refused, and gives the same array.
+- Building and posting have a cell for every row. A built cell is its one row's value, or the summary of just its own rows' values, once each and in order. It's the fill only if it has no row.
+- Posting updates a cell once for each of its own rows, in order, starting from its old value, or from the fill if it's new. It loses no cell, and changes none that no row names.
 
 Labels stay in order:
 - After any selection that keeps a folded axis, the labels left on its parts are in their old order, at every depth.
 - On each shared axis of a combination, and each part inside it, the first array's labels are in their old order. Those that only the second has come after them, in its order.
 - A selected or combined fold keeps the first array's record of which part came first, and how far apart they were.
+- Building keeps a whole axis exactly. A named one is plain, and has just the rows' labels, in order of first appearance.
+- Posting leaves each axis's labels where they were, and adds just the rows' new ones, in order of first appearance. An axis that gains nothing is unchanged. On each part of a fold, at every depth, the old labels that are left come first, in their old order.
 
 Valid calls are accepted, if your closure is one that can't fail:
 - An array can be made if its axes' names differ, and it has the right number of cells, up to 2^48.
@@ -86,20 +150,24 @@ Valid calls are accepted, if your closure is one that can't fail:
 - Two arrays can be combined if the result has at most 2^48 cells, their shared axes are folded alike, and any name that both have is in the same places in both.
 - Any two axes can be folded, if no third has the new name and they make at most 2^48 pairs.
 - `rename` and `regroup` are refused exactly when the axis is missing or another has the new name. `reduce` is refused exactly when the axis is missing or there would be over 2^48 cells.
+- Building is refused exactly when two axes have one name, a row is bad, there would be over 2^48 cells, or there's a gap and no fill. Posting is refused exactly when a row is bad or there would be over 2^48 cells. If the axes' names differ and any row is bad, the refusal gives the number of the first.
 
-Once an array is made, none of those methods can panic, and nor can unfolding, unless your own closure or `AsLabel` does, memory runs out, or folds or pairs are nested deeply enough to fill the stack.
+Once an array is made, none of those methods can panic, and nor can unfolding, listing rows or building from them, unless your own closure or `AsLabel` does, memory runs out, or folds or pairs are nested deeply enough to fill the stack.
 
-The proofs are checked for arrays of Int, for combining those with arrays of Text, and for closures that show which cells they were given (proved.stet). They start from Labels, and don't cover turning your values into them.
+The proofs are checked for arrays of Int, for combining those with arrays of Text, and for closures that show which cells or values they were given (proved.stet). They start from Labels, and don't cover turning your values into them.
 
 ## What's only tested
 - Mapping, printing and an axis's `position`, and that making an array or an axis doesn't panic.
-- Which `Problem` a refusal gives, and that your closure's failure is passed on.
+- Which `Problem` a refusal gives, apart from a bad row's number. That includes why the row is bad, which row it repeats, and which gap is first.
+- That your closure's failure is passed on, and that building and posting don't call it if they're refused.
+- That finding a bad row or a gap takes no memory for each cell.
+- That a grown fold's parts have only the labels in use, and the order of their new ones.
 - The order of groups.
 - That a renamed axis still unfolds, and that a regrouped one doesn't.
 - When unfolding is refused after other steps, which labels the parts then have, that unfolding leaves those labels in their order, and where the parts' axes go. The labels that are proved to be kept on a folded axis are its pairs.
 
-Besides examples, tests/model.tests compares random chains of operations with a plain model. Others in tests/ try folds that differ in one place, have no pairs, or have too many to list. test/large.stet runs on four million cells and on a million labels, and test/importer.sh checks that a program with claims of its own can use the package.
+Besides examples, tests/model.tests compares random chains of operations with a plain model, and tests/rows_model.tests does the same for random rows on those arrays. Others in tests/ try folds that differ in one place, have no pairs, or have too many to list. test/large.stet runs on four million cells, a million labels and a million rows. test/importer.sh checks that a program with claims of its own can use the package, and slow/rows_importer.sh, which `stet test` doesn't run, does that for rows.
 
 Indexes and arithmetic are also checked at run time. A result of more than 2^48 cells is refused, but a smaller one may still run out of memory.
 
-A fold doesn't store its pairs, but filtering, reordering or regrouping it lists them, and so does combining two that differ. That takes several hundred bytes a pair, so it's cheaper to unfold a large array first.
+A fold doesn't store its pairs, but filtering, reordering or regrouping it lists them, and so does combining two that differ, or posting a new pair to one. That takes several hundred bytes a pair, so it's cheaper to unfold a large array first.
