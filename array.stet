@@ -11,17 +11,17 @@ import ./label { AsLabel, Coordinate, Label }
 import ./listing { labels_differ }
 import ./problem { Problem }
 import ./row {
-  AxisPlan, Repeats, Row, grown_has_room, no_repeats, are_planned, can_build, first_bad_row,
-  has_no_gaps, have_own_names, plans_become_axes, values_by_offset, values_in, one_more_row,
-  values_at, can_gain, grown_total, is_grown, grown_axes, locate_rows, planned_axes,
+  AxisPlan, Repeats, Row, are_planned, can_build, can_gain, first_bad_row, grown_axes,
+  grown_has_room, grown_total, has_no_gaps, have_own_names, is_grown, locate_rows, no_repeats,
+  one_more_row, planned_axes, plans_become_axes, values_at, values_by_offset, values_in,
 }
 import ./safe_text { as_in_table }
 import ./shape {
-  agree, names_a_cell, same_offset, agree_except, can_be_array, changing_an_axis, check_names,
-  count_cells, covers, covers_others, dropping_an_axis, find_axis, grouped_offset, has_axis,
-  has_names_of, is_within, label_in, moved_to, names_differ, names_each_once, offset_around,
-  offset_of, offset_of_pair, offset_without, point_at, point_of, product, total_is_product,
-  is_point_at, replaced, same_places, shrinking_an_axis, total, total_around, total_in_any_order,
+  agree, agree_except, can_be_array, changing_an_axis, check_names, count_cells, covers,
+  covers_others, dropping_an_axis, find_axis, grouped_offset, has_axis, has_names_of, is_point_at,
+  is_within, label_in, moved_to, names_a_cell, names_differ, names_each_once, offset_around,
+  offset_of, offset_of_pair, offset_without, point_at, point_of, product, replaced, same_offset,
+  same_places, shrinking_an_axis, total, total_around, total_in_any_order, total_is_product,
   total_of_pair, total_splits, total_without,
 }
 

@@ -7,9 +7,9 @@ import ./label { Coordinate, Label }
 import ./listing { labels_differ }
 import ./problem { Problem }
 import ./shape {
-  check_names, check_names_differ, count_choices, label_in, label_on, locate, names_a_cell,
-  names_each_once, offset_of, product, total, total_is_product, agree, covers, has_names_of,
-  is_point_at, can_be_array, is_within, names_differ, same_offset, point_of,
+  agree, can_be_array, check_names, check_names_differ, count_choices, covers, has_names_of,
+  is_point_at, is_within, label_in, label_on, locate, names_a_cell, names_differ, names_each_once,
+  offset_of, point_of, product, same_offset, total, total_is_product,
 }
 
 // A value, and the cell that it's for. The point names each axis once, in any order.
@@ -18,7 +18,7 @@ pub data Row<T: Owned + Copy> { point: List<Coordinate>, value: T }
 pub fn Row.new(take point: List<Coordinate>, take value: T) -> Row<T> { Row { point, value } }
 
 // Returns the rows' labels on an axis that they all name, in order of first appearance.
-internal fn labels_used<T: Owned + Copy>(rows: [Row<T>], name: Str) -> List<Label> fails Problem {
+fn labels_used<T: Owned + Copy>(rows: [Row<T>], name: Str) -> List<Label> fails Problem {
   claim succeeds == every row in rows { label_in(row.point, name) is not none }
   claim if succeeds { result == first_appearances(rows, name) }
 
