@@ -1,7 +1,9 @@
 # Notes
 
 ## Open questions
-None.
+- What if changing an axis's labels gives two of them the same new one? The ticket doesn't say. It's
+  refused as a duplicate label, by rule 3, and `regroup` is still the way to merge labels. A part of
+  a fold is refused too, even if its pairs would all differ, since it couldn't be unfolded.
 
 ## Rules that must always hold
 1. Two cells are combined only if their labels agree on every axis that the arrays share, whatever
@@ -22,6 +24,9 @@ None.
    fill needed.
 10. Posting changes no existing cell that no row names, and never reorders existing labels, even
     inside a fold.
+11. After an axis's labels are changed, every value is found under the new labels of its own old
+    ones. The names, the order of the axes and of their positions, and the cells stay as they were.
+12. Changing a part's labels and then unfolding gives the same as unfolding and then changing them.
 
 ## Other rules
 - The number 1 and the text "1" are different labels. Texts are compared exactly, including case.
@@ -42,9 +47,9 @@ None.
   order than they'd have alone.
 - Several folds are only sure to restore the axes' order when unfolded in reverse order. Folding a
   with c and then b with d, and unfolding them in that order, gives the axes a, b, d, c.
-- After a folded axis's labels have changed, unfolding gives each part only the labels that are
-  still in use. So `combine_all` of a full fold and an empty one drops a region that only the empty
-  one has, and `combine_shared` of folds whose months all differ keeps no regions.
+- After a folded axis has lost, gained or reordered pairs, unfolding gives each part only the labels
+  that are still in use. So `combine_all` of a full fold and an empty one drops a region that only
+  the empty one has, and `combine_shared` of folds whose months all differ keeps no regions.
 - Unfolding is refused if another axis has taken a part's name.
 - The first array's parts set a combination's order, even if its fold has no pairs. A label that a
   selection has dropped from a part no longer counts as that array's.
@@ -72,3 +77,9 @@ None.
   the refusal gives the row's own axis and whole label, however deep the missing pair is.
 - A fold that gains a pair keeps only the labels in use on each part. So posting (south, jan) to an
   empty fold of north and south by no months drops north.
+- Changing labels acts on every plain axis of the name, on its own or inside a fold. A folded axis
+  that also has the name isn't refused then. If only folded axes have it, at any depth, the refusal
+  says to name a part.
+- The caller's closure is given each label of each of those plain axes once, in the axes' order, and
+  a fold's outer part before its inner. It isn't called for a fold's pairs, or for a label that a
+  selection has dropped. An axis is checked for duplicates once all of its new labels are made.
