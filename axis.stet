@@ -369,12 +369,12 @@ internal fn Axis.extended(self, labels: [Label]) -> Axis fails Problem {
   claim never panics except ["deep recursion", "deep values"]
 
   if labels.is_empty() { return self }
-  @with_labels_of_either(@labels() + labels, @relabeled(labels))
+  @with_labels_of_either(@labels() + labels, @holding(labels))
 }
 
 // Returns an axis that's folded like this one, but has just these labels, in order of first
 // appearance at every depth. It lists even a whole fold's pairs, so `==` can't be trusted on it.
-fn Axis.relabeled(self, labels: [Label]) -> Axis fails Problem {
+fn Axis.holding(self, labels: [Label]) -> Axis fails Problem {
   claim if succeeds {
     @folds_match(result) and every label: Label { result.has(label) == labels.has(label) }
   }
@@ -395,7 +395,7 @@ fn Axis.relabeled(self, labels: [Label]) -> Axis fails Problem {
     inner.push(inner_label)
   }
 
-  fold = Fold { ..mine, outer: mine.outer.relabeled(outer), inner: mine.inner.relabeled(inner) }
+  fold = Fold { ..mine, outer: mine.outer.holding(outer), inner: mine.inner.holding(inner) }
   size = distinct.size
   Axis { name: @name, size, layout: Frozen.of(:listed_pairs(fold, Listing(@name, distinct))) }
 }
