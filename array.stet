@@ -113,6 +113,18 @@ pub fn Array.rename(self, name: Str, new_name: Str) -> Array<T> fails Problem {
   Array(axes, @cells)
 }
 
+// Gives each position of an axis a new label, which change makes from its old one. That's done to
+// every plain axis of the name, even inside a fold. Fails if two labels of one become the same.
+pub fn Array.relabel<T, L: AsLabel, E>(self, name: Str, change: fn(Label) -> L fails E) -> Array<T>
+    fails Problem | E {
+  if not @axes.any(axis => axis.has_plain(name)) {
+    if @axes.any(axis => axis.all_names().has(name)) { fail :folded_axis(name) }
+    fail :no_such_axis(name)
+  }
+
+  Array(@axes.map(axis => axis.relabeled(name, change)), @cells)
+}
+
 // Puts the axes in another order. Each has to be named once.
 pub fn Array.transpose(self, names: [Str]) -> Array<T> fails Problem {
   claim succeeds == names_each_once(@axes, names)

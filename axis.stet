@@ -1,6 +1,6 @@
 // An axis: a name, and a different label for each position.
 
-part proofs/axis_lemmas
+part relabel, proofs/axis_lemmas
 
 import ./label { AsLabel, Coordinate, Label }
 import ./listing { Listing, labels_differ }

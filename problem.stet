@@ -11,6 +11,7 @@ pub type Problem =
   | no_such_range(Text, Int, Int)
   | axis_left_out(Text)
   | not_folded(Text)
+  | folded_axis(Text)
   | missing_pairs(Text)
   | folded_differently(Text)
   | wrong_cell_count(Int, Int)  // How many were needed, and how many were given.
@@ -31,6 +32,7 @@ Problem is Shown {
       :no_such_range(axis, start, end) => "the axis {axis} has no range {start}..{end}"
       :axis_left_out(axis) => "the axis {axis} was left out"
       :not_folded(axis) => "the axis {axis} wasn't made by folding"
+      :folded_axis(axis) => "the axis {axis} is folded, so name one of its parts"
       :missing_pairs(axis) => "the axis {axis} lacks some pairs, so unfolding it needs a fill value"
       :folded_differently(axis) => "the axis {axis} isn't folded the same way in both arrays"
       :wrong_cell_count(needed, given) =>

@@ -53,6 +53,27 @@ test "no call lists a long fold's pairs to leave them as they are" {
   expect long.unfold_filled("entry", 0) == long.unfold("entry")
 }
 
+fn next_number(label: Label) -> Int {
+  :number(number) = label else panic("the labels are numbers")
+  number + 1
+}
+
+test "a part of a long fold is relabeled without listing the pairs" {
+  numbers = List.filled_by(100_000, n => n)
+  shelves =
+    Array.filled([Axis("shop", numbers), Axis("item", numbers), Axis("day", numbers[..0])], 0)
+  entry = shelves.fold("shop", "item", "entry").relabel("shop", next_number).axis("entry")
+  expect entry.size == 10_000_000_000
+  expect entry.label(0) == Label.of_pair(1, 0)
+  expect entry.label(entry.size - 1) == Label.of_pair(100_000, 99_999)
+}
+
+test "relabeling lists no pairs of a long fold that's above or beside the axis" {
+  entry = long_fold().relabel("b", next_number).axis("entry")
+  expect entry.label(0) == Label.of_pair(Label.of_pair(0, 1), 0)
+  expect long_fold().relabel("day", next_number) == long_fold()
+}
+
 test "a long fold with no cells lists no rows" { expect long_fold().rows().is_empty() }
 
 test "a gap or a bad row is found without a place for each of a long fold's cells" {

@@ -69,6 +69,7 @@ test "a problem says what was wrong, and where" {
   expect "{Problem.duplicate_label("month", Label("jan"))}"
     == "the label jan appears twice on the axis month"
   expect "{Problem.wrong_cell_count(6, 5)}" == "the axes need 6 cells, not 5"
+  expect "{Problem.folded_axis("entry")}" == "the axis entry is folded, so name one of its parts"
   expect "{Problem.bad_row(2, :repeats_row(0))}" == "in row 2, the point is a repeat of row 0"
   expect "{Problem.missing_row([at("region", "south"), at("month", "mar")])}"
     == "there's no row for the cell at region south, month mar"
@@ -87,6 +88,7 @@ fn printed_problems(text: Str) -> List<Text> {
     :no_such_range(text, 0, 1),
     :axis_left_out(text),
     :not_folded(text),
+    :folded_axis(text),
     :missing_pairs(text),
     :folded_differently(text),
     :bad_row(0, :no_such_label(text, label)),
