@@ -3,7 +3,7 @@
 
 import labeled { Array, Axis, Label, at }
 import sim
-import ./orders { Order, halves }
+import ./orders { Order, halves, new_label }
 import ./trees { Tree, can_combine }
 
 pub type Point = Map<Text, Label>
@@ -70,7 +70,7 @@ pub fn shuffled<T: Copy>(items: [T]) -> List<T> {
   mixed
 }
 
-pub type Step = transpose | select | keep | reduce | regroup | rename | fold | unfold
+pub type Step = transpose | select | keep | reduce | regroup | rename | relabel | fold | unfold
 
 // An array, and the model's record of how each of its axes is folded and labeled.
 pub data Subject { array: Array<Int>, trees: Map<Text, Tree>, orders: Map<Text, Order> }
@@ -109,6 +109,7 @@ fn Subject.take_step(edit self, step: Step, fresh_name: Str) {
     }
     :regroup => @regroup(name, @draw_name([name], fresh_name))
     :rename => @rename(name, @draw_name([name], fresh_name))
+    :relabel => @relabel(sim.one_of(@trees[name].names() + first_names), draw_changes())
     :fold => {
       inner = names.get(1) else return
       @fold(name, inner, @draw_name([name, inner], fresh_name))
@@ -180,6 +181,65 @@ fn Subject.rename(edit self, name: Str, new_name: Str) {
 
   @array = checked(@array.rename(name, new_name), expected)
   @replace([name], [(@trees[name].renamed(new_name), @orders[name])])
+}
+
+// Draws a new label for each that a plain axis can have. Now and then, two get the same one.
+fn draw_changes() -> Map<Label, Label> {
+  labels = [Label(0), Label(1), Label(2), Label("1"), Label.of_pair(0, 1)]
+  var changed = shuffled(labels)
+  if Sim.below(4) == 3 { changed[0] = changed[1] }
+  Map.of_pairs(List.filled_by(labels.size, index => (labels[index], changed[index])))
+}
+
+fn Subject.relabel(edit self, name: Str, changes: Map<Label, Label>) {
+  trees = @trees.values()
+  if not trees.any(tree => tree.plain_names().has(name)) {
+    is_a_fold = trees.any(tree => tree.names().has(name))
+    expect @array.relabel(name, label => changes[label]) fails problem
+      and problem == if is_a_fold { :folded_axis(name) } else { :no_such_axis(name) }
+    return
+  }
+
+  orders = Map.of(trees, tree => (tree.name(), @orders[tree.name()].relabel(tree, name, changes)))
+  if orders.any((_, order) => order.has_repeats()) {
+    expect @array.relabel(name, label => changes[label]) fails :duplicate_label(axis, _)
+      and axis == name
+    return
+  }
+
+  expected = rows_of(@array).map(row => {
+    point = row.point.map((axis, label) => (axis, new_label(label, @trees[axis], name, changes)))
+    Row { ..row, point: Map.of_pairs(point) }
+  })
+
+  changed = checked(@array.relabel(name, label => changes[label]), expected)
+  expect changed.cells == @array.cells
+  expect changed.axes.map(axis => axis.name) == @array.axes.map(axis => axis.name)
+  for fold in @trees.keys() { expect_same_unfolding(@array, changed, fold, name, changes) }
+  @array = changed
+  @orders = orders
+}
+
+// Unfolding after the change is refused just as before it, or gives what changing afterward does.
+fn expect_same_unfolding(
+  before: Array<Int>,
+  after: Array<Int>,
+  fold: Str,
+  name: Str,
+  changes: Map<Label, Label>,
+) {
+  for fill in [some(-1), none] {
+    unfolded = unfold_with(before, fold, fill) catch refusal {
+      expect unfold_with(after, fold, fill) fails problem and problem == refusal
+      continue
+    }
+
+    expect unfold_with(after, fold, fill) == unfolded.relabel(name, label => changes[label])
+  }
+}
+
+fn unfold_with(array: Array<Int>, name: Str, fill: Int?) -> Array<Int> {
+  if fill is some(value) { array.unfold_filled(name, value) } else { array.unfold(name) }
 }
 
 fn Subject.fold(edit self, outer: Str, inner: Str, name: Str) {
@@ -265,6 +325,11 @@ test "each step of a chain agrees with the model" (steps: List<Step>) {
 
 test "unfolding after other steps agrees with the model" (first: Step, second: Step) {
   _ = after_steps(random_subject(), [:fold, first, :keep, second, :unfold, :unfold], "step")
+}
+
+test "relabeling nested, sparse and empty folds agrees with the model" (between: [Step; 2]) {
+  steps = List.filled(each(1..=3), Step.fold) + between + [:relabel, :keep, :relabel, :unfold]
+  _ = after_steps(random_subject(), steps, "step")
 }
 
 fn keeps_folds(step: Step) -> Bool { step != :fold and step != :unfold }

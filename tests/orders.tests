@@ -1,6 +1,7 @@
 // A model of the labels on an axis and on each part inside it, with all of them written out.
 
 import labeled { Label }
+import ./trees { Tree }
 
 // A plain axis has no parts, and a folded one has its outer and then its inner.
 pub data Order { labels: List<Label>, parts: List<Order> = [] }
@@ -54,4 +55,28 @@ pub fn Order.grow(self, labels: [Label]) -> Order {
 fn Order.add(edit self, label: Label) {
   @labels.push_unique(label)
   for side in 0..@parts.size { @parts[side].add(halves(label)[side]) }
+}
+
+// What a label becomes, if the plain axes of this name have their labels changed.
+pub fn new_label(label: Label, tree: Tree, name: Str, changes: Map<Label, Label>) -> Label {
+  match tree {
+    :plain(own_name) => if own_name == name { changes[label] } else { label }
+    :folded(_, outer, inner) => {
+      [first, second] = halves(label)
+      :pair(new_label(first, outer, name, changes), new_label(second, inner, name, changes))
+    }
+  }
+}
+
+pub fn Order.relabel(self, tree: Tree, name: Str, changes: Map<Label, Label>) -> Order {
+  labels = @labels.map(label => new_label(label, tree, name, changes))
+  :folded(_, outer, inner) = tree else return Order { labels }
+  Order {
+    labels,
+    parts: [@parts[0].relabel(outer, name, changes), @parts[1].relabel(inner, name, changes)],
+  }
+}
+
+pub fn Order.has_repeats(self) -> Bool {
+  Set.of(@labels).size < @labels.size or @parts.any(part => part.has_repeats())
 }

@@ -12,6 +12,14 @@ pub fn Tree.renamed(self, name: Str) -> Tree {
   if self is :folded(_, outer, inner) { :folded(name, outer, inner) } else { :plain(name) }
 }
 
+// Its own name, and those of the axes inside it.
+pub fn Tree.names(self) -> List<Text> { @places("").map(place => place.name) }
+
+pub fn Tree.plain_names(self) -> List<Text> {
+  :folded(_, outer, inner) = self else return [@name()]
+  outer.plain_names() + inner.plain_names()
+}
+
 // Where an axis is in an array. The path to one inside a fold is like "/entry/inner/month".
 data Place { name: Text, path: Text }
 
