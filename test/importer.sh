@@ -1,7 +1,7 @@
 #!/bin/sh
 # A program that has a claim of its own proves the package's type claims and each `proved require`
 # again, for its own labels and closures. This checks that those don't stop it, even when its
-# closures can fail or panic.
+# closures can fail, panic or keep a count.
 set -e
 package=$(pwd)
 work=$(mktemp -d)
@@ -31,11 +31,18 @@ fn count_left(sales: Array<Int>, year: Year) -> Int {
 
   both = sales.combine_shared(sales, (a, b) => a.checked_add(b) else fail Unwanted {})
   folded = both.combine_all(sales, 0, 0, (a, b) => a - b).fold("year", "month", "entry")
-  kept = folded.keep_where("entry", label => accepted(label) == label)
+  kept = folded.relabel("month", accepted).keep_where("entry", label => accepted(label) == label)
   whole = kept.unfold_filled("entry", 0).fold("year", "month", "entry").unfold("entry")
   months = whole.transpose(["month", "year"]).select("year", year).rename("month", "period")
   groups = months.regroup("period", "group", accepted, cells => cells.sum())
-  groups.reduce("group", cells => cells.first() else fail Unwanted {}).cells.size
+
+  var count = 0
+  numbered = groups.relabel("group", _ => {
+    count += 1
+    Year { since_2000: count }
+  })
+
+  numbered.reduce("group", cells => cells.first() else fail Unwanted {}).cells.size
 }
 
 fn main() {

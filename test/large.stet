@@ -79,6 +79,23 @@ fn main() {
     both.unfold("entry").unfold("shelf") == stock.keep_range("shop", 0, 50)
   })
 
+  timed("relabel a part of a flat array", () => {
+    shouted = flat.relabel("item", item => "{item}!")
+    shouted.unfold("entry").unfold("shelf") == stock.relabel("item", item => "{item}!")
+  })
+
+  scattered = flat.keep_at("entry", List.filled_by(1_000_000, step => 3_999_999 - 3 * step))
+  timed("relabel a part of a million listed pairs", () => {
+    entry = scattered.relabel("shop", shop => "{shop}!").axis("entry")
+    entry.size == 1_000_000
+      and entry.label(0) == Label.of_pair(Label.of_pair("shop 199!", "item 199"), "day 99")
+  })
+
+  timed("relabel a million labels", () => {
+    ids = List.filled_by(1_000_000, id => id)
+    Array([Axis("id", ids)], ids).relabel("id", id => "#{id}").get([at("id", "#77")]) == 77
+  })
+
   timed("get 40,000 cells", () => {
     first_day = axes[0].labels().flat_map(shop => {
       axes[1].labels()
