@@ -21,8 +21,8 @@ import ./shape {
   covers_others, dropping_an_axis, find_axis, grouped_offset, has_axis, has_names_of, is_point_at,
   is_within, label_in, moved_to, names_a_cell, names_differ, names_each_once, offset_around,
   offset_of, offset_of_pair, offset_without, point_at, point_of, product, replaced, same_offset,
-  same_places, shrinking_an_axis, total, total_around, total_in_any_order, total_is_product,
-  total_of_pair, total_splits, total_without,
+  same_places, same_sizes, shrinking_an_axis, total, total_around, total_in_any_order,
+  total_is_product, total_of_pair, total_splits, total_without,
 }
 
 // There's one cell for each choice of labels, and the last axis changes fastest. An array with no
@@ -117,12 +117,47 @@ pub fn Array.rename(self, name: Str, new_name: Str) -> Array<T> fails Problem {
 // every plain axis of the name, even inside a fold. Fails if two labels of one become the same.
 pub fn Array.relabel<T, L: AsLabel, E>(self, name: Str, change: fn(Label) -> L fails E) -> Array<T>
     fails Problem | E {
+  claim if E is nothing {
+    succeeds
+      == ((any axis in @axes { axis.involves_plain(name) })
+        and every axis in @axes { axis.stays_distinct(name, change) })
+  }
+
+  claim if succeeds {
+    identical(result.cells, @cells)
+      and result.axes.size == @axes.size
+      and every index, axis in @axes { result.axes[index].is_relabeling(axis, name, change) }
+  }
+
+  // Each value is found under the new labels of its own old ones.
+  claim if succeeds {
+    every point: List<Coordinate> {
+      every new_point: List<Coordinate> {
+        if @has(point) and @relabels_to(point, new_point, name, change) {
+          result.agrees_at(new_point, self, point)
+        }
+      }
+    }
+  }
+
   if not @axes.any(axis => axis.has_plain(name)) {
     if @axes.any(axis => axis.all_names().has(name)) { fail :folded_axis(name) }
     fail :no_such_axis(name)
   }
 
-  Array(@axes.map(axis => axis.relabeled(name, change)), @cells)
+  axes = @axes.map(axis => axis.relabeled(name, change))
+  proof same_sizes(axes, @axes)
+  prove every point: List<Coordinate> {
+    every new_point: List<Coordinate> {
+      if @has(point) and @relabels_to(point, new_point, name, change) {
+        covers(axes, new_point) and offset_of(axes, new_point) == offset_of(@axes, point)
+      }
+    }
+  } by {
+    same_places(axes, new_point, @axes, point)
+  }
+
+  Array(axes, @cells)
 }
 
 // Puts the axes in another order. Each has to be named once.
@@ -188,6 +223,20 @@ pub spec fn Array.labels_along(self, name: Str) -> [Label] {
 
 spec fn can_rename(axes: [Axis], name: Str, new_name: Str) -> Bool {
   has_axis(axes, name) and (new_name == name or not has_axis(axes, new_name))
+}
+
+// Whether the second point has what each of the first's labels becomes.
+pub spec fn Array.relabels_to<T, L: AsLabel, E>(
+  self,
+  point: [Coordinate],
+  new_point: [Coordinate],
+  name: Str,
+  change: fn(Label) -> L fails E,
+) -> Bool {
+  every axis in @axes {
+    label_in(point, axis.name) is some(label)
+      and label_in(new_point, axis.name) == axis.new_label(label, name, change)
+  }
 }
 
 // Whether the array has a cell with the point's labels.

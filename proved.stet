@@ -63,6 +63,13 @@ pub fn keep_members(array: Array<Int>, name: Str, members: Set<Label>) -> Array<
   array.keep_where(name, label => members.has(label))
 }
 
+// Any change of labels can be written as a Map.
+pub fn swap_labels(array: Array<Int>, name: Str, changes: Map<Label, Label>) -> Array<Int> {
+  claim never panics except ["deep recursion", "deep values"]
+
+  array.relabel(name, label => changes.get(label) else label)
+}
+
 // Whatever can be folded can be unfolded, and then has the same axes, labels and cells as before,
 // all in the same order.
 pub fn fold_then_unfold(original: Array<Int>, outer: Str, inner: Str, name: Str) -> Array<Int>? {

@@ -137,3 +137,21 @@ proof fn extends_itself(axis: Axis, labels: [Label]) {
 
   lists_its_labels(axis)
 }
+
+// An axis that has no plain one of the name in it is its own relabeling.
+proof fn others_are_unchanged<L: AsLabel, E>(
+  axis: Axis,
+  name: Str,
+  change: fn(Label) -> L fails E,
+) {
+  claim if not axis.involves_plain(name) {
+    axis.stays_distinct(name, change)
+      and (every label: Label { axis.new_label(label, name, change) == label })
+      and axis.is_relabeling(axis, name, change)
+  }
+
+  if axis.fold() is some(fold) {
+    others_are_unchanged(fold.outer, name, change)
+    others_are_unchanged(fold.inner, name, change)
+  }
+}

@@ -54,6 +54,14 @@ internal proof fn same_places(
   }
 }
 
+internal proof fn same_sizes(axes: [Axis], others: [Axis]) {
+  require axes.size == others.size, every index, axis in axes { axis.size == others[index].size }
+  claim total(axes) == total(others)
+
+  last = axes.size - 1
+  if last >= 0 { same_sizes(axes[..last], others[..last]) }
+}
+
 internal proof fn total_without(axes: [Axis], index: Int) {
   require 0 <= index < axes.size
   claim total(axes) == total(axes.without(index)) * axes[index].size
