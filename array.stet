@@ -1,11 +1,12 @@
 // An array with named axes. Its methods return a new array, and leave the original as it was.
 
-part build, combine, fold, post, reduce, select, show, proofs/array_lemmas, proofs/reduce_lemmas
+part build, combine, fold, post, reduce, select, show
+part proofs/array_lemmas, proofs/reduce_lemmas, proofs/relabel_lemmas
 
 import unicode
 import ./alignment { Alignment }
 import ./axis {
-  Axis, Fold, Join, matching_folds_say_the_same, no_more_than_size, same_size_has_all,
+  Axis, Fold, Join, gap_stays, matching_folds_say_the_same, no_more_than_size, same_size_has_all,
 }
 import ./label { AsLabel, Coordinate, Label }
 import ./listing { labels_differ }
@@ -20,9 +21,9 @@ import ./shape {
   agree, agree_except, can_be_array, changing_an_axis, check_names, count_cells, covers,
   covers_others, dropping_an_axis, find_axis, grouped_offset, has_axis, has_names_of, is_point_at,
   is_within, label_in, moved_to, names_a_cell, names_differ, names_each_once, offset_around,
-  offset_of, offset_of_pair, offset_without, point_at, point_of, product, replaced, same_offset,
-  same_places, same_sizes, shrinking_an_axis, total, total_around, total_in_any_order,
-  total_is_product, total_of_pair, total_splits, total_without,
+  offset_of, offset_of_pair, offset_without, place_on, point_at, point_of, product, replaced,
+  same_digits, same_offset, same_places, same_sizes, shrinking_an_axis, total, total_around,
+  total_in_any_order, total_is_product, total_of_pair, total_splits, total_without,
 }
 
 // There's one cell for each choice of labels, and the last axis changes fastest. An array with no
@@ -123,11 +124,7 @@ pub fn Array.relabel<T, L: AsLabel, E>(self, name: Str, change: fn(Label) -> L f
         and every axis in @axes { axis.stays_distinct(name, change) })
   }
 
-  claim if succeeds {
-    identical(result.cells, @cells)
-      and result.axes.size == @axes.size
-      and every index, axis in @axes { result.axes[index].is_relabeling(axis, name, change) }
-  }
+  claim if succeeds { result.is_relabeling(self, name, change) }
 
   // Each value is found under the new labels of its own old ones.
   claim if succeeds {
@@ -146,6 +143,8 @@ pub fn Array.relabel<T, L: AsLabel, E>(self, name: Str, change: fn(Label) -> L f
   }
 
   axes = @axes.map(axis => axis.relabeled(name, change))
+  prove every index, axis in @axes { axes[index].name == axis.name }
+  prove names_differ(axes)
   proof same_sizes(axes, @axes)
   prove every point: List<Coordinate> {
     every new_point: List<Coordinate> {
@@ -223,6 +222,18 @@ pub spec fn Array.labels_along(self, name: Str) -> [Label] {
 
 spec fn can_rename(axes: [Axis], name: Str, new_name: Str) -> Bool {
   has_axis(axes, name) and (new_name == name or not has_axis(axes, new_name))
+}
+
+// Whether this array is the original, with only the labels of the plain axes of that name changed.
+pub spec fn Array.is_relabeling<T, L: AsLabel, E>(
+  self,
+  original: Array<T>,
+  name: Str,
+  change: fn(Label) -> L fails E,
+) -> Bool {
+  identical(@cells, original.cells)
+    and @axes.size == original.axes.size
+    and every index, axis in original.axes { @axes[index].is_relabeling(axis, name, change) }
 }
 
 // Whether the second point has what each of the first's labels becomes.

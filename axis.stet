@@ -3,7 +3,7 @@
 part relabel, proofs/axis_lemmas
 
 import ./label { AsLabel, Coordinate, Label }
-import ./listing { Listing, labels_differ }
+import ./listing { Listing, labels_differ, same_listing }
 import ./problem { Problem }
 
 // The most labels on an axis, or cells in an array. It's as many items as a List can hold.

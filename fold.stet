@@ -64,6 +64,8 @@ pub fn Array.unfold(self, name: Str) -> Array<T> fails Problem {
     if @is_fold_of(original, name) { succeeds and identical(result, original) }
   }
 
+  claim if succeeds { result.has_unfolded_axes(self, name) }
+
   // Whatever has happened since the fold, each cell goes to the two labels of its pair.
   claim if succeeds {
     every point: List<Coordinate> {
@@ -91,6 +93,8 @@ pub fn Array.unfold_filled(self, name: Str, fill: T) -> Array<T> fails Problem {
   claim every original: Array<T> {
     if @is_fold_of(original, name) { succeeds and identical(result, original) }
   }
+
+  claim if succeeds { result.has_unfolded_axes(self, name) }
 
   // No cell is lost or moved, and the fill only goes where there was none.
   claim if succeeds {
@@ -126,6 +130,10 @@ fn Array.split(take self, index: Size, fold: Fold) -> Array<T> fails Problem {
   spec is_whole = identical((old @axes)[index].whole_fold(), some(fold))
   claim every original: Array<T> {
     if (old self).is_folded_at(index, fold, original) { succeeds and identical(result, original) }
+  }
+
+  claim if succeeds {
+    identical(result.axes, unfolded_axes(old @axes, index, fold))
   }
 
   claim if succeeds and is_whole {
@@ -227,4 +235,30 @@ spec fn side_by_side(axes: [Axis], index: Int, fold: Fold) -> [Axis] {
   require 0 <= index < axes.size
 
   axes[..index] + [fold.outer, fold.inner] + axes[index + 1..]
+}
+
+// Whether this array has the other's axes, with the named one's parts in its place.
+pub spec fn Array.has_unfolded_axes(self, folded: Array<T>, name: Str) -> Bool {
+  index = folded.index_of(name) else return false
+  folded.axes[index].fold() is some(fold)
+    and identical(@axes, unfolded_axes(folded.axes, index, fold))
+}
+
+spec fn unfolded_axes(axes: [Axis], index: Int, fold: Fold) -> [Axis] {
+  require 0 <= index < axes.size
+
+  others = axes.with_item_at(index, fold.outer)
+  inner_index = max(0, min(index + fold.inner_shift, axes.size))
+  others[..inner_index] + [fold.inner] + others[inner_index..]
+}
+
+// Whether this array is the other with the named axis unfolded, and fill in any gaps.
+pub spec fn Array.is_unfolding(self, folded: Array<T>, name: Str, fill: T) -> Bool {
+  @has_unfolded_axes(folded, name) and every point: List<Coordinate> {
+    every paired: List<Coordinate> {
+      if folded.unfolds_to(name, paired, point) {
+        identical(@at_or(point, fill), folded.at_or(paired, fill))
+      }
+    }
+  }
 }

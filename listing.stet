@@ -9,6 +9,7 @@ internal type Listing { internal readonly labels: List<Label>, positions: Map<La
   claim every label, position in @positions {
     position < @labels.size and @labels[position] == label
   }
+  claim @positions.keys() == @labels
 
 Listing is Equal
 
@@ -19,6 +20,7 @@ internal fn Listing.new(axis_name: Str, take labels: List<Label>) -> Listing fai
   var positions = Map<Label, Size>()
   for position, label in labels {
     invariant every seen, at in positions { at < position and labels[at] == seen }
+    invariant positions.keys() == labels[..position]
 
     if positions.has(label) { fail :duplicate_label(axis_name, label) }
     positions[label] = position
@@ -42,3 +44,11 @@ internal spec fn Listing.place(self, label: Label) -> Int {
 }
 
 internal spec fn labels_differ(labels: [Label]) -> Bool { labels.all_distinct(label => label) }
+
+internal proof fn same_listing(a: Listing, b: Listing) {
+  require a.labels == b.labels
+  claim identical(a, b)
+
+  maps_go_by_entries()
+  prove a.positions.values() == b.positions.values()
+}

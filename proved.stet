@@ -4,7 +4,8 @@
 // which shows exactly which two were combined. The claims about panics are here for the same
 // reason, since a caller's own closure may panic.
 
-import ./array { Array }
+import ./array { Array, unfolding_keeps_relabeling }
+import ./axis { relabelings_are_equal }
 import ./label { Label }
 import ./row { AxisPlan, Row, own_rows_are_accepted, values_at }
 
@@ -68,6 +69,56 @@ pub fn swap_labels(array: Array<Int>, name: Str, changes: Map<Label, Label>) -> 
   claim never panics except ["deep recursion", "deep values"]
 
   array.relabel(name, label => changes.get(label) else label)
+}
+
+// Relabeling and then unfolding gives the same as unfolding and then relabeling.
+pub fn swap_around_unfold(
+  array: Array<Int>,
+  name: Str,
+  changes: Map<Label, Label>,
+  fold: Str,
+  fill: Int?,
+) -> (Array<Int>, Array<Int>) {
+  claim if succeeds { identical(result.0, result.1) }
+
+  in_both_orders(array, name, label => changes.get(label) else label, fold, fill)
+}
+
+// Both orders have to name the same closure, for the proof to know that it's the same.
+fn in_both_orders(
+  array: Array<Int>,
+  name: Str,
+  change: fn(Label) -> Label,
+  fold: Str,
+  fill: Int?,
+) -> (Array<Int>, Array<Int>) {
+  claim if succeeds { identical(result.0, result.1) }
+
+  relabeled = array.relabel(name, change)
+  unfolded = unfold_with(array, fold, fill)
+  first = unfold_with(relabeled, fold, fill)
+  second = unfolded.relabel(name, change)
+  proof unfolding_keeps_relabeling(
+    array,
+    relabeled,
+    unfolded,
+    first,
+    fold,
+    fill else 0,
+    name,
+    change,
+  )
+  prove every index, axis in unfolded.axes { identical(first.axes[index], second.axes[index]) } by {
+    relabelings_are_equal(first.axes[index], second.axes[index], axis, name, change)
+  }
+
+  (first, second)
+}
+
+fn unfold_with(array: Array<Int>, name: Str, fill: Int?) -> Array<Int> {
+  claim if succeeds { result.is_unfolding(array, name, fill else 0) }
+
+  if fill is some(value) { array.unfold_filled(name, value) } else { array.unfold(name) }
 }
 
 // Whatever can be folded can be unfolded, and then has the same axes, labels and cells as before,

@@ -11,7 +11,11 @@ internal fn Axis.relabeled<L: AsLabel, E>(self, name: Str, change: fn(Label) -> 
 
   proof others_are_unchanged(self, name, change)
   if not @has_plain(name) { return self }
-  fold = @fold() else return Axis(@name, @labels().map(label => Label(change(label))))
+  fold = @fold() else {
+    labels = @labels().map(label => Label(change(label)))
+    prove labels == @label_list().map(label => @new_label(label, name, change))
+    return Axis(@name, labels)
+  }
 
   outer = fold.outer.relabeled(name, change)
   inner = fold.inner.relabeled(name, change)
@@ -40,6 +44,7 @@ fn Axis.refolded(self, before: Fold, after: Fold) -> Axis fails Problem {
   Axis { ..self, layout: Frozen.of(:listed_pairs(after, Listing(@name, pairs))) }
 }
 
+// This goes by position, so that the caller's closure is only asked about each label once.
 fn Fold.pair_in_place_of(self, pair: Label, original: Fold) -> Label {
   claim if @is_sized_like(original) { result == @counterpart(pair, original) }
 
@@ -68,6 +73,7 @@ pub spec fn Axis.involves_plain(self, name: Str) -> Bool {
 }
 
 // What one of this axis's labels becomes. Only its halves on plain axes of that name are changed.
+// A failure of change ends the relabeling, so what this gives for one doesn't matter.
 pub spec fn Axis.new_label<L: AsLabel, E>(
   self,
   label: Label,
@@ -87,25 +93,30 @@ pub spec fn Axis.new_label<L: AsLabel, E>(
   }
 }
 
+// Whether no plain axis of that name, here or inside, would have one label twice.
 pub spec fn Axis.stays_distinct<L: AsLabel, E>(
   self,
   name: Str,
   change: fn(Label) -> L fails E,
 ) -> Bool {
   match @layout {
-    :plain(listing) =>
-      @name != name or labels_differ(listing.labels.map(label => @new_label(label, name, change)))
+    :plain(_) =>
+      @name != name or labels_differ(@label_list().map(label => @new_label(label, name, change)))
     :every_pair(fold) | :listed_pairs(fold, _) =>
       fold.outer.stays_distinct(name, change) and fold.inner.stays_distinct(name, change)
   }
 }
 
+// Whether this axis is folded as the original is, and has each label's new one in its position. So
+// does each part, at every depth, and a fold that didn't list its pairs still doesn't.
 pub spec fn Axis.is_relabeling<L: AsLabel, E>(
   self,
   original: Axis,
   name: Str,
   change: fn(Label) -> L fails E,
 ) -> Bool {
+  claim if result { @folds_match(original) }
+
   @name == original.name
     and @size == original.size
     and (every label: Label {

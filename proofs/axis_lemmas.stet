@@ -155,3 +155,54 @@ proof fn others_are_unchanged<L: AsLabel, E>(
     others_are_unchanged(fold.inner, name, change)
   }
 }
+
+// A pair of the parts' labels is missing after relabeling if it was before.
+internal proof fn gap_stays<L: AsLabel, E>(
+  axis: Axis,
+  relabeled: Axis,
+  pair: Label,
+  name: Str,
+  change: fn(Label) -> L fails E,
+) {
+  require relabeled.is_relabeling(axis, name, change), axis.fold() is some(fold) and fold.has(pair)
+  claim relabeled.place(axis.new_label(pair, name, change)) == axis.place(pair)
+
+  position = relabeled.place(axis.new_label(pair, name, change))
+  if position >= 0 {
+    listed = axis.label_of(position)
+    prove relabeled.place(axis.new_label(listed, name, change)) == position
+    prove axis.new_label(listed, name, change) == axis.new_label(pair, name, change)
+    prove listed == pair
+  }
+}
+
+// `is_relabeling` leaves nothing open.
+internal proof fn relabelings_are_equal<L: AsLabel, E>(
+  a: Axis,
+  b: Axis,
+  original: Axis,
+  name: Str,
+  change: fn(Label) -> L fails E,
+) {
+  require a.is_relabeling(original, name, change), b.is_relabeling(original, name, change)
+  claim identical(a, b)
+
+  prove every position in 0..a.size { a.label_of(position) == b.label_of(position) } by {
+    label = original.new_label(original.label_of(position), name, change)
+    prove a.place(label) == position and b.place(label) == position
+  }
+
+  if a.layout is :plain(listing) | :listed_pairs(_, listing)
+      and b.layout is :plain(other) | :listed_pairs(_, other) {
+    prove every position, label in listing.labels {
+      a.label_of(position) == label and b.label_of(position) == other.labels[position]
+    }
+
+    same_listing(listing, other)
+  }
+
+  if a.fold() is some(mine) and b.fold() is some(theirs) and original.fold() is some(before) {
+    relabelings_are_equal(mine.outer, theirs.outer, before.outer, name, change)
+    relabelings_are_equal(mine.inner, theirs.inner, before.inner, name, change)
+  }
+}

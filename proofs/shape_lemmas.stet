@@ -62,6 +62,32 @@ internal proof fn same_sizes(axes: [Axis], others: [Axis]) {
   if last >= 0 { same_sizes(axes[..last], others[..last]) }
 }
 
+// On axes of the same sizes, the same offset has the same positions.
+internal proof fn same_digits(
+  axes: [Axis],
+  point: [Coordinate],
+  others: [Axis],
+  other_point: [Coordinate],
+) {
+  require axes.size == others.size, every index, axis in axes { axis.size == others[index].size }
+  require covers(axes, point), covers(others, other_point)
+  require offset_of(axes, point) == offset_of(others, other_point)
+  claim every index, axis in axes {
+    place_on(axis, point) == place_on(others[index], other_point)
+  }
+
+  last = axes.size - 1
+  if last >= 0 {
+    index_splits(offset_of(axes[..last], point), place_on(axes[last], point), axes[last].size)
+    index_splits(
+      offset_of(others[..last], other_point),
+      place_on(others[last], other_point),
+      axes[last].size,
+    )
+    same_digits(axes[..last], point, others[..last], other_point)
+  }
+}
+
 internal proof fn total_without(axes: [Axis], index: Int) {
   require 0 <= index < axes.size
   claim total(axes) == total(axes.without(index)) * axes[index].size
