@@ -20,7 +20,6 @@ internal fn Listing.new(axis_name: Str, take labels: List<Label>) -> Listing fai
   var positions = Map<Label, Size>()
   for position, label in labels {
     invariant every seen, at in positions { at < position and labels[at] == seen }
-    invariant positions.keys() == labels[..position]
 
     if positions.has(label) { fail :duplicate_label(axis_name, label) }
     positions[label] = position
@@ -50,5 +49,4 @@ internal proof fn same_listing(a: Listing, b: Listing) {
   claim identical(a, b)
 
   maps_go_by_entries()
-  prove a.positions.values() == b.positions.values()
 }

@@ -18,7 +18,6 @@ pub proof fn unfolding_keeps_relabeling<T: Owned + Copy, L: AsLabel, E>(
 
   if folded.index_of(fold_name) is some(index) and folded.axes[index].fold() is some(fold) {
     prove new_folded.index_of(fold_name) == index
-    prove new_apart.axes.size == apart.axes.size
     prove every at, axis in apart.axes { new_apart.axes[at].is_relabeling(axis, name, change) }
     same_sizes(new_apart.axes, apart.axes)
     prove every cell in 0..apart.cells.size {
@@ -55,15 +54,6 @@ proof fn same_cell_has_new_labels<T: Owned + Copy, L: AsLabel, E>(
   claim array.relabels_to(point, new_point, name, change)
 
   same_digits(new_axes, new_point, array.axes, point)
-  prove every at, axis in array.axes {
-    label_in(point, axis.name) is some(label)
-      and label_in(new_point, axis.name) == axis.new_label(label, name, change)
-  } by {
-    prove new_axes[at].name == axis.name
-    prove place_on(new_axes[at], new_point) == place_on(axis, point)
-    prove label_in(point, axis.name) is some(label)
-      and new_axes[at].place(axis.new_label(label, name, change)) == place_on(axis, point)
-  }
 }
 
 // The same point on a folded array's axes, with the pair of its parts' labels on the one at index.
