@@ -99,6 +99,7 @@ Cells can be of any type that's owned and can be copied. A label is a text, an I
 | `keep_range(axis, start, end)`, `keep_where(axis, test)` | The positions from start to just before end, or the labels that pass |
 | `reduce(axis, summarize)` | A summary of the cells along an axis, as in `reduce("month", cells => cells.sum())` |
 | `regroup(axis, new_name, group_of, summarize)` | The same for each group of labels, such as the months of each quarter |
+| `relabel(axis, change)` | The same cells, with a new label for each old one, as in `relabel("year", year => "FY{year}")` |
 | `fold(outer, inner, name)` | One axis of pairs in place of two |
 | `unfold(axis)`, `unfold_filled(axis, fill)` | The two axes again. If a selection has left gaps, the first fails and the second fills them |
 | `combine_shared(other, combine)` | Two arrays combined, on the labels that both have |
@@ -108,6 +109,8 @@ Cells can be of any type that's owned and can be copied. A label is a text, an I
 If only one of two arrays has an axis, the other's cells are repeated along it. The result has the first array's axes and labels in their order, and then the second's. Arrays that are folded differently have to be unfolded before they're combined.
 
 A fold's parts keep their labels in order, at every depth, however its pairs are selected or reordered. After combining, each part has the first array's labels and then the second's, as if they weren't folded.
+
+`relabel` changes every plain axis of that name, on its own or inside a fold at any depth. A fold stays folded, with the same gaps and order. Naming only a fold is refused as `:folded_axis(name)`, so name one of its parts. Giving two labels of an axis the same new one is refused as `:duplicate_label(axis, label)`, even on a part whose pairs would still differ. To merge labels, use `regroup`.
 
 A call that's refused fails with a `Problem`, such as `:duplicate_label(axis, label)`, which prints as a sentence. problem.stet lists them. A failure of your own closure is passed on to you.
 
@@ -130,6 +133,8 @@ Values stay under their labels:
 - Cells are matched inside folds too, at any depth. Two axes are only lined up if they were folded alike, and if both arrays have regions anywhere, a cell in the north is never combined with one that isn't.
 - `transpose`, `rename` and every kind of selection leave each value under its own labels. `fold` puts it under the pair of them, even if the new axis has a part's name.
 - `transpose` and `rename` keep the order of each axis's labels, and how it's folded.
+- `relabel` leaves each value under the new labels of its own old ones. The cells, the names, and the order of the axes and their positions stay as they were, and so does how each axis is folded, at every depth.
+- Relabeling and then unfolding, with or without a fill, gives the same array as unfolding and then relabeling, if neither is refused.
 - Unfolding straight after a fold is never refused, with or without a fill, and gives the original array, with its axes, labels and cells in the same order. After any other steps, unfolding loses no cell, puts each under the two labels of its pair, and uses a fill only where there was no cell.
 - `reduce` and `regroup` give each summary just the cells of its own group, once each and in the axis's order. Every group gets a label, so no cell is left out.
 - `rows` gives each cell once, in order, with its own labels. Building from those on the array's own whole axes is never refused, and gives the same array.
@@ -140,6 +145,7 @@ Labels stay in order:
 - After any selection that keeps a folded axis, the labels left on its parts are in their old order, at every depth.
 - On each shared axis of a combination, and each part inside it, the first array's labels are in their old order. Those that only the second has come after them, in its order.
 - A selected or combined fold keeps the first array's record of which part came first, and how far apart they were.
+- Unfolding leaves each part's labels in their order. It puts the outer part in the fold's place, and the inner as far from it as the fold records, or at the nearer end.
 - Building keeps a whole axis exactly. A named one is plain, and has just the rows' labels, in order of first appearance.
 - Posting leaves each axis's labels where they were, and adds just the rows' new ones, in order of first appearance. An axis that gains nothing is unchanged. On each part of a fold, at every depth, the old labels that are left come first, in their old order.
 
@@ -150,11 +156,12 @@ Valid calls are accepted, if your closure is one that can't fail:
 - Two arrays can be combined if the result has at most 2^48 cells, their shared axes are folded alike, and any name that both have is in the same places in both.
 - Any two axes can be folded, if no third has the new name and they make at most 2^48 pairs.
 - `rename` and `regroup` are refused exactly when the axis is missing or another has the new name. `reduce` is refused exactly when the axis is missing or there would be over 2^48 cells.
+- `relabel` is refused exactly when no plain axis has the name, or one that does would get a label twice.
 - Building is refused exactly when two axes have one name, a row is bad, there would be over 2^48 cells, or there's a gap and no fill. Posting is refused exactly when a row is bad or there would be over 2^48 cells. If the axes' names differ and any row is bad, the refusal gives the number of the first.
 
 Once an array is made, none of those methods can panic, and nor can unfolding, listing rows or building from them, unless your own closure or `AsLabel` does, memory runs out, or folds or pairs are nested deeply enough to fill the stack.
 
-The proofs are checked for arrays of Int, for combining those with arrays of Text, and for closures that show which cells or values they were given (proved.stet). They start from Labels, and don't cover turning your values into them.
+The proofs are checked for arrays of Int, for combining those with arrays of Text, for closures that show which cells or values they were given, and for any change of labels that a Map can hold (proved.stet). They start from Labels, and don't cover turning your values into them.
 
 ## What's only tested
 - Mapping, printing and an axis's `position`, and that making an array or an axis doesn't panic.
@@ -164,10 +171,11 @@ The proofs are checked for arrays of Int, for combining those with arrays of Tex
 - That a grown fold's parts have only the labels in use, and the order of their new ones.
 - The order of groups.
 - That a renamed axis still unfolds, and that a regrouped one doesn't.
-- When unfolding is refused after other steps, which labels the parts then have, that unfolding leaves those labels in their order, and where the parts' axes go. The labels that are proved to be kept on a folded axis are its pairs.
+- That `relabel` asks your closure about each label once, and that an unfolding is refused after it just as it was before.
+- When unfolding is refused after other steps, and which labels the parts then have. The labels that are proved to be kept on a folded axis are its pairs.
 
 Besides examples, tests/model.tests compares random chains of operations with a plain model, and tests/rows_model.tests does the same for random rows on those arrays. Others in tests/ try folds that differ in one place, have no pairs, or have too many to list. test/large.stet runs on four million cells, a million labels and a million rows. test/importer.sh checks that a program with claims of its own can use the package, and slow/rows_importer.sh, which `stet test` doesn't run, does that for rows.
 
 Indexes and arithmetic are also checked at run time. A result of more than 2^48 cells is refused, but a smaller one may still run out of memory.
 
-A fold doesn't store its pairs, but filtering, reordering or regrouping it lists them, and so does combining two that differ, or posting a new pair to one. That takes several hundred bytes a pair, so it's cheaper to unfold a large array first.
+A fold doesn't store its pairs, but filtering, reordering or regrouping it lists them, and so does combining two that differ, or posting a new pair to one. That takes several hundred bytes a pair, so it's cheaper to unfold a large array first. `relabel` never lists a fold's pairs, though it rewrites those that are listed already.
