@@ -110,7 +110,7 @@ If only one of two arrays has an axis, the other's cells are repeated along it. 
 
 A fold's parts keep their labels in order, at every depth, however its pairs are selected or reordered. After combining, each part has the first array's labels and then the second's, as if they weren't folded.
 
-`relabel` changes every plain axis of that name, on its own or inside a fold at any depth. A fold stays folded, with the same gaps and order. Naming only a fold is refused as `:folded_axis(name)`, so name one of its parts. Giving two labels of an axis the same new one is refused as `:duplicate_label(axis, label)`, even on a part whose pairs would still differ. To merge labels, use `regroup`.
+`relabel` changes every plain axis of that name, on its own or inside a fold at any depth. A fold stays folded, with the same gaps and order. Naming only a fold is refused as `:folded_axis(name)`, so name one of its parts. Giving two labels of an axis the same new one is refused as `:duplicate_label(axis, label)`, even on a part whose pairs would still differ. To merge labels, use `regroup`. It can't reach a part of a fold, so unfold that first.
 
 A call that's refused fails with a `Problem`, such as `:duplicate_label(axis, label)`, which prints as a sentence. problem.stet lists them. A failure of your own closure is passed on to you.
 
@@ -119,18 +119,20 @@ A printed array shows each control character in a name, a label or a cell as �
 ## What may surprise you
 - **Arrays with no axis name in common give every pairing of their cells,** even if a name is only misspelled. Sales by "region" and targets by "regoin" combine into an array with both axes.
 - **Selecting acts on the axis of that name that stands on its own,** and not on one inside a fold. If an array has region in both places, selecting north leaves the fold's southern cells in.
-- **A regrouped fold is a plain axis, and its parts are no longer matched,** even if its labels are still pairs. Combined with an array by region, its cell (north, jan) meets the south's too.
+- **A regrouped fold is a plain axis, and its parts are no longer matched,** even if its labels are still pairs. Combined with an array by region, its cell (north, jan) meets the south's too. The same goes for an axis that's built from a fold's rows with `:named`, so use `:whole`.
 - **A folded combination may drop labels that no pair uses.** `combine_all` of a full fold and an empty one loses a region that only the empty one has. Unfold first to keep it.
 - **Several folds are only sure to restore the axes' order when unfolded in reverse order.** Otherwise each value is still under its labels, and `transpose` puts the axes back.
 - **A fold keeps the distance between its parts, even if an axis between them is dropped.** With a, x, b, folding a and b, selecting on x, combining with an array by y and unfolding gives a, y, b. In a fold of a fold, that can also change the order of the first array's own axes. Each value is still under its labels.
 - **An empty fold that gains a pair drops the labels that no pair uses.** Posting (south, jan) to a fold of north and south by no months loses north.
 
 ## What's proved
+The code is the same for any cells and closures, but it's proved for these samples (proved.stet): cells that are Ints (or, for some calls, Texts or lists of Ints), and closures that collect what they're given or look a label up in a table. So the proofs don't cover a closure whose answer depends on earlier calls, such as a counter. Nor do they cover turning your values into Labels.
+
 Values stay under their labels:
 - No axis has a label twice. Making one is refused exactly when a label is repeated.
 - No array has two axes of one name, and each has one cell for each choice of labels. A cell that `get` returns is the one with the labels that were asked for.
-- Each cell of a combination comes from the two cells with its labels, whatever order the axes and labels are in. A fill is used only where an array has no such cell. Each shared axis keeps exactly the shared labels, or exactly all of them.
-- Cells are matched inside folds too, at any depth. Two axes are only lined up if they were folded alike, and if both arrays have regions anywhere, a cell in the north is never combined with one that isn't.
+- Each cell of a combination comes from the two cells with its labels, whatever order the axes and labels are in. A fill is used only where an array has no such cell. Each shared axis keeps exactly the shared labels, or exactly all of them. On a fold, that means its pairs, and not its parts' labels.
+- Cells are matched inside folds too, at any depth. Two axes are only lined up if they were folded alike. If both arrays have an axis called region, on its own or in a fold, a cell in the north is never combined with one that isn't. A plain axis whose labels are pairs isn't a fold, so that doesn't hold for the regions in those.
 - `transpose`, `rename` and every kind of selection leave each value under its own labels. `fold` puts it under the pair of them, even if the new axis has a part's name.
 - `transpose` and `rename` keep the order of each axis's labels, and how it's folded.
 - `relabel` leaves each value under the new labels of its own old ones. The cells, the names, and the order of the axes and their positions stay as they were, and so does how each axis is folded, at every depth.
@@ -144,8 +146,8 @@ Values stay under their labels:
 Labels stay in order:
 - After any selection that keeps a folded axis, the labels left on its parts are in their old order, at every depth.
 - On each shared axis of a combination, and each part inside it, the first array's labels are in their old order. Those that only the second has come after them, in its order.
-- A selected or combined fold keeps the first array's record of which part came first, and how far apart they were.
-- Unfolding leaves each part's labels in their order. It puts the outer part in the fold's place, and the inner as far from it as the fold records, or at the nearer end.
+- A fold remembers which of its two axes came first, and how far apart they were. Selecting doesn't change that, and combining keeps the first array's.
+- Unfolding leaves each part's labels in their order. It puts the outer part in the fold's place, and the inner as far from it as the fold remembers, or at the nearer end if there's no room.
 - Building keeps a whole axis exactly. A named one is plain, and has just the rows' labels, in order of first appearance.
 - Posting leaves each axis's labels where they were, and adds just the rows' new ones, in order of first appearance. An axis that gains nothing is unchanged. On each part of a fold, at every depth, the old labels that are left come first, in their old order.
 
@@ -161,8 +163,6 @@ Valid calls are accepted, if your closure is one that can't fail:
 
 Once an array is made, none of those methods can panic, and nor can unfolding, listing rows or building from them, unless your own closure or `AsLabel` does, memory runs out, or folds or pairs are nested deeply enough to fill the stack.
 
-The proofs are checked for arrays of Int, for combining those with arrays of Text, for closures that show which cells or values they were given, and for any change of labels that a Map can hold (proved.stet). They start from Labels, and don't cover turning your values into them.
-
 ## What's only tested
 - Mapping, printing and an axis's `position`, and that making an array or an axis doesn't panic.
 - Which `Problem` a refusal gives, apart from a bad row's number. That includes why the row is bad, which row it repeats, and which gap is first.
@@ -172,7 +172,7 @@ The proofs are checked for arrays of Int, for combining those with arrays of Tex
 - The order of groups.
 - That a renamed axis still unfolds, and that a regrouped one doesn't.
 - That `relabel` asks your closure about each label once, and that an unfolding is refused after it just as it was before.
-- When unfolding is refused after other steps, and which labels the parts then have. The labels that are proved to be kept on a folded axis are its pairs.
+- When unfolding is refused, if there have been other steps since the fold, and whether its parts then keep labels that no pair uses.
 
 Besides examples, tests/model.tests compares random chains of operations with a plain model, and tests/rows_model.tests does the same for random rows on those arrays. Others in tests/ try folds that differ in one place, have no pairs, or have too many to list. test/large.stet runs on four million cells, a million labels and a million rows. test/importer.sh checks that a program with claims of its own can use the package, and slow/rows_importer.sh, which `stet test` doesn't run, does that for rows.
 
