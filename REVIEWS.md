@@ -17,3 +17,20 @@ Each of these follows from README.md or NOTES.md, but could hurt a user. `stock`
 5. **A whole fold is cheap to relabel, but not to combine with one that differs.** Take the ticket's case 8 with 2,000 shops and 2,000 items. `combine_shared` of the arrays before and after takes about 1 s, though neither has a cell. That grows with the pairs, and case 8 itself has 2,500 times as many. I didn't run it at that size.
 
 I also saw these, which README.md warns of and the owner has already made rules: a misspelled axis gives every pairing, selecting north leaves a fold's southern cells in, an empty fold loses labels when it's combined or posted to, and folds that are unfolded in the order they were made can reorder the axes.
+
+## 2027-01-08, at 58123fc, a second look
+**No bug found.** I looked where the review above didn't, from programs that import the package:
+- Ten other types of cell, such as optionals with a fill of none, bytes, empty records, decimals, sets and arrays. Transposing, folding, selecting, combining, summarizing, building and posting all agreed with the same calls on Ints.
+- 16 tasks posting to one folded array at once, a post that fails partway, and a closure that reads the array that it's posted to. The original never changed.
+- Changing an array's cells or axes, or an axis's size, from outside. The compiler refuses each.
+- A call for each of 400,000 labels (`select`, `keep_range`, `get` and combining with a small array), printing that many rows or columns, and combining sparse folds of that size. Each took under 2 s in all. Posting 80,000 rows to four cells that are lists or sets took at most 20 ms. I also tried 64 axes.
+- A program with its own claim and optional cells, `stet prove deps` in it, slow/rows_importer.sh and the demo. All passed.
+
+### For the owner to decide
+Each of these follows from README.md, NOTES.md or a ticket, but could hurt a user. `stock` is as above, and the numbers go on from that list.
+
+6. **Rows from a fold that was made the other way round go to the wrong cells, with no refusal.** Take trips by from and to, each Oslo and Rome, with the cells 0, 7, 0, 0. Fold it as route once by from and to, and once by to and from. Combining the two is refused, but posting the second's rows to the first is accepted. Adding gives 7 from Oslo to Rome and 7 from Rome to Oslo, and not 14 and 0. Building on the first's axis with `:whole` turns them round too. A row's pair doesn't name its parts, and README.md doesn't warn of that. With `stock` and `post_filled`, the pair (jan, north) adds a region jan and a month north.
+7. **`combine_all` gives no cells if only the other array has some axis, and it's empty.** On a day with no returns, build them from no rows, on the names region and reason. Combining `stock` with that on all labels, with fills of 0, gives "no cells (region: 2, month: 3, reason: 0)", so none of the stock is left.
+8. **The number 2026 and the text "2026" differ, but print alike.** That's easy to meet when rows are read from text. Post ("2026", 5) to an array whose one year is the number 2026, with 12. `post` says "in row 0, the axis year has no label 2026", and `post_filled` gives a table with two columns headed 2026, of 12 and 5.
+9. **Point 5 at the ticket's size ends the program.** `combine_shared` of case 8's arrays before and after relabeling runs out of memory at once, though neither has a cell. So does combining two arrays of 100,000 cells, by "customer" and by "Customer". That isn't a `Problem`, so `catch` doesn't get it.
+10. **A taken name can be slow to refuse.** Take a fold of shop and item with only the 10,000 pairs (i, i), by another axis called item, with one label. `unfold_filled` took 9 s and 1.6 GB to say that item appears twice. With 100,000 pairs it runs out of memory instead, though that result wouldn't have fitted anyway.
