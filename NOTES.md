@@ -27,6 +27,8 @@
 11. After an axis's labels are changed, every value is found under the new labels of its own old
     ones. The names, the order of the axes and of their positions, and the cells stay as they were.
 12. Changing a part's labels and then unfolding gives the same as unfolding and then changing them.
+13. A pair is read by position, outer part first, by the fold that receives it. Nothing is guessed
+    from its labels, or from the fold that it came from.
 
 ## Other rules
 - The number 1 and the text "1" are different labels. Texts are compared exactly, including case.

@@ -32,6 +32,10 @@ demo/main.stet shows more. Build it with `stet build demo/main.stet -o tmp/demo`
 ## From rows to a table and back
 A `Row` is a `point` and a `value`. The point names each axis once, in any order, and gives a folded axis by that axis's own name, with a pair.
 
+**A pair doesn't name its parts.** It's read by position, outer part first, by the fold that receives it. Say that `target` folds from and to as route, and `source` folds to and from. Combining them is refused, but posting the source's rows to the target isn't, and books 7 trips from Oslo to Rome as Rome to Oslo. Building on the target's whole axis does the same. To be safe, first fold the source as the target is: `source.unfold("route").fold("from", "to", "route").rows()`.
+
+This builds a table from rows, posts more to it, and lists them again:
+
 ```stet
 import local/labeled { Array, Axis, Row, at }
 

@@ -104,3 +104,15 @@ test "a fold that has grown still unfolds its parts to their old places" {
   grown = visits.post_filled([Row([at("visit", Label.of_pair("feb", "west"))], 9)], 0, add)
   expect grown.unfold_filled("visit", 0) == stock().post_filled([sale("west", "feb", 9)], 0, add)
 }
+
+test "a row's pair is read by position, by the fold that receives it" {
+  cities = ["Oslo", "Rome"]
+  trips = Array([Axis("from", cities), Axis("to", cities)], [0, 7, 0, 0])
+  (target, source) = (trips.fold("from", "to", "route"), trips.fold("to", "from", "route"))
+  expect target.post(source.rows(), add).cells == [0, 7, 7, 0]
+  expect target.post_filled(source.rows(), 0, add).cells == [0, 7, 7, 0]
+  expect Array.from_rows([:whole(target.axis("route"))], source.rows()).cells == [0, 0, 7, 0]
+
+  refolded = source.unfold("route").fold("from", "to", "route")
+  expect target.post(refolded.rows(), add).cells == [0, 14, 0, 0]
+}
