@@ -1,10 +1,5 @@
 # Notes
 
-## Open questions
-- What if changing an axis's labels gives two of them the same new one? The ticket doesn't say. It's
-  refused as a duplicate label, by rule 3, and `regroup` is still the way to merge labels. A part of
-  a fold is refused too, even if its pairs would all differ, since it couldn't be unfolded.
-
 ## Rules that must always hold
 1. Two cells are combined only if their labels agree on every axis that the arrays share, whatever
    order the axes and the labels are in. That includes the axes inside a fold, at any depth.
@@ -29,6 +24,8 @@
 12. Changing a part's labels and then unfolding gives the same as unfolding and then changing them.
 13. A pair is read by position, outer part first, by the fold that receives it. Nothing is guessed
     from its labels, or from the fold that it came from.
+14. Two labels of an axis that change to one are refused, even on a part of a fold whose pairs would
+    still differ.
 
 ## Other rules
 - The number 1 and the text "1" are different labels. Texts are compared exactly, including case.

@@ -122,6 +122,7 @@ A printed array shows each control character in a name, a label or a cell as �
 
 ## What may surprise you
 - **Arrays with no axis name in common give every pairing of their cells,** even if a name is only misspelled. Sales by "region" and targets by "regoin" combine into an array with both axes.
+- **If only one array has some axis, and it's empty, a combination has no cells,** even with `combine_all`. Stock by region, combined with returns by region and no reasons, leaves none of the stock. Reduce that axis first, as in `returns.reduce("reason", cells => cells.sum())`.
 - **Selecting acts on the axis of that name that stands on its own,** and not on one inside a fold. If an array has region in both places, selecting north leaves the fold's southern cells in.
 - **A regrouped fold is a plain axis, and its parts are no longer matched,** even if its labels are still pairs. Combined with an array by region, its cell (north, jan) meets the south's too. The same goes for an axis that's built from a fold's rows with `:named`, so use `:whole`.
 - **A folded combination may drop labels that no pair uses.** `combine_all` of a full fold and an empty one loses a region that only the empty one has. Unfold first to keep it.

@@ -53,3 +53,12 @@ test "the caller's own failure is passed on" {
   expect sales()
     .combine_shared(huge, (a, b) => a.checked_add(b) else fail Overflow {}) fails Overflow {}
 }
+
+test "an empty axis that only one array has leaves no cells, unless it's reduced first" {
+  returns = Array.filled([sales().axis("region"), Axis("reason", List<Text>())], 0)
+  expect sales().combine_all(returns, 0, 0, (sold, back) => sold - back).cells.is_empty()
+  expect returns.combine_all(sales(), 0, 0, (back, sold) => sold - back).cells.is_empty()
+
+  totals = returns.reduce("reason", cells => cells.sum())
+  expect sales().combine_all(totals, 0, 0, (sold, back) => sold - back) == sales()
+}
