@@ -1,6 +1,7 @@
 // A text label that looks like a number is shown in quotes.
 
 import labeled { Array, Axis, Label, Problem, Row, at }
+import sim
 
 fn add(a: Int, b: Int) -> Int { a + b }
 
@@ -59,4 +60,43 @@ test "names, cells and a label's own text have no quotes" {
 
   years = Array([Axis("year", ["2026"])], [12])
   expect years.relabel("year", year => "FY{year}").axis("year") == Axis("year", ["FY2026"])
+}
+
+// Prints an array of each shape, and each refusal that has a label.
+fn printed_with(label: Label) -> List<Text> {
+  (axis, other) = (Axis("x", [label]), Axis("y", ["z"]))
+  shapes: List<List<Axis>> = [[axis], [axis, other], [other, axis]]
+  arrays = shapes.map(axes => Array.filled(axes, 0))
+  problems: List<Problem> = [
+    :duplicate_label("x", label),
+    :no_such_label("x", label),
+    :bad_row(0, :no_such_label("x", label)),
+    :bad_row(0, :pair_needed("x", label)),
+    :missing_row([at("y", "z"), at("x", label)]),
+  ]
+  (arrays + [arrays[1].fold("x", "y", "xy")]).map(array => "{array}")
+    + problems.map(problem => "{problem}")
+}
+
+type Partner = before(Label) | after(Label)
+
+fn paired(take label: Label, partners: [Partner]) -> Label {
+  for partner in partners {
+    label = match partner {
+      :before(outer) => :pair(outer, label)
+      :after(inner) => :pair(label, inner)
+    }
+  }
+
+  label
+}
+
+fn draw_mark() -> Text { sim.one_of(["", "\u{200e}", "\u{200f}", "\u{61c}"]) }
+
+test "a number never prints like a text" (number: Int, partners: List<Partner>) {
+  var marked = draw_mark()
+  for character in "{number}".chars { marked.add("{character}{draw_mark()}") }
+
+  as_text = printed_with(paired(Label(marked), partners))
+  for printed in printed_with(paired(Label(number), partners)) { expect not as_text.has(printed) }
 }
