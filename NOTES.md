@@ -1,5 +1,10 @@
 # Notes
 
+## Open questions
+- Should a text of digits and blanks, such as "12 ", have quotes too? The ticket gives quotes to a
+  text that shows as just digits, so this has none, and nor has one with a zero-width space. But a
+  table's padding can hide the blank, and then it looks like the number 12, against rule 15's aim.
+
 ## Rules that must always hold
 1. Two cells are combined only if their labels agree on every axis that the arrays share, whatever
    order the axes and the labels are in. That includes the axes inside a fold, at any depth.
@@ -26,6 +31,7 @@
     from its labels, or from the fold that it came from.
 14. Two labels of an axis that change to one are refused, even on a part of a fold whose pairs would
     still differ.
+15. A number and a text never show alike as labels, in a printed array or a refusal's sentence.
 
 ## Other rules
 - The number 1 and the text "1" are different labels. Texts are compared exactly, including case.

@@ -120,6 +120,8 @@ A call that's refused fails with a `Problem`, such as `:duplicate_label(axis, la
 
 A printed array shows each control character in a name, a label or a cell as �, even if it has no axes or no cells. So does a `Problem`'s sentence. The names and labels that a `Problem` carries keep them, as does the text of a `Label`, so pass those through `printf.replace_control_chars` before you print untrusted ones.
 
+In a printed array and a `Problem`'s sentence, a text label that would show as just the digits 0 to 9, with or without a minus sign in front, is in double quotes, even inside a pair. So the text 2026 shows as `"2026"`, and the number as `2026`. Names, cells and a `Label`'s own text get no quotes. Other labels can still print alike, such as the text `(a, b)` and that pair, two texts that differ only in control characters, or the number 12 and a text of 12 and a space.
+
 ## What may surprise you
 - **Arrays with no axis name in common give every pairing of their cells,** even if a name is only misspelled. Sales by "region" and targets by "regoin" combine into an array with both axes.
 - **If only one array has some axis, and it's empty, a combination has no cells,** even with `combine_all`. Stock by region, combined with returns by region and no reasons, leaves none of the stock. Reduce that axis first, as in `returns.reduce("reason", cells => cells.sum())`.

@@ -1,5 +1,7 @@
 // What marks a position along an axis.
 
+import ./safe_text { as_in_table }
+
 // The number 1 and the text "1" are different labels. A folded axis has pairs.
 pub type Label = text(Text) | number(Int) | pair(Label, Label)
 
@@ -30,6 +32,23 @@ Label is Shown {
       :pair(outer, inner) => "({outer}, {inner})"
     }
   }
+}
+
+// How a table or a refusal shows this label. A text that would look like a number is in quotes.
+internal fn Label.printed(self) -> Text {
+  match self {
+    :text(text) => {
+      shown = as_in_table(text)
+      if looks_like_number(shown) { "\"{shown}\"" } else { shown }
+    }
+    :number(number) => "{number}"
+    :pair(outer, inner) => "({outer.printed()}, {inner.printed()})"
+  }
+}
+
+fn looks_like_number(text: Str) -> Bool {
+  digits = text.trim_prefix("-")
+  not digits.is_empty() and digits.bytes.all(byte => byte.is_digit())
 }
 
 pub fn Label.new(value: any AsLabel) -> Label { value.as_label() }

@@ -25,9 +25,10 @@ Problem is Shown {
   fn text(self) -> Text {
     sentence = match self {
       :duplicate_axis(axis) => "the axis {axis} appears twice"
-      :duplicate_label(axis, label) => "the label {label} appears twice on the axis {axis}"
+      :duplicate_label(axis, label) =>
+        "the label {label.printed()} appears twice on the axis {axis}"
       :no_such_axis(axis) => "there's no axis called {axis}"
-      :no_such_label(axis, label) => "the axis {axis} has no label {label}"
+      :no_such_label(axis, label) => "the axis {axis} has no label {label.printed()}"
       :no_such_position(axis, position) => "the axis {axis} has no position {position}"
       :no_such_range(axis, start, end) => "the axis {axis} has no range {start}..{end}"
       :axis_left_out(axis) => "the axis {axis} was left out"
@@ -40,7 +41,7 @@ Problem is Shown {
       :too_large => "there would be more cells or labels than a list can hold"
       :bad_row(row, why) => "in row {row}, {why}"
       :pair_needed(axis, label) =>
-        "the label {label} isn't a pair wherever the axis {axis} is folded"
+        "the label {label.printed()} isn't a pair wherever the axis {axis} is folded"
       :repeats_row(earlier) => "the point is a repeat of row {earlier}"
       :missing_row(point) => "there's no row for {describe_cell(point)}"
     }
@@ -52,6 +53,6 @@ Problem is Shown {
 
 fn describe_cell(point: [Coordinate]) -> Text {
   if point.is_empty() { return "the only cell" }
-  coordinates = point.map(coordinate => "{coordinate.axis} {coordinate.label}")
+  coordinates = point.map(coordinate => "{coordinate.axis} {coordinate.label.printed()}")
   "the cell at {coordinates.join(", ")}"
 }

@@ -12,7 +12,7 @@ Array<T: Owned + Copy + Shown> is Shown {
     down = @axes[..@axes.size - 1]
     names = down.map(axis => axis.name)
     var rows: List<List<Text>> = [
-      names + ["{across.name}:"] + across.labels().map(label => "{label}"),
+      names + ["{across.name}:"] + across.labels().map(label => label.printed()),
     ]
     for number, heading in row_headings(down) {
       cells = @cells.chunk(number, across.size)
@@ -28,8 +28,8 @@ Array<T: Owned + Copy + Shown> is Shown {
 fn row_headings(axes: [Axis]) -> List<List<Text>> {
   var headings: List<List<Text>> = [[]]
   for axis in axes {
-    labels = axis.labels()
-    headings = headings.flat_map(heading => labels.map(label => heading + ["{label}"]))
+    labels = axis.labels().map(label => label.printed())
+    headings = headings.flat_map(heading => labels.map(label => heading + [label]))
   }
 
   headings

@@ -76,9 +76,10 @@ test "a problem says what was wrong, and where" {
   expect "{Problem.missing_row([])}" == "there's no row for the only cell"
 }
 
-// Prints each problem that carries a name or a label, with the text in all of them.
-fn printed_problems(text: Str) -> List<Text> {
-  label = Label.of_pair(text, text)
+// Prints each problem that carries a name or a label, with one text in all of its names and another
+// in its labels.
+fn printed_problems(text: Str, label_text: Str) -> List<Text> {
+  label = Label.of_pair(label_text, label_text)
   problems: List<Problem> = [
     :duplicate_axis(text),
     :duplicate_label(text, label),
@@ -93,7 +94,7 @@ fn printed_problems(text: Str) -> List<Text> {
     :folded_differently(text),
     :bad_row(0, :no_such_label(text, label)),
     :bad_row(0, :pair_needed(text, label)),
-    :missing_row([at(text, label), at(text, text)]),
+    :missing_row([at(text, label), at(text, label_text)]),
   ]
   problems.map(problem => "{problem}")
 }
@@ -102,7 +103,10 @@ test "every problem's sentence replaces just what a table does" (before: Text, a
   for odd in odd_texts {
     text = "{before}{odd}{after}"
     shown = in_a_table(text)
-    expect printed_problems(text) == printed_problems("@").map(line => line.replace("@", shown))
+    digits = shown.strip_prefix("-") else shown
+    is_quoted = digits != "" and digits.chars.all(c => c is '0'..='9')
+    forms = printed_problems("@", if is_quoted { `"@"` } else { "@" })
+    expect printed_problems(text, text) == forms.map(line => line.replace("@", shown))
   }
 }
 
