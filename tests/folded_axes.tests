@@ -1,7 +1,7 @@
 // Selecting and combining between a fold and its unfold.
 
 import labeled { Array, Axis, Label }
-import ./samples { sales }
+import ./samples { folded, grid, sales, stock }
 
 fn entries() -> Array<Int> { sales().fold("region", "month", "entry") }
 
@@ -41,6 +41,15 @@ test "arrays that are folded alike combine by pair, and still unfold" {
   late = entries().keep_at("entry", [5, 4, 3])
   expect early.combine_shared(late, add).unfold("entry").cells == [80]
   expect early.combine_all(late, 0, 0, add).unfold("entry").cells == [1, 2, 3, 80, 50, 60]
+}
+
+test "whole folds share the pairs of their parts' shared labels" {
+  other = folded(grid(["west", "south"], ["mar", "jan"], [10, 20, 30, 40]))
+  expect folded(stock()).combine_shared(other, add)
+    == folded(grid(["south"], ["jan", "mar"], [44, 36]))
+
+  april = folded(grid(["west", "south"], ["apr"], [10, 20]))
+  expect folded(stock()).combine_shared(april, add).unfold("entry") == grid([], [], [])
 }
 
 test "pairs that look alike but were folded from other axes aren't combined" {

@@ -1,7 +1,7 @@
 // A fold can have far more pairs than memory holds. A call that needs few of them mustn't list all.
 
 import labeled { Array, Axis, AxisPlan, Label, Row, at }
-import ./samples { long_axis }
+import ./samples { long_axis, within_memory }
 
 // Has a million million pairs on the axis "entry", and no days.
 fn long_fold() -> Array<Int> {
@@ -92,4 +92,34 @@ test "posting doesn't list a long fold's pairs for no rows, or for a call that's
   expect long_fold().post_filled(rows, 0, add) fails :too_large
   expect long_fold().post_filled([rows[0], Row([], 1)], 0, add) fails :bad_row(1, _)
   expect long_fold().post_filled(rows + [Row([], 1)], 0, add) fails :bad_row(1000, _)
+}
+
+// Has ten thousand million pairs on the axis "entry", two years and no days.
+fn long_shelves() -> Array<Int> {
+  numbers = List.filled_by(100_000, n => n)
+  axes = [
+    Axis("shop", numbers),
+    Axis("item", numbers),
+    Axis("year", [2025, 2026]),
+    Axis("day", numbers[..0]),
+  ]
+  Array.filled(axes, 0).fold("shop", "item", "entry")
+}
+
+fn shared_with_next_shops(array: Array<Int>) -> Array<Int> {
+  within_memory(64 << 20, () => array.combine_shared(array.relabel("shop", next_number), add))
+}
+
+test "two long folds are combined on their shared labels without listing the pairs" {
+  entry = shared_with_next_shops(long_shelves()).axis("entry")
+  expect entry.size == 9_999_900_000
+  expect entry.label(0) == Label.of_pair(1, 0)
+  expect entry.label(entry.size - 1) == Label.of_pair(99_999, 99_999)
+}
+
+test "two folds of long folds are combined without listing the pairs at either depth" {
+  line = shared_with_next_shops(long_shelves().fold("entry", "year", "line")).axis("line")
+  expect line.size == 19_999_800_000
+  expect line.label(0) == Label.of_pair(Label.of_pair(1, 0), 2025)
+  expect line.label(line.size - 1) == Label.of_pair(Label.of_pair(99_999, 99_999), 2026)
 }

@@ -1,4 +1,11 @@
 import labeled { Array, Axis, Label, Row, at }
+import tasks
+
+// Fails the test if the work needs more than about this many bytes.
+pub fn within_memory<R: Copy + Owned, E: Copy>(bytes: Size, work: concurrent fn() -> R fails E) -> R
+    fails E | tasks.StopReport {
+  tasks.isolated(limits: tasks.Limits { memory: bytes }, work)
+}
 
 pub fn sales() -> Array<Int> {
   region = Axis("region", ["north", "south"])
