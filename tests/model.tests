@@ -343,6 +343,11 @@ test "folded arrays are combined or refused as in the model" (mine: [Step; 2], t
   check_combining([:fold, each(Step.fold, :rename, :keep)], mine, theirs)
 }
 
+// Relabeling makes two folds differ, and leaves them whole.
+test "whole folds of whole or sparse parts are combined as in the model" {
+  check_combining([:fold, each(Step.keep, :relabel), :fold], [:relabel], [:relabel, :relabel])
+}
+
 fn check_combining(common: [Step], mine: [Step], theirs: [Step]) {
   base = after_steps(random_subject(), common, "common")
   negated = Subject { ..base, array: base.array.map(value => ~value) }

@@ -1,0 +1,58 @@
+// Calls that have to fit in a set amount of memory.
+
+import labeled { Array, Axis }
+import sim
+import ./model { shuffled }
+import ./samples { within_memory }
+
+// How an axis's labels compare with those of the first array.
+type Overlap = same | reversed | shifted | fewer | more | apart
+
+fn numbers(start: Int, end: Int) -> List<Int> { List.filled_by(end - start, step => start + step) }
+
+table labels_for(overlap: Overlap) -> List<Int> {
+  :same     => numbers(0, 14)
+  :reversed => numbers(0, 14).reversed()
+  :shifted  => numbers(1, 15)
+  :fewer    => numbers(0, 13)
+  :more     => numbers(-1, 14)
+  :apart    => numbers(14, 28)
+}
+
+// A cell is one byte, so that even a position for each pair takes several times what the cells do.
+fn block(overlaps: [Overlap; 4]) -> Array<u8> {
+  axes = List.filled_by(4, index => Axis("{index}", labels_for(overlaps[index])))
+  Array(axes, List.filled_by(Array.filled(axes, false).cells.size, cell => u8(cell % 251)))
+}
+
+// Each fold takes its outer part's name.
+fn draw_folds() -> List<(Text, Text)> {
+  var names: List<Text> = ["0", "1", "2", "3"]
+  List.filled_by(3 - Sim.below(3), _ => {
+    names = shuffled(names)
+    inner = names.remove(1)
+    (names[0], inner)
+  })
+}
+
+fn folded(take array: Array<u8>, folds: [(Text, Text)]) -> Array<u8> {
+  for (outer, inner) in folds { array = array.fold(outer, inner, outer) }
+  array
+}
+
+fn combined(left: Array<u8>, right: Array<u8>) -> Array<u8> {
+  within_memory(192 << 10, () => left.combine_shared(right, (a, b) => a -% b))
+}
+
+test "whole folds share their labels in the memory that it takes unfolded" (
+  overlaps: [Overlap; 4],
+) {
+  (left, folds) = (block([:same; 4]), draw_folds())
+  right = block(overlaps).transpose(shuffled(["0", "1", "2", "3"]))
+  expected = folded(combined(left, right), folds)
+  both = combined(folded(left, folds), folded(right, folds))
+  expect both.cells == expected.cells
+
+  // A fold that shares no pair keeps none of its parts' labels.
+  if not overlaps.has(:apart) { expect both == expected }
+}
