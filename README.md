@@ -185,4 +185,4 @@ Besides examples, tests/model.tests compares random chains of operations with a 
 
 Indexes and arithmetic are also checked at run time. A result of more than 2^48 cells is refused, but a smaller one may still run out of memory.
 
-A fold doesn't store its pairs, but filtering, reordering or regrouping it lists them, and so does combining two that differ, or posting a new pair to one. That takes several hundred bytes a pair, so it's cheaper to unfold a large array first. `relabel` never lists a fold's pairs, though it rewrites those that are listed already.
+A fold doesn't store its pairs, but filtering, reordering or regrouping it lists them, and so does posting a new pair to one, or `combine_all` of two that differ. That takes several hundred bytes a pair, so it's cheaper to unfold a large array first. If two folds both have every pair in order, `combine_shared` lists none, at any depth, and takes about as much memory as it does unfolded. Otherwise it lists those of the shorter. `relabel` never lists a fold's pairs, though it rewrites those that are listed already.

@@ -2,26 +2,33 @@
 // Everything that moves or matches cells by label goes through here.
 
 import ./axis { Axis, max_count }
-import ./label { Coordinate }
+import ./label { Coordinate, Label }
 import ./problem { Problem }
 import ./shape {
   can_be_array, count_cells, covers, find_axis, has_axis, has_names_of, is_within, names_differ,
-  offset_of, place_on, point_of, position_is_digit, same_places, total, total_splits,
+  offset_of, place_on, point_of, position_is_digit, same_places, total, total_around, total_splits,
 }
 
-// There's a route for each of the source's axes, or none if no cell has to move.
+// There's a route for each of the source's axes, or for each of its parts. There are none if no
+// cell has to move.
 internal type Alignment { internal readonly cell_count: Size, routes: List<Route>? }
   claim if @routes is some(routes) {
     every count in 0..=routes.size { span(routes[..count]) <= max_count }
   }
 
-// Leads from a cell of the target to a position on one of the source's axes.
+// Leads from a cell of the target to a position on one of the source's axes, or on a part of one.
 type Route {
-  stride: Size,            // How far apart the target's cells are, along its axis of the same name.
-  positions: List<Size?>,  // Where the source's axis has each label of the target's.
+  stride: Size,  // How far apart the target's cells are, along its matching axis or part.
+  target_size: Size,
   source_size: Size,
-} where stride > 0 and positions.size > 0
-  claim every position in @positions { (position else -1) < @source_size }
+  positions: List<Size?>?,  // Where the source has each of the target's labels, if they differ.
+} where stride > 0 and target_size > 0
+  claim if @positions is some(positions) {
+    positions.size == @target_size
+      and every position in positions { (position else -1) < @source_size }
+  } else {
+    @source_size == @target_size
+  }
 
 // The target has to have each of the source's axes, with any labels, and may have others.
 internal fn Alignment.new(source: [Axis], target: [Axis]) -> Alignment fails Problem {
@@ -42,24 +49,21 @@ internal fn Alignment.new(source: [Axis], target: [Axis]) -> Alignment fails Pro
 
   // An empty axis already rules out every cell, and the sizes before it could overflow an offset.
   if count_cells(source) == 0 {
-    empty =
-      source.first_where(axis => axis.size == 0) else panic("only an empty axis leaves no cells")
-    return Alignment { cell_count, routes: [Route(empty, target)] }
+    nowhere = Route { stride: 1, target_size: 1, source_size: 0, positions: some([none]) }
+    return Alignment { cell_count, routes: [nowhere] }
   }
 
-  routes = source.map(axis => Route(axis, target))
+  var routes = List<Route>()
+  for index, axis in source {
+    invariant lead_along(routes, source[..index], target)
+
+    added = routes_along(axis, target)
+    proof one_more_axis(routes, added, source, index, target)
+    routes += added
+  }
+
   prove every count in 0..=routes.size { span(routes[..count]) <= total(source) } by {
-    span_is_total(routes[..count], source[..count])
-    total_splits(source, count)
-  }
-
-  prove every point: List<Coordinate> {
-    if covers(target, point) {
-      follow(routes, offset_of(target, point))
-        == if covers(source, point) { offset_of(source, point) } else { -1 }
-    }
-  } by {
-    routes_lead_to_point(routes, offset_of(target, point), source, point)
+    span_grows(routes, count)
   }
 
   Alignment { cell_count, routes }
@@ -83,13 +87,14 @@ fn is_lined_up(source: [Axis], target: [Axis]) -> Bool {
   true
 }
 
-fn Route.new(axis: Axis, target: [Axis]) -> Route fails Problem {
-  claim if can_be_array(target) and total(target) > 0 and has_axis(target, axis.name) { succeeds }
-  claim if succeeds { result.source_size == axis.size }
+fn routes_along(axis: Axis, target: [Axis]) -> List<Route> fails Problem {
+  proved require can_be_array(target) and total(target) > 0
+  claim succeeds == has_axis(target, axis.name)
+  claim if succeeds { span(result) == axis.size }
   claim if succeeds {
     every point: List<Coordinate> {
       if covers(target, point) {
-        result.leads_to(offset_of(target, point)) == place_on(axis, point)
+        follow(result, offset_of(target, point)) == place_on(axis, point)
       }
     }
   }
@@ -107,11 +112,44 @@ fn Route.new(axis: Axis, target: [Axis]) -> Route fails Problem {
     position_is_digit(target, point, index)
   }
 
-  Route {
-    stride: count_cells(target[index + 1..]),
-    positions: axis.find_each(target[index]),
-    source_size: axis.size,
+  proof total_around(target, index)
+  routes_between(axis, target[index], count_cells(target[index + 1..]))
+}
+
+// Whole folds that differ get routes for their parts, since one route would list every pair.
+fn routes_between(source: Axis, target: Axis, stride: Size) -> List<Route> {
+  proved require 0 < stride * target.size <= max_count
+  claim span(result) == source.size
+  claim every cell: Size {
+    every label: Label {
+      if target.place(label) == cell / stride % target.size {
+        follow(result, cell) == source.place(label)
+      }
+    }
   }
+
+  claim never panics except ["deep recursion", "deep values"]
+
+  is_alike = source.is_labeled_like(target)
+  if not is_alike and source.whole_fold() is some(from) and target.whole_fold() is some(to) {
+    outer = routes_between(from.outer, to.outer, stride * to.inner.size)
+    inner = routes_between(from.inner, to.inner, stride)
+    proof routes_join(outer, inner)
+    prove every cell: Size {
+      every label: Label {
+        if target.place(label) == cell / stride % target.size {
+          follow(outer + inner, cell) == source.place(label)
+        }
+      }
+    } by {
+      pair_is_two_digits(target, label, cell, stride)
+    }
+
+    return outer + inner
+  }
+
+  positions = if is_alike { none } else { some(source.find_each(target)) }
+  [Route { stride, target_size: target.size, source_size: source.size, positions }]
 }
 
 // Returns the source's cell that has the same labels as this cell of the target, if there is one.
@@ -125,7 +163,8 @@ internal fn Alignment.source_of(self, cell: Size) -> Size? {
     invariant offset == follow(routes[..done], cell) and offset < span(routes[..done])
 
     prove span(routes[..done + 1]) == span(routes[..done]) * route.source_size
-    position = try route.positions[cell / route.stride % route.positions.size]
+    var position = cell / route.stride % route.target_size
+    if route.positions is some(positions) { position = try positions[position] }
     offset = offset * route.source_size + position
   }
 
@@ -162,8 +201,9 @@ internal spec fn Alignment.leads_to(self, cell: Int) -> Int {
 }
 
 spec fn Route.leads_to(self, cell: Int) -> Int {
-  if cell < 0 or @stride == 0 or @positions.size == 0 { return -1 }
-  @positions[cell / @stride % @positions.size] else -1
+  if cell < 0 { return -1 }
+  position = cell / @stride % @target_size
+  if @positions is some(positions) { positions[position] else -1 } else { position }
 }
 
 spec fn follow(routes: [Route], cell: Int) -> Int {
@@ -185,13 +225,80 @@ spec fn span(routes: [Route]) -> Int {
   span(routes[..routes.size - 1]) * last.source_size
 }
 
-proof fn span_is_total(routes: [Route], source: [Axis]) {
-  require routes.size == source.size
-  require every index, route in routes { route.source_size == source[index].size }
-  claim span(routes) == total(source)
+// Whether the routes lead from each of the target's cells to the source's that has its labels.
+spec fn lead_along(routes: [Route], source: [Axis], target: [Axis]) -> Bool {
+  span(routes) == total(source) and every point: List<Coordinate> {
+    if covers(target, point) {
+      follow(routes, offset_of(target, point))
+        == if covers(source, point) { offset_of(source, point) } else { -1 }
+    }
+  }
+}
 
-  last = routes.size - 1
-  if last >= 0 { span_is_total(routes[..last], source[..last]) }
+proof fn routes_join(first: [Route], second: [Route]) {
+  claim span(first + second) == span(first) * span(second)
+  claim every cell: Int {
+    follow(first + second, cell)
+      == if follow(first, cell) < 0 or follow(second, cell) < 0 {
+        -1
+      } else {
+        follow(first, cell) * span(second) + follow(second, cell)
+      }
+  }
+
+  if second.size > 0 {
+    routes_join(first, second[..second.size - 1])
+    prove identical(
+      (first + second)[..first.size + second.size - 1],
+      first + second[..second.size - 1],
+    )
+  }
+}
+
+proof fn span_grows(routes: [Route], count: Int) {
+  require 0 <= count <= routes.size, span(routes) > 0
+  claim span(routes[..count]) <= span(routes)
+
+  if count < routes.size { span_grows(routes[..routes.size - 1], count) }
+}
+
+proof fn one_more_axis(
+  routes: [Route],
+  added: [Route],
+  source: [Axis],
+  index: Int,
+  target: [Axis],
+) {
+  require 0 <= index < source.size,
+    lead_along(routes, source[..index], target),
+    total(target) <= max_count
+  require span(added) == source[index].size and every point: List<Coordinate> {
+    if covers(target, point) {
+      follow(added, offset_of(target, point)) == place_on(source[index], point)
+    }
+  }
+
+  claim lead_along(routes + added, source[..index + 1], target)
+
+  routes_join(routes, added)
+}
+
+// A cell's position on a whole fold is made of one on each part, as if it weren't folded.
+proof fn pair_is_two_digits(axis: Axis, label: Label, cell: Int, stride: Int) {
+  require cell >= 0, stride > 0, axis.size > 0, axis.place(label) == cell / stride % axis.size
+  claim if axis.whole_fold() is some(fold) {
+    label is :pair(outer, inner)
+      and fold.outer.place(outer) == cell / (stride * fold.inner.size) % fold.outer.size
+      and fold.inner.place(inner) == cell / stride % fold.inner.size
+  }
+
+  if axis.whole_fold() is some(fold) and label is :pair(outer, inner) {
+    rounds = cell / stride / axis.size
+    above = rounds * fold.outer.size + fold.outer.place(outer)
+    prove cell / stride == above * fold.inner.size + fold.inner.place(inner)
+    prove cell / stride / fold.inner.size == above
+    prove cell / (stride * fold.inner.size) == above
+  }
 }
 
 // What holds for every point of the target holds for each of its cells.
@@ -204,20 +311,5 @@ proof fn leads_into_source(alignment: Alignment, source: [Axis], target: [Axis])
       and (alignment.leads_to(cell) >= 0 or not is_within(target, source))
   } by {
     prove covers(target, point_of(target, cell))
-  }
-}
-
-proof fn routes_lead_to_point(routes: [Route], cell: Int, source: [Axis], point: [Coordinate]) {
-  require routes.size == source.size
-  require every index, route in routes {
-    route.source_size == source[index].size
-      and route.leads_to(cell) == place_on(source[index], point)
-  }
-
-  claim follow(routes, cell) == if covers(source, point) { offset_of(source, point) } else { -1 }
-
-  last = routes.size - 1
-  if last >= 0 {
-    routes_lead_to_point(routes[..last], cell, source[..last], point)
   }
 }

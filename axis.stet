@@ -85,10 +85,6 @@ internal fn Axis.find_each(self, other: Axis) -> List<Size?> {
     if other.has(label) { (result[other.place(label)] else -1) == @place(label) }
   }
 
-  if @is_labeled_like(other) {
-    return List.filled_by(other.size, position => some(position))
-  }
-
   List.filled_by(other.size, position => @find(other.label_at(position)))
 }
 
@@ -266,6 +262,11 @@ internal fn Axis.fold(self) -> Fold? {
   }
 }
 
+// The fold, if this axis has every one of its pairs in order.
+internal fn Axis.whole_fold(self) -> Fold? {
+  if @layout is :every_pair(fold) { fold } else { none }
+}
+
 // Whether both are plain, or both were folded from axes of the same names in the same order.
 fn Axis.is_folded_like(self, other: Axis) -> Bool {
   claim result == @folds_match(other)
@@ -321,6 +322,21 @@ internal fn Axis.joined(self, other: Axis, join: Join) -> Axis fails Problem {
     outer = mine.outer.joined(theirs.outer, join)
     inner = mine.inner.joined(theirs.inner, join)
     return Axis.without_pairs(@name, Fold { ..mine, outer, inner })
+  }
+
+  // Whole folds share each pair of the labels that their parts share, so none has to be listed.
+  if join is :shared and @whole_fold() is some(mine) and other.whole_fold() is some(theirs) {
+    outer = mine.outer.joined(theirs.outer, join)
+    inner = mine.inner.joined(theirs.inner, join)
+    if outer.size == 0 or inner.size == 0 {
+      proof counts_shared(self, other, [])
+      return @with_labels_of_either([], other)
+    }
+
+    prove outer.size * inner.size <= mine.outer.size * mine.inner.size
+    whole = Axis.of_fold(@name, Fold { ..mine, outer, inner })
+    proof shared_parts_make_shared_pairs(whole, self, other)
+    return whole
   }
 
   labels = match join {
@@ -559,11 +575,6 @@ internal spec fn Join.keeps(self, in_left: Bool, in_right: Bool) -> Bool {
     :shared => in_left and in_right
     :all => in_left or in_right
   }
-}
-
-// The fold, if this axis has every one of its pairs in order.
-internal spec fn Axis.whole_fold(self) -> Fold? {
-  if @layout is :every_pair(fold) { fold } else { none }
 }
 
 // Whether this axis has the name, or one that's inside it does, at any depth.

@@ -112,6 +112,49 @@ proof fn counts_shared(a: Axis, b: Axis, labels: [Label]) {
   pigeonhole(in_order, label => label, labels)
 }
 
+// Whether the axis has just the labels that those two share, in the first's order.
+spec fn is_shared(axis: Axis, first: Axis, second: Axis) -> Bool {
+  axis.is_in_order_of(first, second)
+    and every label: Label { axis.has(label) == (first.has(label) and second.has(label)) }
+}
+
+proof fn shared_parts_make_shared_pairs(axis: Axis, first: Axis, second: Axis) {
+  require axis.whole_fold() is some(fold)
+    and first.whole_fold() is some(a)
+    and second.whole_fold() is some(b)
+    and is_shared(fold.outer, a.outer, b.outer)
+    and is_shared(fold.inner, a.inner, b.inner)
+  claim is_shared(axis, first, second) and axis.size == first.joined_size(second, :shared)
+
+  prove every label: Label { axis.has(label) == (first.has(label) and second.has(label)) }
+  prove every earlier: Label {
+    every later: Label {
+      if 0 <= axis.place(earlier) < axis.place(later) {
+        0 <= first.place(earlier) < first.place(later)
+      }
+    }
+  } by {
+    pairs_are_in_order(axis, earlier, later)
+    pairs_are_in_order(first, earlier, later)
+  }
+
+  lists_its_labels(axis)
+  counts_shared(first, second, axis.label_list())
+}
+
+// A whole fold's pairs go by their outer labels, and then by their inner ones.
+proof fn pairs_are_in_order(axis: Axis, a: Label, b: Label) {
+  claim if axis.whole_fold() is some(Fold { outer, inner, .. })
+      and a is :pair(a_outer, a_inner)
+      and b is :pair(b_outer, b_inner)
+      and axis.has(a)
+      and axis.has(b) {
+    (axis.place(a) < axis.place(b))
+      == (outer.place(a_outer) < outer.place(b_outer)
+        or (a_outer == b_outer and inner.place(a_inner) < inner.place(b_inner)))
+  }
+}
+
 // Whatever an axis is joined with, its own parts' labels come first.
 proof fn first_parts_lead(axis: Axis, first: Axis, second: Axis) {
   about axis.has_parts_in_order_of(first, second), axis.has_parts_grown_from(first)

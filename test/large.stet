@@ -40,6 +40,16 @@ fn time_rows() {
   })
 }
 
+fn time_whole_folds() {
+  axes = [numbered_axis("shop", 4000), numbered_axis("item", 4000)]
+  shelves = Array(axes, List.filled_by(16_000_000, cell => cell))
+  fewer = shelves.keep_range("item", 1, 4000).fold("shop", "item", "shelf")
+  timed("combine two folds of sixteen million pairs", () => {
+    gaps = shelves.fold("shop", "item", "shelf").combine_shared(fewer, (a, b) => a - b)
+    gaps.axes == fewer.axes and gaps.cells.all(gap => gap == 0)
+  })
+}
+
 fn main() {
   axes: List<Axis> = [
     numbered_axis("shop", 200),
@@ -126,4 +136,5 @@ fn main() {
   })
 
   time_rows()
+  time_whole_folds()
 }
