@@ -134,3 +134,44 @@ test "the closure sees each label in use once, and its answer goes to each of th
   expect counted.axis("entry").labels()
     == [Label.of_pair("south", 2), Label.of_pair("north", 1), Label.of_pair("north", 2)]
 }
+
+// Numbers the regions from 1, and also returns the labels that the closure was asked about.
+fn counted_regions(array: Array<Int>) -> (Array<Int>, List<Text>) {
+  var asked = List<Text>()
+  counted = array.relabel("region", region => {
+    asked.push("{region}")
+    asked.size
+  })
+
+  (counted, asked)
+}
+
+test "a counter gives a region one number, inside a fold and on its own" {
+  (counted, asked) = counted_regions(regions_twice(["north", "south"], ["south", "north"]))
+  expect counted.axis("entry").labels() == [Label.of_pair(1, "jan"), Label.of_pair(2, "jan")]
+  expect counted.axis("region") == Axis("region", [2, 1])
+  expect counted.cells == [1, 2, 3, 4]
+  expect asked == ["north", "south"]
+}
+
+test "a label is asked about where it's first met" {
+  (counted, asked) = counted_regions(regions_twice(["north", "south"], ["west", "north"]))
+  expect counted.axis("region") == Axis("region", [3, 1])
+  expect asked == ["north", "south", "west"]
+}
+
+test "a duplicate on one axis is refused before the next axis's labels are asked about" {
+  array = regions_twice(["north", "south"], ["west", "north"])
+  expect array.relabel("region", region => {
+    if region == Label("west") { fail Unwanted { label: region } }
+    "all"
+  }) fails :duplicate_label("region", :text("all"))
+}
+
+test "a counter may give other labels after unfolding, since the axes are in another order" {
+  line = regions_twice(["north", "south"], ["south", "north"])
+    .transpose(["region", "entry"])
+    .fold("entry", "region", "line")
+  expect counted_regions(line).1 == ["north", "south"]
+  expect counted_regions(line.unfold("line")).1 == ["south", "north"]
+}
