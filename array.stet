@@ -137,6 +137,19 @@ pub fn Array.relabel<T, L: AsLabel, E>(self, name: Str, change: fn(Label) -> L f
     }
   }
 
+  // This rules out the harm. No label gets two new ones, even if change's answers vary.
+  claim if succeeds {
+    every label: Label {
+      every a: Label {
+        every b: Label {
+          if result.replaces(self, name, label, a) and result.replaces(self, name, label, b) {
+            a == b
+          }
+        }
+      }
+    }
+  }
+
   if not @axes.any(axis => axis.has_plain(name)) {
     if @axes.any(axis => axis.all_names().has(name)) { fail :folded_axis(name) }
     fail :no_such_axis(name)
@@ -234,6 +247,18 @@ pub spec fn Array.is_relabeling<T, L: AsLabel, E>(
   identical(@cells, original.cells)
     and @axes.size == original.axes.size
     and every index, axis in original.axes { @axes[index].is_relabeling(axis, name, change) }
+}
+
+// Whether some plain axis of that name has the replacement where the original's has the label.
+pub spec fn Array.replaces(
+  self,
+  original: Array<T>,
+  name: Str,
+  label: Label,
+  replacement: Label,
+) -> Bool {
+  @axes.size == original.axes.size
+    and any index, axis in original.axes { @axes[index].replaces(axis, name, label, replacement) }
 }
 
 // Whether the second point has what each of the first's labels becomes.

@@ -71,6 +71,15 @@ pub fn swap_labels(array: Array<Int>, name: Str, changes: Map<Label, Label>) -> 
   array.relabel(name, label => changes.get(label) else label)
 }
 
+// A counter never gives the same answer twice.
+pub fn count_labels(array: Array<Int>, name: Str) -> Array<Int> {
+  var count = 0
+  array.relabel(name, _ => {
+    count += 1
+    count
+  })
+}
+
 // Relabeling and then unfolding gives the same as unfolding and then relabeling.
 pub fn swap_around_unfold(
   array: Array<Int>,

@@ -134,6 +134,24 @@ pub spec fn Axis.is_relabeling<L: AsLabel, E>(
     }
 }
 
+// Whether some plain axis of that name, here or inside, has the replacement where the original's
+// has the label.
+pub spec fn Axis.replaces(
+  self,
+  original: Axis,
+  name: Str,
+  label: Label,
+  replacement: Label,
+) -> Bool {
+  match original.layout {
+    :plain(_) =>
+      original.name == name and original.has(label) and @place(replacement) == original.place(label)
+    :every_pair(before) | :listed_pairs(before, _) => @fold() is some(fold)
+      and (fold.outer.replaces(before.outer, name, label, replacement)
+        or fold.inner.replaces(before.inner, name, label, replacement))
+  }
+}
+
 spec fn Fold.is_sized_like(self, other: Fold) -> Bool {
   @outer.size == other.outer.size and @inner.size == other.inner.size
 }

@@ -332,6 +332,34 @@ test "relabeling nested, sparse and empty folds agrees with the model" (between:
   _ = after_steps(random_subject(), steps, "step")
 }
 
+test "a counter is asked about each label once, however many axes have it" (steps: [Step; 3]) {
+  // Each round folds the axis a away, and gives its name to another.
+  var subject = random_subject()
+  for round, step in steps {
+    partner = shuffled(subject.other_names(["a"])).first() else break
+    if subject.trees.has("a") {
+      parts = shuffled<Text>(["a", partner])
+      subject.fold(parts[0], parts[1], "fold{round}")
+    }
+
+    subject.rename(sim.one_of(subject.trees.keys()), "a")
+    subject = after_steps(subject, [step], "round{round}")
+  }
+
+  Subject { array, trees, orders } = subject
+  if not trees.any((_, tree) => tree.plain_names().has("a")) { return }
+
+  var asked = List<Label>()
+  counted = array.relabel("a", label => {
+    asked.push(label)
+    asked.size - 1
+  })
+
+  met = array.axes.flat_map(axis => orders[axis.name].plain_labels(trees[axis.name], "a"))
+  expect asked == Set.of(met).keys()
+  expect counted == array.relabel("a", label => asked.find(label) else panic("it was asked about"))
+}
+
 fn keeps_folds(step: Step) -> Bool { step != :fold and step != :unfold }
 
 test "combining agrees with the model" (common: [Step; 2], mine: [Step; 2], theirs: [Step; 2]) {

@@ -77,6 +77,15 @@ pub fn Order.relabel(self, tree: Tree, name: Str, changes: Map<Label, Label>) ->
   }
 }
 
+// The labels of each plain axis of this name, with an outer part's before an inner's.
+pub fn Order.plain_labels(self, tree: Tree, name: Str) -> List<Label> {
+  match tree {
+    :plain(own_name) => if own_name == name { @labels } else { [] }
+    :folded(_, outer, inner) =>
+      @parts[0].plain_labels(outer, name) + @parts[1].plain_labels(inner, name)
+  }
+}
+
 pub fn Order.has_repeats(self) -> Bool {
   Set.of(@labels).size < @labels.size or @parts.any(part => part.has_repeats())
 }
