@@ -26,12 +26,14 @@
     inside a fold.
 11. After an axis's labels are changed, every value is found under the new labels of its own old
     ones. The names, the order of the axes and of their positions, and the cells stay as they were.
-12. Changing a part's labels and then unfolding gives the same as unfolding and then changing them.
+12. Changing a part's labels and then unfolding gives the same as unfolding and then changing them,
+    unless the caller's answers depend on the order of asking, which unfolding may change.
 13. A pair is read by position, outer part first, by the fold that receives it. Nothing is guessed
     from its labels, or from the fold that it came from.
 14. Two labels of an axis that change to one are refused, even on a part of a fold whose pairs would
     still differ.
 15. A number and a text never show alike as labels, in a printed array or a refusal's sentence.
+16. One change of labels gives an old label the same new one on every axis of that name.
 
 ## Other rules
 - The number 1 and the text "1" are different labels. Texts are compared exactly, including case.
@@ -85,6 +87,5 @@
 - Changing labels acts on every plain axis of the name, on its own or inside a fold. A folded axis
   that also has the name isn't refused then. If only folded axes have it, at any depth, the refusal
   says to name a part.
-- The caller's closure is given each label of each of those plain axes once, in the axes' order, and
-  a fold's outer part before its inner. It isn't called for a fold's pairs, or for a label that a
-  selection has dropped. An axis is checked for duplicates once all of its new labels are made.
+- The caller's closure isn't asked about a fold's pairs, or a label that a selection has dropped. An
+  axis is checked for duplicates once all of its new labels are made, and before the next is begun.

@@ -116,6 +116,8 @@ A fold's parts keep their labels in order, at every depth, however its pairs are
 
 `relabel` changes every plain axis of that name, on its own or inside a fold at any depth. A fold stays folded, with the same gaps and order. Naming only a fold is refused as `:folded_axis(name)`, so name one of its parts. Giving two labels of an axis the same new one is refused as `:duplicate_label(axis, label)`, even on a part whose pairs would still differ. To merge labels, use `regroup`. It can't reach a part of a fold, so unfold that first.
 
+One `relabel` asks your closure about each different label just once, and uses that answer in every place. It asks where it first meets the label, going through the axes in order, and a fold's outer part before its inner. Unfolding can change that order. So if your answers depend on it, as a counter's do, relabeling before and after unfolding may differ.
+
 A call that's refused fails with a `Problem`, such as `:duplicate_label(axis, label)`, which prints as a sentence. problem.stet lists them. A failure of your own closure is passed on to you.
 
 A printed array shows each control character in a name, a label or a cell as �, even if it has no axes or no cells. So does a `Problem`'s sentence. The names and labels that a `Problem` carries keep them, as does the text of a `Label`, so pass those through `printf.replace_control_chars` before you print untrusted ones.
@@ -133,7 +135,7 @@ In a printed array and a `Problem`'s sentence, a text label that would show as j
 - **An empty fold that gains a pair drops the labels that no pair uses.** Posting (south, jan) to a fold of north and south by no months loses north.
 
 ## What's proved
-The code is the same for any cells and closures, but it's proved for these samples (proved.stet): cells that are Ints (or, for some calls, Texts or lists of Ints), and closures that collect what they're given or look a label up in a table. So the proofs don't cover a closure whose answer depends on earlier calls, such as a counter. Nor do they cover turning your values into Labels.
+The code is the same for any cells and closures, but it's proved for these samples (proved.stet): cells that are Ints (or, for some calls, Texts or lists of Ints), and closures that collect what they're given or look a label up in a table. So except where it's said, the proofs don't cover a closure whose answer depends on earlier calls, such as a counter. Nor do they cover turning your values into Labels.
 
 Values stay under their labels:
 - No axis has a label twice. Making one is refused exactly when a label is repeated.
@@ -143,7 +145,8 @@ Values stay under their labels:
 - `transpose`, `rename` and every kind of selection leave each value under its own labels. `fold` puts it under the pair of them, even if the new axis has a part's name.
 - `transpose` and `rename` keep the order of each axis's labels, and how it's folded.
 - `relabel` leaves each value under the new labels of its own old ones. The cells, the names, and the order of the axes and their positions stay as they were, and so does how each axis is folded, at every depth.
-- Relabeling and then unfolding, with or without a fill, gives the same array as unfolding and then relabeling, if neither is refused.
+- One `relabel` gives an old label the same new one on every plain axis of that name, on its own or in a fold. That's proved for a counter too.
+- Relabeling and then unfolding, with or without a fill, gives the same array as unfolding and then relabeling, if neither is refused and your answers don't depend on the order of asking.
 - Unfolding straight after a fold is never refused, with or without a fill, and gives the original array, with its axes, labels and cells in the same order. After any other steps, unfolding loses no cell, puts each under the two labels of its pair, and uses a fill only where there was no cell.
 - `reduce` and `regroup` give each summary just the cells of its own group, once each and in the axis's order. Every group gets a label, so no cell is left out.
 - `rows` gives each cell once, in order, with its own labels. Building from those on the array's own whole axes is never refused, and gives the same array.
@@ -178,7 +181,7 @@ Once an array is made, none of those methods can panic, and nor can unfolding, l
 - That a grown fold's parts have only the labels in use, and the order of their new ones.
 - The order of groups.
 - That a renamed axis still unfolds, and that a regrouped one doesn't.
-- That `relabel` asks your closure about each label once, and that an unfolding is refused after it just as it was before.
+- That `relabel` asks your closure about each different label once, and in which order, and that an unfolding is refused after it just as it was before.
 - When unfolding is refused, if there have been other steps since the fold, and whether its parts then keep labels that no pair uses.
 
 Besides examples, tests/model.tests compares random chains of operations with a plain model, and tests/rows_model.tests does the same for random rows on those arrays. Others in tests/ try folds that differ in one place, have no pairs, or have too many to list. test/large.stet runs on four million cells, a million labels and a million rows. test/importer.sh checks that a program with claims of its own can use the package, and slow/rows_importer.sh, which `stet test` doesn't run, does that for rows.

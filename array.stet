@@ -6,7 +6,8 @@ part proofs/array_lemmas, proofs/reduce_lemmas, proofs/relabel_lemmas
 import unicode
 import ./alignment { Alignment }
 import ./axis {
-  Axis, Fold, Join, gap_stays, matching_folds_say_the_same, no_more_than_size, same_size_has_all,
+  Answers, Axis, Fold, Join, are_answers, gap_stays, matching_folds_say_the_same, no_more_than_size,
+  same_size_has_all,
 }
 import ./label { AsLabel, Coordinate, Label }
 import ./listing { labels_differ }
@@ -116,6 +117,7 @@ pub fn Array.rename(self, name: Str, new_name: Str) -> Array<T> fails Problem {
 
 // Gives each position of an axis a new label, which change makes from its old one. That's done to
 // every plain axis of the name, even inside a fold. Fails if two labels of one become the same.
+// change is asked about each different label once, and its answer is used in every place.
 pub fn Array.relabel<T, L: AsLabel, E>(self, name: Str, change: fn(Label) -> L fails E) -> Array<T>
     fails Problem | E {
   claim if E is nothing {
@@ -155,7 +157,24 @@ pub fn Array.relabel<T, L: AsLabel, E>(self, name: Str, change: fn(Label) -> L f
     fail :no_such_axis(name)
   }
 
-  axes = @axes.map(axis => axis.relabeled(name, change))
+  var axes = List<Axis>(), answers = List<Answers>()
+  for index, axis in @axes {
+    invariant axes.size == index and every at, done in axes {
+      done.name == @axes[at].name
+        and done.size == @axes[at].size
+        and done.follows(@axes[at], name, answers)
+    }
+
+    invariant are_answers(answers, change)
+      and every at, done in axes { done.is_relabeling(@axes[at], name, change) }
+
+    invariant if E is nothing {
+      every done in @axes[..index] { done.stays_distinct(name, change) }
+    }
+
+    axes.push(axis.relabeled(name, change, edit answers))
+  }
+
   prove every index, axis in @axes { axes[index].name == axis.name }
   prove names_differ(axes)
   proof same_sizes(axes, @axes)

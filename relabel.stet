@@ -2,24 +2,86 @@
 
 part of axis
 
+// A plain axis that has been relabeled. It already has an index, so keeping the caller's answers
+// this way costs nothing for each label.
+internal type Answers { before: Axis, after: Axis } where before.size == after.size
+
 // Returns this axis with new labels on each plain axis of that name, whether that's this one or a
 // part of it. Every position stays where it was. Fails if two labels of one axis become the same.
-internal fn Axis.relabeled<L: AsLabel, E>(self, name: Str, change: fn(Label) -> L fails E) -> Axis
-    fails Problem | E {
-  claim if E is nothing { succeeds == @stays_distinct(name, change) }
-  claim if succeeds { result.is_relabeling(self, name, change) }
+// change is only asked about a label that has no answer yet.
+internal fn Axis.relabeled<L: AsLabel, E>(
+  self,
+  name: Str,
+  change: fn(Label) -> L fails E,
+  edit answers: List<Answers>,
+) -> Axis fails Problem | E {
+  claim if E is nothing and are_answers(old answers, change) {
+    succeeds == @stays_distinct(name, change)
+  }
+
+  claim if succeeds and are_answers(old answers, change) {
+    result.is_relabeling(self, name, change) and are_answers(answers, change)
+  }
+
+  // These hold even if change's answers vary.
+  claim if succeeds { result.name == @name and result.size == @size }
+  claim if succeeds {
+    has_all_of(answers, old answers) and result.follows(self, name, answers)
+  }
 
   proof others_are_unchanged(self, name, change)
   if not @has_plain(name) { return self }
   fold = @fold() else {
-    labels = @labels().map(label => Label(change(label)))
-    prove labels == @label_list().map(label => @new_label(label, name, change))
-    return Axis(@name, labels)
+    labels = @changed_labels(change, answers)
+    prove if are_answers(answers, change) {
+      labels == @label_list().map(label => @new_label(label, name, change))
+    }
+
+    after = Axis(@name, labels)
+    answers.push(Answers { before: self, after })
+    return after
   }
 
-  outer = fold.outer.relabeled(name, change)
-  inner = fold.inner.relabeled(name, change)
+  outer = fold.outer.relabeled(name, change, edit answers)
+  inner = fold.inner.relabeled(name, change, edit answers)
   @refolded(fold, Fold { ..fold, outer, inner })
+}
+
+fn Axis.changed_labels<L: AsLabel, E>(
+  self,
+  change: fn(Label) -> L fails E,
+  answers: [Answers],
+) -> List<Label> fails E {
+  claim if succeeds { result.size == @size and @keeps_answers(result, answers) }
+  claim if succeeds and are_answers(answers, change) {
+    every position, label in result { is_answer(label, @label_of(position), change) }
+  }
+
+  var labels = List<Label>()
+  labels.reserve(@size)
+  for position in 0..@size {
+    invariant labels.size == position and @keeps_answers(labels, answers)
+    invariant if are_answers(answers, change) {
+      every at, changed in labels { is_answer(changed, @label_of(at), change) }
+    }
+
+    label = @label_at(position)
+    labels.push(find_answer(answers, label) else Label(change(label)))
+  }
+
+  labels
+}
+
+fn find_answer(answers: [Answers], label: Label) -> Label? {
+  claim result == answer_to(answers, label)
+
+  for index, given in reverse answers {
+    invariant answer_to(answers[..index], label) == answer_to(answers, label)
+
+    if given.before.find(label) is some(position) { return given.after.label_at(position) }
+  }
+
+  none
 }
 
 // Returns this axis with other parts of the same sizes. Each of its pairs takes the labels that
@@ -134,6 +196,55 @@ pub spec fn Axis.is_relabeling<L: AsLabel, E>(
     }
 }
 
+// The latest new label that this one was given.
+spec fn answer_to(answers: [Answers], label: Label) -> Label? {
+  last = try answers.last()
+  if not last.before.has(label) { return answer_to(answers[..answers.size - 1], label) }
+  last.after.label_of(last.before.place(label))
+}
+
+// Whether each of these new labels is the answer that its old one already has, if any.
+spec fn Axis.keeps_answers(self, labels: [Label], answers: [Answers]) -> Bool {
+  require labels.size <= @size
+
+  every position, label in labels {
+    if answer_to(answers, @label_of(position)) is some(answer) { label == answer }
+  }
+}
+
+spec fn is_answer<L: AsLabel, E>(
+  answer: Label,
+  label: Label,
+  change: fn(Label) -> L fails E,
+) -> Bool {
+  answer == (Label(change(label)) catch _ { label })
+}
+
+// Whether each answer is the one that change gives.
+internal spec fn are_answers<L: AsLabel, E>(
+  answers: [Answers],
+  change: fn(Label) -> L fails E,
+) -> Bool {
+  every label: Label {
+    if answer_to(answers, label) is some(answer) { is_answer(answer, label, change) }
+  }
+}
+
+spec fn has_all_of(answers: [Answers], earlier: [Answers]) -> Bool {
+  every label: Label {
+    if answer_to(earlier, label) is some(answer) { answer_to(answers, label) == answer }
+  }
+}
+
+// Whether each label that was replaced got its answer.
+internal spec fn Axis.follows(self, original: Axis, name: Str, answers: [Answers]) -> Bool {
+  every label: Label {
+    every replacement: Label {
+      if @replaces(original, name, label, replacement) { answer_to(answers, label) == replacement }
+    }
+  }
+}
+
 // Whether some plain axis of that name, here or inside, has the replacement where the original's
 // has the label.
 pub spec fn Axis.replaces(
@@ -143,6 +254,8 @@ pub spec fn Axis.replaces(
   label: Label,
   replacement: Label,
 ) -> Bool {
+  claim if result { original.involves_plain(name) }
+
   match original.layout {
     :plain(_) =>
       original.name == name and original.has(label) and @place(replacement) == original.place(label)
