@@ -1,6 +1,6 @@
 // Calls that have to fit in a set amount of memory.
 
-import labeled { Array, Axis }
+import labeled { Array, Axis, Label, Row, at }
 import sim
 import ./model { shuffled }
 import ./samples { within_memory }
@@ -55,4 +55,16 @@ test "whole folds share their labels in the memory that it takes unfolded" (
 
   // A fold that shares no pair keeps none of its parts' labels.
   if not overlaps.has(:apart) { expect both == expected }
+}
+
+test "a taken name is refused before the gaps of a sparse fold are filled" {
+  rows = List.filled_by(100_000, i => Row([at("entry", Label.of_pair(i, i)), at("item", 0)], 1))
+  diagonal = Array<Int>.from_rows([:named("shop"), :named("item"), :named("other")], [])
+    .fold("shop", "item", "entry")
+    .rename("other", "item")
+    .post_filled(rows, 0, (cell, value) => cell + value)
+  expect within_memory(256 << 10, () => diagonal.unfold_filled("entry", 0)) fails :duplicate_axis(
+    "item"
+  )
+  expect diagonal.unfold("entry") fails :missing_pairs("entry")
 }
