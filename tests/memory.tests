@@ -1,6 +1,6 @@
 // Calls that have to fit in a set amount of memory.
 
-import labeled { Array, Axis, Label, Row, at }
+import labeled { Array, Axis, Label, Problem, Row, at }
 import sim
 import ./model { shuffled }
 import ./samples { within_memory }
@@ -67,4 +67,51 @@ test "a taken name is refused before the gaps of a sparse fold are filled" {
     "item"
   )
   expect diagonal.unfold("entry") fails :missing_pairs("entry")
+}
+
+// Each call that gives an axis a name.
+type Naming = rename | regroup | fold | unfold | unfold_filled | transpose | filled | build
+
+// Tries to give the array a second axis of this name, which is also that of a part of "entry".
+fn name_again(array: Array<Text>, call: Naming, name: Str, fill: Text) -> Array<Text> {
+  axes = array.axes + [array.axis(name)]
+  match call {
+    :rename => array.rename("x", name)
+    :regroup => array.regroup("x", name, label => label, cells => cells[0])
+    :fold => array.fold("x", "entry", name)
+    :unfold => array.unfold("entry")
+    :unfold_filled => array.unfold_filled("entry", fill)
+    :transpose => array.transpose(axes.map(axis => axis.name[..]))
+    :filled => Array.filled(axes, fill)
+    :build => Array.from_rows_filled(axes.map(axis => :whole(axis)), [], fill)
+  }
+}
+
+test "no call takes memory for its cells to refuse a taken name" {
+  (call, name) = (each(Naming.all), each("outer", "inner"))
+
+  // Each result would have at least a megabyte of cells.
+  cell = "x".repeat(16 << 10)
+  axes = ["outer", "inner", "y"].map(axis => Axis(axis, [0, 1])) + [Axis("x", numbers(0, 16))]
+  whole = Array.filled(axes, cell).fold("outer", "inner", "entry").rename("y", name)
+  pairs: List<Int> = each([0, 1, 2, 3], [3, 2, 1, 0], [0, 3])
+  array = whole.keep_at("entry", pairs)
+
+  refusal: Problem = if call is :unfold and pairs.size < 4 {
+    :missing_pairs("entry")
+  } else {
+    :duplicate_axis(name)
+  }
+
+  expect within_memory(64 << 10, () => {
+    _ = name_again(array, call, name, cell) catch problem { return problem == refusal }
+    false
+  })
+}
+
+test "regrouping lists no cell's members to refuse a taken name" {
+  array = Array.filled([Axis("id", numbers(0, 100_000)), Axis("group", [0])], 0)
+  expect within_memory(64 << 10, () => {
+    array.regroup("id", "group", id => id, cells => cells.sum())
+  }) fails :duplicate_axis("group")
 }
