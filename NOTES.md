@@ -34,6 +34,7 @@
     still differ.
 15. A number and a text never show alike as labels, in a printed array or a refusal's sentence.
 16. One change of labels gives an old label the same new one on every axis of that name.
+17. Refusing a taken name never takes memory for the cells that the result would have had.
 
 ## Other rules
 - The number 1 and the text "1" are different labels. Texts are compared exactly, including case.
@@ -57,7 +58,10 @@
 - After a folded axis has lost, gained or reordered pairs, unfolding gives each part only the labels
   that are still in use. So `combine_all` of a full fold and an empty one drops a region that only
   the empty one has, and `combine_shared` of folds whose months all differ keeps no regions.
-- Unfolding is refused if another axis has taken a part's name.
+- Unfolding is refused if another axis has taken a part's name. Too many cells, and gaps with no
+  fill, are refused before that.
+- Regrouping asks for each label's group before it refuses a taken name, so a failure of the
+  caller's closure comes first.
 - The first array's parts set a combination's order, even if its fold has no pairs. A label that a
   selection has dropped from a part no longer counts as that array's.
 - A fold with an empty part has no pairs, but its other part keeps its labels. `combine_shared`

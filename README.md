@@ -174,10 +174,11 @@ Valid calls are accepted, if your closure is one that can't fail:
 Once an array is made, none of those methods can panic, and nor can unfolding, listing rows or building from them, unless your own closure or `AsLabel` does, memory runs out, or folds or pairs are nested deeply enough to fill the stack.
 
 ## What's only tested
-- Mapping, printing and an axis's `position`, and that making an array or an axis doesn't panic.
+- Mapping, printing (quotes included) and an axis's `position`, and that making an array or an axis doesn't panic.
 - Which `Problem` a refusal gives, apart from a bad row's number. That includes why the row is bad, which row it repeats, and which gap is first.
 - That your closure's failure is passed on, and that building and posting don't call it if they're refused.
-- That finding a bad row or a gap takes no memory for each cell.
+- That finding a bad row or a gap takes no memory for each cell, and nor does refusing a taken name.
+- How much memory it takes to combine two whole folds.
 - That a grown fold's parts have only the labels in use, and the order of their new ones.
 - The order of groups.
 - That a renamed axis still unfolds, and that a regrouped one doesn't.

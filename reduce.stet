@@ -68,6 +68,12 @@ pub fn Array.regroup<T, G: AsLabel, U: Owned + Copy, E>(
   }
 
   index = find_axis(@axes, name)
+  check_names_differ(replaced(@axes, index, @axes[index].renamed(new_name))) catch taken {
+    // A failure of group_of comes before this refusal, but there's no need to keep its groups.
+    for position in 0..@axes[index].size { _ = group_of(@axes[index].label_at(position)) }
+    fail taken
+  }
+
   groups = positions_by_group(@axes[index], group_of)
   axes = replaced(@axes, index, Axis(new_name, groups.keys()))
   proof changing_an_axis(@axes, axes, index)

@@ -42,3 +42,7 @@ test "the caller's own failure is passed on" {
   expect sales().reduce("month", _ => refuse()) fails Unwanted {}
   expect sales().regroup("month", "days", _ => refuse(), cells => cells.sum()) fails Unwanted {}
 }
+
+test "a failure to find a group comes before a taken name's refusal" {
+  expect sales().regroup("month", "region", _ => refuse(), cells => cells.sum()) fails Unwanted {}
+}
