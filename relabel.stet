@@ -54,7 +54,7 @@ fn Axis.changed_labels<L: AsLabel, E>(
 ) -> List<Label> fails E {
   claim if succeeds { result.size == @size and @keeps_answers(result, answers) }
   claim if succeeds and are_answers(answers, change) {
-    every position, label in result { is_answer(label, @label_of(position), change) }
+    every position, label in result { label == changed(@label_of(position), change) }
   }
 
   var labels = List<Label>()
@@ -62,7 +62,7 @@ fn Axis.changed_labels<L: AsLabel, E>(
   for position in 0..@size {
     invariant labels.size == position and @keeps_answers(labels, answers)
     invariant if are_answers(answers, change) {
-      every at, changed in labels { is_answer(changed, @label_of(at), change) }
+      every at, done in labels { done == changed(@label_of(at), change) }
     }
 
     label = @label_at(position)
@@ -87,9 +87,9 @@ fn find_answer(answers: [Answers], label: Label) -> Label? {
 // Returns this axis with other parts of the same sizes. Each of its pairs takes the labels that
 // they have at the same positions.
 fn Axis.refolded(self, before: Fold, after: Fold) -> Axis fails Problem {
-  spec is_valid = identical(@fold(), some(before)) and after.is_sized_like(before)
-  claim if is_valid { succeeds }
-  claim if succeeds and is_valid {
+  proved require identical(@fold(), some(before)) and after.is_sized_like(before)
+  claim succeeds
+  claim if succeeds {
     result.name == @name
       and result.size == @size
       and identical(result.fold(), some(after))
@@ -134,8 +134,14 @@ pub spec fn Axis.involves_plain(self, name: Str) -> Bool {
   }
 }
 
-// What one of this axis's labels becomes. Only its halves on plain axes of that name are changed.
 // A failure of change ends the relabeling, so what this gives for one doesn't matter.
+spec fn changed<L: AsLabel, E>(label: Label, change: fn(Label) -> L fails E) -> Label {
+  opaque
+
+  Label(change(label)) catch _ { label }
+}
+
+// What one of this axis's labels becomes. Only its halves on plain axes of that name are changed.
 pub spec fn Axis.new_label<L: AsLabel, E>(
   self,
   label: Label,
@@ -143,11 +149,7 @@ pub spec fn Axis.new_label<L: AsLabel, E>(
   change: fn(Label) -> L fails E,
 ) -> Label {
   match @layout {
-    :plain(_) => if @name == name {
-      Label(change(label)) catch _ { label }
-    } else {
-      label
-    }
+    :plain(_) => if @name == name { changed(label, change) } else { label }
     :every_pair(fold) | :listed_pairs(fold, _) => {
       :pair(outer, inner) = label else return label
       :pair(fold.outer.new_label(outer, name, change), fold.inner.new_label(inner, name, change))
@@ -212,21 +214,13 @@ spec fn Axis.keeps_answers(self, labels: [Label], answers: [Answers]) -> Bool {
   }
 }
 
-spec fn is_answer<L: AsLabel, E>(
-  answer: Label,
-  label: Label,
-  change: fn(Label) -> L fails E,
-) -> Bool {
-  answer == (Label(change(label)) catch _ { label })
-}
-
 // Whether each answer is the one that change gives.
 internal spec fn are_answers<L: AsLabel, E>(
   answers: [Answers],
   change: fn(Label) -> L fails E,
 ) -> Bool {
   every label: Label {
-    if answer_to(answers, label) is some(answer) { is_answer(answer, label, change) }
+    if answer_to(answers, label) is some(answer) { answer == changed(label, change) }
   }
 }
 
