@@ -185,7 +185,7 @@ Once an array is made, none of those methods can panic, and nor can unfolding, l
 - That `relabel` asks your closure about each different label once, and in which order, and that an unfolding is refused after it just as it was before.
 - When unfolding is refused, if there have been other steps since the fold, and whether its parts then keep labels that no pair uses.
 
-Besides examples, tests/model.tests compares random chains of operations with a plain model, and tests/rows_model.tests does the same for random rows on those arrays. Others in tests/ try folds that differ in one place, have no pairs, or have too many to list. test/large.stet runs on four million cells, a million labels and a million rows. test/importer.sh checks that a program with claims of its own can use the package, and slow/rows_importer.sh, which `stet test` doesn't run, does that for rows.
+Besides examples, tests/model.tests compares random chains of operations with a plain model, and tests/rows_model.tests does the same for random rows on those arrays. Others in tests/ try folds that differ in one place, have no pairs, or have too many to list, and tests/memory.tests runs calls under a limit on memory. test/large.stet runs on four million cells, a million labels and a million rows. test/importer.sh checks that a program with claims of its own can use the package, and slow/rows_importer.sh, which `stet test` doesn't run, does that for rows.
 
 Indexes and arithmetic are also checked at run time. A result of more than 2^48 cells is refused, but a smaller one may still run out of memory.
 

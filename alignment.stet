@@ -6,7 +6,7 @@ import ./label { Coordinate, Label }
 import ./problem { Problem }
 import ./shape {
   can_be_array, count_cells, covers, find_axis, has_axis, has_names_of, is_within, names_differ,
-  offset_of, place_on, point_of, position_is_digit, same_places, total, total_around, total_splits,
+  offset_of, place_on, point_of, position_is_digit, same_places, total, total_splits,
 }
 
 // There's a route for each of the source's axes, or for each of its parts. There are none if no
@@ -55,6 +55,7 @@ internal fn Alignment.new(source: [Axis], target: [Axis]) -> Alignment fails Pro
 
   var routes = List<Route>()
   for index, axis in source {
+    // The routes so far line up the axes so far.
     invariant lead_along(routes, source[..index], target)
 
     added = routes_along(axis, target)
@@ -112,7 +113,6 @@ fn routes_along(axis: Axis, target: [Axis]) -> List<Route> fails Problem {
     position_is_digit(target, point, index)
   }
 
-  proof total_around(target, index)
   routes_between(axis, target[index], count_cells(target[index + 1..]))
 }
 

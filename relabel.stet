@@ -75,9 +75,7 @@ fn Axis.changed_labels<L: AsLabel, E>(
 fn find_answer(answers: [Answers], label: Label) -> Label? {
   claim result == answer_to(answers, label)
 
-  for index, given in reverse answers {
-    invariant answer_to(answers[..index], label) == answer_to(answers, label)
-
+  for given in reverse answers {
     if given.before.find(label) is some(position) { return given.after.label_at(position) }
   }
 
