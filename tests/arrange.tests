@@ -1,5 +1,5 @@
 import labeled { Array, Axis }
-import ./samples { long_axis, sales }
+import ./samples { long_and_empty, sales }
 
 test "transposing moves the cells with their labels" {
   by_month = sales().transpose(["month", "region"])
@@ -14,8 +14,8 @@ test "transposing needs each axis once" {
 }
 
 test "an empty array with long axes can be transposed" {
-  empty = Array.filled(["a", "b", "c", "d", "e"].map(long_axis) + [Axis("f", List<Int>())], 0)
-  expect empty.transpose(["f", "e", "d", "c", "b", "a"]).axes == empty.axes.reversed()
+  empty = long_and_empty()
+  expect empty.transpose(["day", "e", "d", "c", "b", "a"]).axes == empty.axes.reversed()
 }
 
 test "renaming changes only the name, to one that's free" {

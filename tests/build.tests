@@ -1,5 +1,5 @@
 import labeled { Array, Axis, at }
-import ./samples { long_axis, sales }
+import ./samples { long_and_empty, long_axes, sales }
 
 test "a cell is found by its labels, given in any order" {
   expect sales().get([at("region", "south"), at("month", "jan")]) == 40
@@ -26,12 +26,11 @@ test "two axes can't share a name" {
 test "an array with no axes has one cell" { expect Array<Int>([], [7]).get([]) == 7 }
 
 test "too many cells are refused, unless an empty axis leaves none" {
-  axes = ["a", "b", "c", "d", "e"].map(long_axis)
-  expect Array.filled(axes, 0) fails :too_large
+  expect Array.filled(long_axes(), 0) fails :too_large
 
-  empty = Array.filled(axes + [Axis("f", List<Int>())], 0)
+  empty = long_and_empty()
   expect empty.cells.is_empty()
-  expect empty.get(empty.axes.map(axis => at(axis.name, 9999))) fails :no_such_label("f", _)
+  expect empty.get(empty.axes.map(axis => at(axis.name, 9999))) fails :no_such_label("day", _)
 }
 
 test "map changes the cells and keeps the axes" {

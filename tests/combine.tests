@@ -1,12 +1,12 @@
 import labeled { Array, Axis }
-import ./samples { long_axis, sales }
+import ./samples { add, long_and_empty, sales }
 
 test "shapes that happen to fit are still lined up by name and label" {
   trips = Array([Axis("from", ["a", "b"]), Axis("to", ["a", "b"])], [1, 2, 3, 4])
   fares = Array([Axis("to", ["b", "a"]), Axis("from", ["a", "b"])], [20, 40, 10, 30])
   expected = Array(trips.axes, [11, 22, 33, 44])
-  expect trips.combine_shared(fares, (a, b) => a + b) == expected
-  expect trips.combine_all(fares, -1, -1, (a, b) => a + b) == expected
+  expect trips.combine_shared(fares, add) == expected
+  expect trips.combine_all(fares, -1, -1, add) == expected
 }
 
 fn targets() -> Array<Int> {
@@ -37,13 +37,12 @@ test "cells are repeated along an axis that their array lacks" {
 
 test "an empty array shares nothing, and is all fill" {
   empty = sales().keep_range("month", 0, 0)
-  expect sales().combine_shared(empty, (a, b) => a + b) == empty
-  expect empty.combine_all(sales(), 0, -1, (a, b) => a + b) == sales()
+  expect sales().combine_shared(empty, add) == empty
+  expect empty.combine_all(sales(), 0, -1, add) == sales()
 }
 
 test "a result with too many cells is refused" {
-  empty = Array.filled(["a", "b", "c", "d", "e"].map(long_axis) + [Axis("f", List<Int>())], 0)
-  expect empty.combine_all(Array([Axis("f", [1])], [1]), 0, 0, (a, b) => a + b) fails :too_large
+  expect long_and_empty().combine_all(Array([Axis("day", [1])], [1]), 0, 0, add) fails :too_large
 }
 
 data Overflow {}

@@ -2,8 +2,7 @@
 // which unfolding brings back.
 
 import labeled { Array, Axis, Label }
-
-fn add(a: Int, b: Int) -> Int { a + b }
+import ./samples { add }
 
 fn without_months(regions: [Str]) -> Array<Int> {
   Array.filled([Axis("region", regions), Axis("month", List<Text>())], 0)

@@ -1,5 +1,5 @@
 import labeled { Array, Axis, Label, at }
-import ./samples { long_axis, sales }
+import ./samples { add, long_and_empty, sales }
 
 test "a folded axis has every pair, with the inner label changing fastest" {
   folded = sales().fold("month", "region", "entry")
@@ -44,7 +44,7 @@ test "an axis still unfolds after others are moved or dropped" {
 
 test "a fold keeps the distance between its parts when an axis between them is dropped" {
   dropped = numbered([2, 3, 2]).fold("0", "2", "both").select_at("1", 0)
-  wider = dropped.combine_shared(Array([Axis("y", [0])], [0]), (a, b) => a + b)
+  wider = dropped.combine_shared(Array([Axis("y", [0])], [0]), add)
   expect wider.unfold("both").axes.map(axis => axis.name) == ["0", "y", "2"]
 }
 
@@ -67,12 +67,11 @@ test "a fold with a part's name is matched by its pairs, like any other" {
   expect folded.get([at("region", Label.of_pair("south", "feb"))]) == 50
 
   backward = folded.keep_at("region", [5, 4, 3, 2, 1, 0])
-  expect folded.combine_shared(backward, (a, b) => a + b).unfold("region")
-    == sales().map(cell => 2 * cell)
-  expect folded.combine_shared(sales(), (a, b) => a + b) fails :folded_differently(_)
+  expect folded.combine_shared(backward, add).unfold("region") == sales().map(cell => 2 * cell)
+  expect folded.combine_shared(sales(), add) fails :folded_differently(_)
 }
 
 test "an empty array can't be folded into too many labels" {
-  empty = Array.filled(["a", "b", "c", "d"].map(long_axis) + [Axis("e", List<Int>())], 0)
+  empty = long_and_empty(4)
   expect empty.fold("a", "b", "ab").fold("c", "d", "cd").fold("ab", "cd", "all") fails :too_large
 }

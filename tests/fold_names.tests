@@ -3,6 +3,7 @@
 
 import labeled { Array, Axis, Problem }
 import ./trees { Tree, can_combine }
+import ./samples { add }
 
 const names: List<Text> = ["top", "out", "in", "a", "b", "c", "d", "x"]
 
@@ -37,11 +38,11 @@ fn expect_verdict(mine: [Tree], theirs: [Tree]) {
   right = array_of(theirs) else return
 
   if can_combine(mine, theirs) {
-    expect left.combine_shared(right, (a, b) => a + b).cells == [2]
-    expect left.combine_all(right, 0, 0, (a, b) => a + b).cells == [2]
+    expect left.combine_shared(right, add).cells == [2]
+    expect left.combine_all(right, 0, 0, add).cells == [2]
   } else {
-    expect left.combine_shared(right, (a, b) => a + b) fails :folded_differently(_)
-    expect left.combine_all(right, 0, 0, (a, b) => a + b) fails :folded_differently(_)
+    expect left.combine_shared(right, add) fails :folded_differently(_)
+    expect left.combine_all(right, 0, 0, add) fails :folded_differently(_)
   }
 }
 

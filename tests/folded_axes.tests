@@ -1,11 +1,9 @@
 // Selecting and combining between a fold and its unfold.
 
 import labeled { Array, Axis, Label }
-import ./samples { folded, grid, sales, stock }
+import ./samples { add, folded, grid, sales, stock }
 
 fn entries() -> Array<Int> { sales().fold("region", "month", "entry") }
-
-fn add(a: Int, b: Int) -> Int { a + b }
 
 test "labels that no pair uses any more are gone after unfolding" {
   south = entries().keep_range("entry", 3, 6)

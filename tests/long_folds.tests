@@ -1,16 +1,12 @@
 // A fold can have far more pairs than memory holds. A call that needs few of them mustn't list all.
 
 import labeled { Array, Axis, AxisPlan, Label, Row, at }
-import ./samples { long_axis, within_memory }
+import ./samples { add, long_and_empty, within_memory }
 
 // Has a million million pairs on the axis "entry", and no days.
 fn long_fold() -> Array<Int> {
-  Array.filled(["a", "b", "c"].map(long_axis) + [Axis("day", List<Int>())], 0)
-    .fold("a", "b", "ab")
-    .fold("ab", "c", "entry")
+  long_and_empty(3).fold("a", "b", "ab").fold("ab", "c", "entry")
 }
-
-fn add(a: Int, b: Int) -> Int { a + b }
 
 test "a long fold can be reduced if there's nothing to summarize" {
   expect long_fold().reduce("entry", cells => cells.sum()).axes == [Axis("day", List<Int>())]

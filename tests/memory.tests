@@ -3,7 +3,7 @@
 import labeled { Array, Axis, Label, Problem, Row, at }
 import sim
 import ./model { shuffled }
-import ./samples { within_memory }
+import ./samples { add, within_memory }
 
 // How an axis's labels compare with those of the first array.
 type Overlap = same | reversed | shifted | fewer | more | apart
@@ -62,7 +62,7 @@ test "a taken name is refused before the gaps of a sparse fold are filled" {
   diagonal = Array<Int>.from_rows([:named("shop"), :named("item"), :named("other")], [])
     .fold("shop", "item", "entry")
     .rename("other", "item")
-    .post_filled(rows, 0, (cell, value) => cell + value)
+    .post_filled(rows, 0, add)
   expect within_memory(256 << 10, () => diagonal.unfold_filled("entry", 0)) fails :duplicate_axis(
     "item"
   )

@@ -5,6 +5,7 @@ import labeled { Array, Axis, Label, at }
 import sim
 import ./orders { Order, halves, new_label }
 import ./trees { Tree, can_combine }
+import ./samples { add }
 
 pub type Point = Map<Text, Label>
 
@@ -385,8 +386,8 @@ fn check_combining(common: [Step], mine: [Step], theirs: [Step]) {
     after_steps(negated, theirs + [:keep, :transpose], "right")
 
   if not can_combine(left_trees.values(), right_trees.values()) {
-    expect left.combine_shared(right, (a, b) => a + b) fails :folded_differently(_)
-    expect left.combine_all(right, 0, 0, (a, b) => a + b) fails :folded_differently(_)
+    expect left.combine_shared(right, add) fails :folded_differently(_)
+    expect left.combine_all(right, 0, 0, add) fails :folded_differently(_)
     return
   }
 

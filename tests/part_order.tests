@@ -1,9 +1,7 @@
 // The order of a fold's parts' labels, after its pairs are selected or combined.
 
 import labeled { Array, Axis, Label }
-import ./samples { folded, grid, stock }
-
-fn add(a: Int, b: Int) -> Int { a + b }
+import ./samples { add, folded, grid, stock }
 
 fn pairs(given: [(Str, Str)]) -> List<Label> {
   given.map(((region, month)) => Label.of_pair(region, month))

@@ -1,7 +1,5 @@
 import labeled { Array, Axis, Label, Row, at }
-import ./samples { entry, folded, grid, log, sale, stock, stock_corners }
-
-fn add(cell: Int, value: Int) -> Int { cell + value }
+import ./samples { Unwanted, add, entry, folded, grid, log, refuse, sale, stock, stock_corners }
 
 fn news() -> List<Row<Int>> { [sale("west", "feb", 9), sale("north", "apr", 8)] }
 
@@ -37,14 +35,10 @@ test "a posted row has to name each axis" {
   expect stock().post_filled(rows, 0, add) fails :bad_row(5, :axis_left_out("month"))
 }
 
-data Unwanted {}
-
-fn refuse(_cell: Int, _value: Int) -> Int { fail Unwanted {} }
-
 test "an update's failure is passed on, unless a row is refused" {
-  expect stock().post(log(), refuse) fails Unwanted {}
-  expect stock().post_filled(news(), 0, refuse) fails Unwanted {}
-  expect stock().post(log() + news(), refuse) fails :bad_row(5, _)
+  expect stock().post(log(), (_, value) => refuse(value)) fails Unwanted { .. }
+  expect stock().post_filled(news(), 0, (_, value) => refuse(value)) fails Unwanted { .. }
+  expect stock().post(log() + news(), (_, value) => refuse(value)) fails :bad_row(5, _)
 }
 
 test "with a fill, new labels go at the end, and new cells start as the fill" {

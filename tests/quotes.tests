@@ -2,8 +2,7 @@
 
 import labeled { Array, Axis, Label, Problem, Row, at }
 import sim
-
-fn add(a: Int, b: Int) -> Int { a + b }
+import ./samples { add }
 
 test "the text 2026 is told from the number, in a refusal and in a table" {
   years = Array([Axis("year", [2026])], [12])

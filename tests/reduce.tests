@@ -1,7 +1,5 @@
 import labeled { Array, Axis, Label }
-import ./samples { long_axis, sales }
-
-data Unwanted {}
+import ./samples { Unwanted, long_and_empty, refuse, sales }
 
 test "reducing drops the named axis" {
   expect sales().reduce("month", cells => cells.sum()) == Array([sales().axis("region")], [6, 150])
@@ -16,8 +14,7 @@ test "reducing an empty axis summarizes empty lists" {
 }
 
 test "dropping an empty axis can leave too many cells" {
-  empty = Array.filled(["a", "b", "c", "d", "e"].map(long_axis) + [Axis("f", List<Int>())], 0)
-  expect empty.reduce("f", cells => cells.size) fails :too_large
+  expect long_and_empty().reduce("day", cells => cells.size) fails :too_large
 }
 
 fn length_of(month: Label) -> Int {
@@ -36,13 +33,13 @@ test "the groups' axis may keep the old name, but not take another axis's" {
   )
 }
 
-fn refuse() -> Int { fail Unwanted {} }
-
 test "the caller's own failure is passed on" {
-  expect sales().reduce("month", _ => refuse()) fails Unwanted {}
-  expect sales().regroup("month", "days", _ => refuse(), cells => cells.sum()) fails Unwanted {}
+  expect sales().reduce("month", cells => refuse(cells[0])) fails Unwanted { .. }
+  expect sales()
+    .regroup("month", "days", month => refuse(month), cells => cells.sum()) fails Unwanted { .. }
 }
 
 test "a failure to find a group comes before a taken name's refusal" {
-  expect sales().regroup("month", "region", _ => refuse(), cells => cells.sum()) fails Unwanted {}
+  expect sales()
+    .regroup("month", "region", month => refuse(month), cells => cells.sum()) fails Unwanted { .. }
 }

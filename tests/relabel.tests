@@ -1,7 +1,5 @@
 import labeled { Array, Axis, Label, at }
-import ./samples { folded, grid, stock, stock_corners }
-
-data Unwanted { label: Label }
+import ./samples { Unwanted, folded, grid, stock, stock_corners }
 
 table shorten(region: Label) -> Str {
   :text("north") => "N"
@@ -113,13 +111,13 @@ test "two labels can't become the same, even if their pairs would differ" {
 }
 
 fn unless_feb(month: Label) -> Label {
-  if month == Label("feb") { fail Unwanted { label: month } }
+  if month == Label("feb") { fail Unwanted { given: "{month}" } }
   month
 }
 
 test "the caller's own failure is passed on" {
   expect each(stock(), folded(stock()), lines()).relabel("month", unless_feb) fails Unwanted {
-    label: :text("feb"),
+    given: "feb",
   }
 }
 
@@ -163,7 +161,7 @@ test "a label is asked about where it's first met" {
 test "a duplicate on one axis is refused before the next axis's labels are asked about" {
   array = regions_twice(["north", "south"], ["west", "north"])
   expect array.relabel("region", region => {
-    if region == Label("west") { fail Unwanted { label: region } }
+    if region == Label("west") { fail Unwanted { given: "{region}" } }
     "all"
   }) fails :duplicate_label("region", :text("all"))
 }

@@ -1,7 +1,7 @@
 // Listing rows, and building from them.
 
 import labeled { Array, Axis, AxisPlan, Row, at }
-import ./samples { entry, grid, log, long_axis, sale, stock, stock_corners }
+import ./samples { Unwanted, entry, grid, log, long_axes, refuse, sale, stock, stock_corners }
 
 const by_name: List<AxisPlan> = [:named("region"), :named("month")]
 
@@ -109,7 +109,7 @@ test "two axes of one name are refused before any row is read" {
 }
 
 test "too many cells are refused after bad rows, and before gaps" {
-  axes = ["a", "b", "c", "d", "e"].map(long_axis)
+  axes = long_axes()
   plans = axes.map(axis => AxisPlan.whole(axis))
   last = Row(axes.map(axis => at(axis.name, 9999)), 1)
   expect Array.from_rows(plans, [last]) fails :too_large
@@ -117,11 +117,12 @@ test "too many cells are refused after bad rows, and before gaps" {
   expect Array.from_rows(plans, [last, last]) fails :bad_row(1, :repeats_row(0))
 }
 
-data Unwanted {}
-
-fn refuse(_values: [Int]) -> Int { fail Unwanted {} }
-
 test "a summary's failure is passed on, unless the call is refused first" {
-  expect Array.summarize_rows_filled(by_name, log(), 0, refuse) fails Unwanted {}
-  expect Array.summarize_rows(by_name, log(), refuse) fails :missing_row(_)
+  expect Array.summarize_rows_filled(
+    by_name,
+    log(),
+    0,
+    values => refuse(values[0]),
+  ) fails Unwanted { .. }
+  expect Array.summarize_rows(by_name, log(), values => refuse(values[0])) fails :missing_row(_)
 }

@@ -13,8 +13,22 @@ pub fn sales() -> Array<Int> {
   Array([region, month], [1, 2, 3, 40, 50, 60])
 }
 
-// Five of these have more choices of labels than an Int can count.
-pub fn long_axis(name: Str) -> Axis { Axis(name, List.filled_by(10_000, n => n)) }
+pub fn add(a: Int, b: Int) -> Int { a + b }
+
+// A failure of the caller's own, with what their closure was asked about.
+pub data Unwanted { given: Text }
+
+pub fn refuse(given: any Shown) -> Int { fail Unwanted { given: "{given}" } }
+
+// Makes up to five axes, called a to e. Five have more choices of labels than an Int can count.
+pub fn long_axes(count: Size = 5) -> List<Axis> {
+  ["a", "b", "c", "d", "e"][..count].map(name => Axis(name, List.filled_by(10_000, n => n)))
+}
+
+// Has no cells, since an empty axis called day follows the long ones.
+pub fn long_and_empty(count: Size = 5) -> Array<Int> {
+  Array.filled(long_axes(count) + [Axis("day", List<Int>())], 0)
+}
 
 pub fn grid(regions: [Str], months: [Str], cells: [Int]) -> Array<Int> {
   Array([Axis("region", regions), Axis("month", months)], cells)
