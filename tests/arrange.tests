@@ -1,16 +1,16 @@
 import labeled { Array, Axis }
-import ./samples { long_and_empty, sales }
+import ./samples { long_and_empty, stock }
 
 test "transposing moves the cells with their labels" {
-  by_month = sales().transpose(["month", "region"])
-  expect by_month == Array(sales().axes.reversed(), [1, 40, 2, 50, 3, 60])
-  expect by_month.transpose(["region", "month"]) == sales()
+  by_month = stock().transpose(["month", "region"])
+  expect by_month == Array(stock().axes.reversed(), [1, 4, 2, 5, 3, 6])
+  expect by_month.transpose(["region", "month"]) == stock()
 }
 
 test "transposing needs each axis once" {
-  expect sales().transpose(["month"]) fails :axis_left_out("region")
-  expect sales().transpose(["month", "month"]) fails :duplicate_axis("month")
-  expect sales().transpose(["month", "year"]) fails :no_such_axis("year")
+  expect stock().transpose(["month"]) fails :axis_left_out("region")
+  expect stock().transpose(["month", "month"]) fails :duplicate_axis("month")
+  expect stock().transpose(["month", "year"]) fails :no_such_axis("year")
 }
 
 test "an empty array with long axes can be transposed" {
@@ -20,7 +20,7 @@ test "an empty array with long axes can be transposed" {
 
 test "renaming changes only the name, to one that's free" {
   area = Axis("area", ["north", "south"])
-  expect sales().rename("region", "area") == Array([area, sales().axis("month")], sales().cells)
-  expect sales().rename("region", "region") == sales()
-  expect sales().rename("region", "month") fails :duplicate_axis("month")
+  expect stock().rename("region", "area") == Array([area, stock().axis("month")], stock().cells)
+  expect stock().rename("region", "region") == stock()
+  expect stock().rename("region", "month") fails :duplicate_axis("month")
 }

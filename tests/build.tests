@@ -1,22 +1,22 @@
 import labeled { Array, Axis, at }
-import ./samples { long_and_empty, long_axes, sales }
+import ./samples { long_and_empty, long_axes, stock }
 
 test "a cell is found by its labels, given in any order" {
-  expect sales().get([at("region", "south"), at("month", "jan")]) == 40
-  expect sales().get([at("month", "jan"), at("region", "south")]) == 40
+  expect stock().get([at("region", "south"), at("month", "jan")]) == 4
+  expect stock().get([at("month", "jan"), at("region", "south")]) == 4
 }
 
 test "a point has to name each axis once, with a label that it has" {
   north = at("region", "north")
-  expect sales().get([north]) fails :axis_left_out("month")
-  expect sales().get([north, at("month", "dec")]) fails :no_such_label("month", :text("dec"))
-  expect sales().get([north, at("month", "jan"), at("year", 1)]) fails :no_such_axis("year")
-  expect sales().get([north, at("month", "jan"), north]) fails :duplicate_axis("region")
+  expect stock().get([north]) fails :axis_left_out("month")
+  expect stock().get([north, at("month", "dec")]) fails :no_such_label("month", :text("dec"))
+  expect stock().get([north, at("month", "jan"), at("year", 1)]) fails :no_such_axis("year")
+  expect stock().get([north, at("month", "jan"), north]) fails :duplicate_axis("region")
 }
 
 test "the cells have to fit the axes" {
   count = each(0, 5, 7)
-  expect Array(sales().axes, List.filled(count, 0)) fails :wrong_cell_count(6, _)
+  expect Array(stock().axes, List.filled(count, 0)) fails :wrong_cell_count(6, _)
 }
 
 test "two axes can't share a name" {
@@ -34,6 +34,6 @@ test "too many cells are refused, unless an empty axis leaves none" {
 }
 
 test "map changes the cells and keeps the axes" {
-  shown = sales().map(cell => "${cell}")
-  expect shown.axes == sales().axes and shown.cells[3] == "$40"
+  shown = stock().map(cell => "${cell}")
+  expect shown.axes == stock().axes and shown.cells[3] == "$4"
 }

@@ -1,5 +1,5 @@
 import labeled { Array, Axis }
-import ./samples { add, long_and_empty, sales }
+import ./samples { add, long_and_empty, stock }
 
 test "shapes that happen to fit are still lined up by name and label" {
   trips = Array([Axis("from", ["a", "b"]), Axis("to", ["a", "b"])], [1, 2, 3, 4])
@@ -10,35 +10,35 @@ test "shapes that happen to fit are still lined up by name and label" {
 }
 
 fn targets() -> Array<Int> {
-  Array([Axis("month", ["mar", "jan"]), Axis("region", ["west", "south"])], [5, 6, 7, 8])
+  Array([Axis("month", ["mar", "jan"]), Axis("region", ["west", "south"])], [50, 60, 70, 80])
 }
 
 test "only the shared labels are kept, in the first array's order" {
-  both = sales().combine_shared(targets(), (sold, target) => (sold, target))
+  both = stock().combine_shared(targets(), (held, target) => (held, target))
   expect both.axes == [Axis("region", ["south"]), Axis("month", ["jan", "mar"])]
-  expect both.cells == [(40, 8), (60, 6)]
+  expect both.cells == [(4, 80), (6, 60)]
 }
 
 test "all labels are kept, and each array's fill stands in for its missing cells" {
-  either = sales().combine_all(targets(), -1, -2, (sold, target) => (sold, target))
-  expect either.axes == [Axis("region", ["north", "south", "west"]), sales().axis("month")]
+  either = stock().combine_all(targets(), -1, -2, (held, target) => (held, target))
+  expect either.axes == [Axis("region", ["north", "south", "west"]), stock().axis("month")]
   expect either.select("region", "north").cells == [(1, -2), (2, -2), (3, -2)]
-  expect either.select("region", "south").cells == [(40, 8), (50, -2), (60, 6)]
-  expect either.select("region", "west").cells == [(-1, 7), (-1, -2), (-1, 5)]
+  expect either.select("region", "south").cells == [(4, 80), (5, -2), (6, 60)]
+  expect either.select("region", "west").cells == [(-1, 70), (-1, -2), (-1, 50)]
 }
 
 test "cells are repeated along an axis that their array lacks" {
-  prices = Array([Axis("month", ["mar", "feb", "jan"])], [2.0, 1.0, 0.5])
-  revenue = prices.combine_shared(sales(), (price, sold) => price * F64(sold))
-  expect revenue.axes == [prices.axis("month"), sales().axis("region")]
-  expect revenue.cells == [6.0, 120.0, 2.0, 50.0, 0.5, 20.0]
-  expect sales().combine_shared(Array<Int>([], [1]), (a, b) => a * b) == sales()
+  prices = Array([Axis("month", ["mar", "feb", "jan"])], [20.0, 1.0, 0.25])
+  worth = prices.combine_shared(stock(), (price, held) => price * F64(held))
+  expect worth.axes == [prices.axis("month"), stock().axis("region")]
+  expect worth.cells == [60.0, 120.0, 2.0, 5.0, 0.25, 1.0]
+  expect stock().combine_shared(Array<Int>([], [1]), (a, b) => a * b) == stock()
 }
 
 test "an empty array shares nothing, and is all fill" {
-  empty = sales().keep_range("month", 0, 0)
-  expect sales().combine_shared(empty, add) == empty
-  expect empty.combine_all(sales(), 0, -1, add) == sales()
+  empty = stock().keep_range("month", 0, 0)
+  expect stock().combine_shared(empty, add) == empty
+  expect empty.combine_all(stock(), 0, -1, add) == stock()
 }
 
 test "a result with too many cells is refused" {
@@ -49,15 +49,15 @@ data Overflow {}
 
 test "the caller's own failure is passed on" {
   huge = Array<Int>([], [Int.max_value()])
-  expect sales()
+  expect stock()
     .combine_shared(huge, (a, b) => a.checked_add(b) else fail Overflow {}) fails Overflow {}
 }
 
 test "an empty axis that only one array has leaves no cells, unless it's reduced first" {
-  returns = Array.filled([sales().axis("region"), Axis("reason", List<Text>())], 0)
-  expect sales().combine_all(returns, 0, 0, (sold, back) => sold - back).cells.is_empty()
-  expect returns.combine_all(sales(), 0, 0, (back, sold) => sold - back).cells.is_empty()
+  returns = Array.filled([stock().axis("region"), Axis("reason", List<Text>())], 0)
+  expect stock().combine_all(returns, 0, 0, (held, back) => held - back).cells.is_empty()
+  expect returns.combine_all(stock(), 0, 0, (back, held) => held - back).cells.is_empty()
 
   totals = returns.reduce("reason", cells => cells.sum())
-  expect sales().combine_all(totals, 0, 0, (sold, back) => sold - back) == sales()
+  expect stock().combine_all(totals, 0, 0, (held, back) => held - back) == stock()
 }

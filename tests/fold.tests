@@ -1,11 +1,11 @@
 import labeled { Array, Axis, Label, at }
-import ./samples { add, long_and_empty, sales }
+import ./samples { add, long_and_empty, stock }
 
 test "a folded axis has every pair, with the inner label changing fastest" {
-  folded = sales().fold("month", "region", "entry")
-  expect folded.cells == [1, 40, 2, 50, 3, 60]
+  folded = stock().fold("month", "region", "entry")
+  expect folded.cells == [1, 4, 2, 5, 3, 6]
   expect "{folded.axis("entry").labels()[..3]}" == "[(jan, north), (jan, south), (feb, north)]"
-  expect folded.get([at("entry", Label.of_pair("feb", "south"))]) == 50
+  expect folded.get([at("entry", Label.of_pair("feb", "south"))]) == 5
   expect folded.get([at("entry", Label.of_pair("south", "feb"))]) fails :no_such_label(_, _)
 }
 
@@ -49,26 +49,26 @@ test "a fold keeps the distance between its parts when an axis between them is d
 }
 
 test "folding needs two different axes, and a name that's free" {
-  expect sales().fold("month", "month", "both") fails :duplicate_axis("month")
-  expect sales().fold("year", "month", "both") fails :no_such_axis("year")
-  expect sales().fold("month", "year", "both") fails :no_such_axis("year")
+  expect stock().fold("month", "month", "both") fails :duplicate_axis("month")
+  expect stock().fold("year", "month", "both") fails :no_such_axis("year")
+  expect stock().fold("month", "year", "both") fails :no_such_axis("year")
   expect numbered([1, 1, 1]).fold("0", "1", "2") fails :duplicate_axis("2")
 }
 
 test "unfolding needs a folded axis, whose parts' names are still free" {
-  expect sales().unfold("month") fails :not_folded("month")
-  expect sales().unfold_filled("month", 0) fails :not_folded("month")
+  expect stock().unfold("month") fails :not_folded("month")
+  expect stock().unfold_filled("month", 0) fails :not_folded("month")
   taken = numbered([1, 1, 1]).fold("0", "1", "both").rename("2", "0")
   expect taken.unfold("both") fails :duplicate_axis("0")
 }
 
 test "a fold with a part's name is matched by its pairs, like any other" {
-  folded = sales().fold("region", "month", "region")
-  expect folded.get([at("region", Label.of_pair("south", "feb"))]) == 50
+  folded = stock().fold("region", "month", "region")
+  expect folded.get([at("region", Label.of_pair("south", "feb"))]) == 5
 
   backward = folded.keep_at("region", [5, 4, 3, 2, 1, 0])
-  expect folded.combine_shared(backward, add).unfold("region") == sales().map(cell => 2 * cell)
-  expect folded.combine_shared(sales(), add) fails :folded_differently(_)
+  expect folded.combine_shared(backward, add).unfold("region") == stock().map(cell => 2 * cell)
+  expect folded.combine_shared(stock(), add) fails :folded_differently(_)
 }
 
 test "an empty array can't be folded into too many labels" {

@@ -1,44 +1,43 @@
 // Selecting and combining between a fold and its unfold.
 
 import labeled { Array, Axis, Label }
-import ./samples { add, folded, grid, sales, stock }
-
-fn entries() -> Array<Int> { sales().fold("region", "month", "entry") }
+import ./samples { add, folded, grid, stock }
 
 test "labels that no pair uses any more are gone after unfolding" {
-  south = entries().keep_range("entry", 3, 6)
-  expect south.unfold("entry") == sales().keep("region", ["south"])
-  expect south == sales().keep("region", ["south"]).fold("region", "month", "entry")
+  south = folded(stock()).keep_range("entry", 3, 6)
+  expect south.unfold("entry") == stock().keep("region", ["south"])
+  expect south == stock().keep("region", ["south"]).fold("region", "month", "entry")
 }
 
 test "shuffled pairs unfold to the right cells" {
-  shuffled = entries().keep_at("entry", [5, 0, 4, 1, 2, 3])
-  expect shuffled.unfold("entry") == sales()
+  shuffled = folded(stock()).keep_at("entry", [5, 0, 4, 1, 2, 3])
+  expect shuffled.unfold("entry") == stock()
 }
 
 test "a folded axis has only pairs" {
-  expect entries().axis("entry").position("north") is none
-  expect entries().select("entry", "north") fails :no_such_label("entry", :text("north"))
-  expect entries().keep_range("entry", 0, 4).keep("entry", [3]) fails :no_such_label(
+  expect folded(stock()).axis("entry").position("north") is none
+  expect folded(stock()).select("entry", "north") fails :no_such_label("entry", :text("north"))
+  expect folded(stock()).keep_range("entry", 0, 4).keep("entry", [3]) fails :no_such_label(
     "entry",
     :number(3),
   )
 }
 
 test "a gap needs a fill value" {
-  corners = entries().keep("entry", [Label.of_pair("north", "jan"), Label.of_pair("south", "mar")])
+  corners =
+    folded(stock()).keep("entry", [Label.of_pair("north", "jan"), Label.of_pair("south", "mar")])
   expect corners.unfold("entry") fails :missing_pairs("entry")
 
-  axes = sales().keep("month", ["jan", "mar"]).axes
-  expect corners.unfold_filled("entry", -1) == Array(axes, [1, -1, -1, 60])
-  expect entries().unfold_filled("entry", -1) == sales()
+  axes = stock().keep("month", ["jan", "mar"]).axes
+  expect corners.unfold_filled("entry", -1) == Array(axes, [1, -1, -1, 6])
+  expect folded(stock()).unfold_filled("entry", -1) == stock()
 }
 
 test "arrays that are folded alike combine by pair, and still unfold" {
-  early = entries().keep_range("entry", 0, 4)
-  late = entries().keep_at("entry", [5, 4, 3])
-  expect early.combine_shared(late, add).unfold("entry").cells == [80]
-  expect early.combine_all(late, 0, 0, add).unfold("entry").cells == [1, 2, 3, 80, 50, 60]
+  early = folded(stock()).keep_range("entry", 0, 4)
+  late = folded(stock()).keep_at("entry", [5, 4, 3])
+  expect early.combine_shared(late, add).unfold("entry").cells == [8]
+  expect early.combine_all(late, 0, 0, add).unfold("entry").cells == [1, 2, 3, 8, 5, 6]
 }
 
 test "whole folds share the pairs of their parts' shared labels" {
@@ -62,21 +61,20 @@ test "pairs that look alike but were folded from other axes aren't combined" {
 }
 
 test "a fold of region and month isn't added to a fold of region and weekday" {
-  by_weekday = sales().rename("month", "weekday").fold("region", "weekday", "entry")
-  expect entries().combine_shared(by_weekday, add) fails :folded_differently("entry")
+  by_weekday = stock().rename("month", "weekday").fold("region", "weekday", "entry")
+  expect folded(stock()).combine_shared(by_weekday, add) fails :folded_differently("entry")
 }
 
 test "an axis that's inside a fold isn't taken for one that the array lacks" {
-  expect entries().combine_shared(sales(), add) fails :folded_differently("region")
-  expect sales().combine_all(entries(), 0, 0, add) fails :folded_differently("region")
-  expect entries().combine_shared(entries().rename("entry", "row"), add) fails :folded_differently(
-    _
-  )
+  expect folded(stock()).combine_shared(stock(), add) fails :folded_differently("region")
+  expect stock().combine_all(folded(stock()), 0, 0, add) fails :folded_differently("region")
+  expect folded(stock())
+    .combine_shared(folded(stock()).rename("entry", "row"), add) fails :folded_differently(_)
 }
 
 // Has the axes entry, which is a fold of region and month, and x, which has the labels of region.
 fn entries_by_x() -> Array<Int> {
-  sales()
+  stock()
     .combine_shared(Array([Axis("x", ["north", "south"])], [100, 200]), add)
     .fold("region", "month", "entry")
 }
@@ -96,7 +94,7 @@ test "a name that's in the same two places in both arrays is matched in each" {
 }
 
 test "regrouping a folded axis gives a plain one" {
-  expect entries()
+  expect folded(stock())
     .regroup("entry", "entry", pair => pair, cells => cells.sum())
     .unfold("entry") fails :not_folded("entry")
 }

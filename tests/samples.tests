@@ -7,12 +7,6 @@ pub fn within_memory<R: Copy + Owned, E: Copy>(bytes: Size, work: concurrent fn(
   tasks.isolated(limits: tasks.Limits { memory: bytes }, work)
 }
 
-pub fn sales() -> Array<Int> {
-  region = Axis("region", ["north", "south"])
-  month = Axis("month", ["jan", "feb", "mar"])
-  Array([region, month], [1, 2, 3, 40, 50, 60])
-}
-
 pub fn add(a: Int, b: Int) -> Int { a + b }
 
 // A failure of the caller's own, with what their closure was asked about.

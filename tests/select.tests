@@ -1,11 +1,11 @@
 import labeled { Array, Axis, Label }
-import ./samples { sales }
+import ./samples { stock }
 
 test "selecting one label or position drops the axis" {
-  february = Array([sales().axis("region")], [2, 50])
-  expect sales().select("month", "feb") == february
-  expect sales().select_at("month", 1) == february
-  expect february.select("region", "south") == Array<Int>([], [50])
+  february = Array([stock().axis("region")], [2, 5])
+  expect stock().select("month", "feb") == february
+  expect stock().select_at("month", 1) == february
+  expect february.select("region", "south") == Array<Int>([], [5])
 }
 
 test "a label that's a number isn't taken for a position" {
@@ -15,33 +15,33 @@ test "a label that's a number isn't taken for a position" {
 }
 
 test "labels are kept in the order that they're asked for" {
-  expected = Array([sales().axis("region"), Axis("month", ["mar", "jan"])], [3, 1, 60, 40])
-  expect sales().keep("month", ["mar", "jan"]) == expected
-  expect sales().keep_at("month", [2, 0]) == expected
+  expected = Array([stock().axis("region"), Axis("month", ["mar", "jan"])], [3, 1, 6, 4])
+  expect stock().keep("month", ["mar", "jan"]) == expected
+  expect stock().keep_at("month", [2, 0]) == expected
 }
 
 test "a range leaves out its end, and has to fit the axis" {
-  expect sales().keep_range("month", 1, 3) == sales().keep("month", ["feb", "mar"])
-  expect sales().keep_range("month", 3, 3).cells.is_empty()
+  expect stock().keep_range("month", 1, 3) == stock().keep("month", ["feb", "mar"])
+  expect stock().keep_range("month", 3, 3).cells.is_empty()
 
   (start, end) = each((-1, 2), (2, 1), (0, 4), (Int.min_value(), Int.max_value()))
-  expect sales().keep_range("month", start, end) fails :no_such_range("month", _, _)
+  expect stock().keep_range("month", start, end) fails :no_such_range("month", _, _)
 }
 
 test "a test can choose the labels" {
-  expect sales().keep_where("month", month => month != Label("feb"))
-    == sales().keep("month", ["jan", "mar"])
-  expect sales().keep_where("month", _ => false).axes.map(axis => axis.size) == [2, 0]
+  expect stock().keep_where("month", month => month != Label("feb"))
+    == stock().keep("month", ["jan", "mar"])
+  expect stock().keep_where("month", _ => false).axes.map(axis => axis.size) == [2, 0]
 }
 
 test "what isn't there can't be selected" {
-  expect sales().select("year", 2026) fails :no_such_axis("year")
-  expect sales().select("month", "dec") fails :no_such_label("month", :text("dec"))
-  expect sales().keep("month", ["jan", "dec"]) fails :no_such_label("month", :text("dec"))
-  expect sales().select_at("month", each(-1, 3)) fails :no_such_position("month", _)
+  expect stock().select("year", 2026) fails :no_such_axis("year")
+  expect stock().select("month", "dec") fails :no_such_label("month", :text("dec"))
+  expect stock().keep("month", ["jan", "dec"]) fails :no_such_label("month", :text("dec"))
+  expect stock().select_at("month", each(-1, 3)) fails :no_such_position("month", _)
 }
 
 test "a selection can't repeat a label" {
-  expect sales().keep("month", ["jan", "jan"]) fails :duplicate_label("month", :text("jan"))
-  expect sales().keep_at("month", [0, 0]) fails :duplicate_label("month", :text("jan"))
+  expect stock().keep("month", ["jan", "jan"]) fails :duplicate_label("month", :text("jan"))
+  expect stock().keep_at("month", [0, 0]) fails :duplicate_label("month", :text("jan"))
 }

@@ -1,21 +1,21 @@
 import labeled { Array, Axis, Label, Problem, at }
-import ./samples { sales }
+import ./samples { stock }
 
 test "the last axis goes across, and the others down" {
   years = Array([Axis("year", [2025, 2026])], [1, 10])
-  expect "{years.combine_shared(sales(), (a, b) => a * b)}" == """
+  expect "{years.combine_shared(stock(), (a, b) => a * b)}" == """
     year  region  month:  jan  feb  mar
     2025  north             1    2    3
-    2025  south            40   50   60
+    2025  south             4    5    6
     2026  north            10   20   30
-    2026  south           400  500  600
+    2026  south            40   50   60
     """
 }
 
 test "an array prints with one axis, no axes or no cells" {
-  expect "{sales().select("month", "jan")}" == "region:  north  south\n             1     40"
+  expect "{stock().select("month", "jan")}" == "region:  north  south\n             1      4"
   expect "{Array<Int>([], [7])}" == "7"
-  expect "{sales().keep_range("month", 0, 0)}" == "no cells (region: 2, month: 0)"
+  expect "{stock().keep_range("month", 0, 0)}" == "no cells (region: 2, month: 0)"
 }
 
 test "a newline is replaced in an array with no axes" {
@@ -111,6 +111,6 @@ test "every problem's sentence replaces just what a table does" (before: Text, a
 }
 
 test "a problem's label, and that label's own text, keep a newline" {
-  expect sales().select("region", "we\nst") fails :no_such_label("region", :text("we\nst"))
+  expect stock().select("region", "we\nst") fails :no_such_label("region", :text("we\nst"))
   expect "{Label("we\nst")}" == "we\nst"
 }
