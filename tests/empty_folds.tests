@@ -45,11 +45,11 @@ fn each_array() -> Array<Int> {
 }
 
 // Puts all three axes in one fold, whose parts are c and a fold of a and b.
-fn folded(array: Array<Int>, outer: Str, inner: Str) -> Array<Int> {
+fn nested(array: Array<Int>, outer: Str, inner: Str) -> Array<Int> {
   array.fold("a", "b", "ab").fold(outer, inner, "top")
 }
 
-fn unfolded(array: Array<Int>) -> Array<Int> {
+fn unnested(array: Array<Int>) -> Array<Int> {
   array.unfold_filled("top", 0).unfold_filled("ab", 0)
 }
 
@@ -57,28 +57,28 @@ fn label_sets(array: Array<Int>) -> List<Set<Label>> {
   array.axes.map(axis => Set.of(axis.labels()))
 }
 
-fn combined(left: Array<Int>, right: Array<Int>, keeps_all: Bool) -> Array<Int> {
+fn added(left: Array<Int>, right: Array<Int>, keeps_all: Bool) -> Array<Int> {
   if keeps_all { left.combine_all(right, 0, 0, add) } else { left.combine_shared(right, add) }
 }
 
 test "folding never adds a label to a combination, or favors the first array's" {
   (left, right, keeps_all) = (each_array(), each_array(), each(false, true))
   (outer, inner) = each(("ab", "c"), ("c", "ab"))
-  (mine, theirs) = (folded(left, outer, inner), folded(right, outer, inner))
+  (mine, theirs) = (nested(left, outer, inner), nested(right, outer, inner))
 
-  kept = label_sets(unfolded(combined(mine, theirs, keeps_all)))
-  for index, allowed in label_sets(combined(left, right, keeps_all)) {
+  kept = label_sets(unnested(added(mine, theirs, keeps_all)))
+  for index, allowed in label_sets(added(left, right, keeps_all)) {
     expect allowed.has_all(kept[index])
   }
 
-  expect label_sets(unfolded(combined(theirs, mine, keeps_all))) == kept
+  expect label_sets(unnested(added(theirs, mine, keeps_all))) == kept
 }
 
 test "folding never reorders the labels that a combination keeps" {
   (left, right, keeps_all) = (each_array(), each_array(), each(false, true))
   (outer, inner) = each(("ab", "c"), ("c", "ab"))
-  kept = unfolded(combined(folded(left, outer, inner), folded(right, outer, inner), keeps_all))
-  for axis in combined(left, right, keeps_all).axes {
+  kept = unnested(added(nested(left, outer, inner), nested(right, outer, inner), keeps_all))
+  for axis in added(left, right, keeps_all).axes {
     labels = kept.axis(axis.name).labels()
     expect labels == axis.labels().filter(label => labels.has(label))
   }
@@ -86,8 +86,8 @@ test "folding never reorders the labels that a combination keeps" {
 
 fn expect_same_folded_or_not(left: Array<Int>, right: Array<Int>, keeps_all: Bool) {
   (outer, inner) = each(("ab", "c"), ("c", "ab"))
-  (mine, theirs) = (folded(left, outer, inner), folded(right, outer, inner))
-  expect unfolded(combined(mine, theirs, keeps_all)) == combined(left, right, keeps_all)
+  (mine, theirs) = (nested(left, outer, inner), nested(right, outer, inner))
+  expect unnested(added(mine, theirs, keeps_all)) == added(left, right, keeps_all)
 }
 
 test "an empty array shares the same labels with another, folded or not" {
@@ -105,7 +105,7 @@ test "arrays with the same empty axes keep all their labels, folded or not" {
 }
 
 test "combining never leaves a gap in a fold that has no pairs" {
-  (mine, theirs) = (folded(each_array(), "ab", "c"), folded(each_array(), "ab", "c"))
-  both = combined(mine, theirs, each(false, true))
+  (mine, theirs) = (nested(each_array(), "ab", "c"), nested(each_array(), "ab", "c"))
+  both = added(mine, theirs, each(false, true))
   if both.cells.is_empty() { expect both.unfold("top").cells.is_empty() }
 }

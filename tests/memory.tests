@@ -35,12 +35,12 @@ fn draw_folds() -> List<(Text, Text)> {
   })
 }
 
-fn folded(take array: Array<u8>, folds: [(Text, Text)]) -> Array<u8> {
+fn after_folds(take array: Array<u8>, folds: [(Text, Text)]) -> Array<u8> {
   for (outer, inner) in folds { array = array.fold(outer, inner, outer) }
   array
 }
 
-fn combined(left: Array<u8>, right: Array<u8>) -> Array<u8> {
+fn cheap_difference(left: Array<u8>, right: Array<u8>) -> Array<u8> {
   within_memory(192 << 10, () => left.combine_shared(right, (a, b) => a -% b))
 }
 
@@ -49,8 +49,8 @@ test "whole folds share their labels in the memory that it takes unfolded" (
 ) {
   (left, folds) = (block([:same; 4]), draw_folds())
   right = block(overlaps).transpose(shuffled(["0", "1", "2", "3"]))
-  expected = folded(combined(left, right), folds)
-  both = combined(folded(left, folds), folded(right, folds))
+  expected = after_folds(cheap_difference(left, right), folds)
+  both = cheap_difference(after_folds(left, folds), after_folds(right, folds))
   expect both.cells == expected.cells
 
   // A fold that shares no pair keeps none of its parts' labels.

@@ -1,4 +1,4 @@
-// Compares each operation with a model that keeps a row for each cell, and has no offsets or
+// Compares each operation with a model that keeps each cell with its labels, and has no offsets or
 // strides.
 
 import labeled { Array, Axis, Label, at }
@@ -9,7 +9,7 @@ import ./samples { add }
 
 pub type Point = Map<Text, Label>
 
-data Row { point: Point, value: Int }
+data Cell { point: Point, value: Int }
 
 // Lists every choice of labels, with the last axis changing fastest.
 pub fn points_of(labels: Map<Text, List<Label>>) -> List<Point> {
@@ -32,18 +32,18 @@ pub fn labels_of(axes: [Axis]) -> Map<Text, List<Label>> {
   Map.of(axes, axis => (axis.name, axis.labels()))
 }
 
-fn rows_of(array: Array<Int>) -> List<Row> {
+fn cells_of(array: Array<Int>) -> List<Cell> {
   points = points_of(labels_of(array.axes))
   expect points.size == array.cells.size
-  List.filled_by(points.size, cell => Row { point: points[cell], value: array.cells[cell] })
+  List.filled_by(points.size, index => Cell { point: points[index], value: array.cells[index] })
 }
 
-fn checked(take array: Array<Int>, expected: [Row]) -> Array<Int> {
-  rows = rows_of(array)
-  expect rows.size == expected.size
-  for row in rows {
-    expect expected.has(row)
-    expect array.get(row.point.map((name, label) => at(name, label)).reversed()) == row.value
+fn checked(take array: Array<Int>, expected: [Cell]) -> Array<Int> {
+  cells = cells_of(array)
+  expect cells.size == expected.size
+  for cell in cells {
+    expect expected.has(cell)
+    expect array.get(cell.point.map((name, label) => at(name, label)).reversed()) == cell.value
   }
 
   array
@@ -58,10 +58,10 @@ pub fn digest(values: [Int]) -> Int {
 
 fn group_of(label: Label) -> Label { Label("{label}".bytes.sum(byte => Int(byte)) % 2) }
 
-fn summaries(points: [Point], rows: [Row], key: fn(Point) -> Point) -> List<Row> {
+fn summaries(points: [Point], cells: [Cell], key: fn(Point) -> Point) -> List<Cell> {
   points.map(point => {
-    members = rows.filter(row => key(row.point) == point)
-    Row { point, value: digest(members.map(row => row.value)) }
+    members = cells.filter(cell => key(cell.point) == point)
+    Cell { point, value: digest(members.map(cell => cell.value)) }
   })
 }
 
@@ -79,32 +79,32 @@ pub data Subject { array: Array<Int>, trees: Map<Text, Tree>, orders: Map<Text, 
 // Takes a step on a random axis, and checks its result. No axis has had fresh_name yet.
 fn Subject.take_step(edit self, step: Step, fresh_name: Str) {
   array = copy @array
-  rows = rows_of(array)
+  cells = cells_of(array)
   var labels = labels_of(array.axes)
   names = shuffled(labels.keys())
   name = names.first() else return
 
   match step {
-    :transpose => @array = checked(array.transpose(names.map(each => each[..])), rows)
+    :transpose => @array = checked(array.transpose(names.map(each => each[..])), cells)
     :select => {
       label = shuffled(labels[name]).first() else return
-      chosen = rows.filter(row => row.point[name] == label)
+      chosen = cells.filter(cell => cell.point[name] == label)
       @array = checked(
         array.select(name, label),
-        chosen.map(row => Row { ..row, point: lacking(row.point, name) }),
+        chosen.map(cell => Cell { ..cell, point: lacking(cell.point, name) }),
       )
       @replace([name], [])
     }
     :keep => {
       kept = shuffled(labels[name]).filter(_ => Sim.below(5) != 4)
-      @array = checked(array.keep(name, kept), rows.filter(row => kept.has(row.point[name])))
+      @array = checked(array.keep(name, kept), cells.filter(cell => kept.has(cell.point[name])))
       @orders[name] = @orders[name].keep(kept)
     }
     :reduce => {
       labels.swap_remove(name)
       @array = checked(
         array.reduce(name, digest),
-        summaries(points_of(labels), rows, point => lacking(point, name)),
+        summaries(points_of(labels), cells, point => lacking(point, name)),
       )
       @replace([name], [])
     }
@@ -164,7 +164,7 @@ fn Subject.regroup(edit self, name: Str, new_name: Str) {
   var labels = labels_of(@array.axes)
   members = labels.swap_remove(name) else panic("the array has the axis")
   labels[new_name] = Set.of(members.map(group_of)).keys()
-  expected = summaries(points_of(labels), rows_of(@array), point => {
+  expected = summaries(points_of(labels), cells_of(@array), point => {
     having(lacking(point, name), new_name, group_of(point[name]))
   })
 
@@ -176,8 +176,8 @@ fn Subject.regroup(edit self, name: Str, new_name: Str) {
 fn Subject.rename(edit self, name: Str, new_name: Str) {
   for taken in @other_names([name]) { expect @array.rename(name, taken) fails :duplicate_axis(_) }
 
-  expected = rows_of(@array).map(row => {
-    Row { ..row, point: having(lacking(row.point, name), new_name, row.point[name]) }
+  expected = cells_of(@array).map(cell => {
+    Cell { ..cell, point: having(lacking(cell.point, name), new_name, cell.point[name]) }
   })
 
   @array = checked(@array.rename(name, new_name), expected)
@@ -208,9 +208,9 @@ fn Subject.relabel(edit self, name: Str, changes: Map<Label, Label>) {
     return
   }
 
-  expected = rows_of(@array).map(row => {
-    point = row.point.map((axis, label) => (axis, new_label(label, @trees[axis], name, changes)))
-    Row { ..row, point: Map.of_pairs(point) }
+  expected = cells_of(@array).map(cell => {
+    point = cell.point.map((axis, label) => (axis, new_label(label, @trees[axis], name, changes)))
+    Cell { ..cell, point: Map.of_pairs(point) }
   })
 
   changed = checked(@array.relabel(name, label => changes[label]), expected)
@@ -248,9 +248,9 @@ fn Subject.fold(edit self, outer: Str, inner: Str, name: Str) {
     expect @array.fold(outer, inner, taken) fails :duplicate_axis(_)
   }
 
-  expected = rows_of(@array).map(row => {
-    pair = Label.of_pair(row.point[outer], row.point[inner])
-    Row { ..row, point: having(lacking(lacking(row.point, outer), inner), name, pair) }
+  expected = cells_of(@array).map(cell => {
+    pair = Label.of_pair(cell.point[outer], cell.point[inner])
+    Cell { ..cell, point: having(lacking(lacking(cell.point, outer), inner), name, pair) }
   })
 
   folded = checked(@array.fold(outer, inner, name), expected)
@@ -282,20 +282,20 @@ fn Subject.unfold(edit self, name: Str) {
     expect @array.unfold(name) == @array.unfold_filled(name, -1)
   }
 
-  rows = rows_of(@array).map(row => {
-    [first, second] = halves(row.point[name])
-    Row { ..row, point: having(having(lacking(row.point, name), outer, first), inner, second) }
+  cells = cells_of(@array).map(cell => {
+    [first, second] = halves(cell.point[name])
+    Cell { ..cell, point: having(having(lacking(cell.point, name), outer, first), inner, second) }
   })
 
-  expected = points_of(labels).map(point => Row { point, value: matching(rows, point) else -1 })
+  expected = points_of(labels).map(point => Cell { point, value: matching(cells, point) else -1 })
   @array = checked(@array.unfold_filled(name, -1), expected)
   expect labels_of(@array.axes) == labels
   @replace([name], [(outer_tree, parts[0]), (inner_tree, parts[1])])
 }
 
-// Returns the value of the row that agrees with the point on all of the row's axes.
-fn matching(rows: [Row], point: Point) -> Int? {
-  rows.first_where(row => row.point.all((name, label) => point[name] == label))?.value
+// Returns the value of the cell that agrees with the point on all of the cell's axes.
+fn matching(cells: [Cell], point: Point) -> Int? {
+  cells.first_where(cell => cell.point.all((name, label) => point[name] == label))?.value
 }
 
 pub fn after_steps(take subject: Subject, steps: [Step], prefix: Str) -> Subject {
@@ -398,11 +398,13 @@ fn check_combining(common: [Step], mine: [Step], theirs: [Step]) {
     for label in labels { union.push_unique(label) }
   }
 
-  common_cells =
-    checked(left.combine_shared(right, (a, b) => digest([a, b])), combined(left, right, shared))
+  common_cells = checked(
+    left.combine_shared(right, (a, b) => digest([a, b])),
+    expected_combination(left, right, shared),
+  )
   all_cells = checked(
     left.combine_all(right, 1000, 2000, (a, b) => digest([a, b])),
-    combined(left, right, all),
+    expected_combination(left, right, all),
   )
 
   expect labels_of(common_cells.axes) == shared and labels_of(all_cells.axes) == all
@@ -420,11 +422,15 @@ fn check_combining(common: [Step], mine: [Step], theirs: [Step]) {
   }
 }
 
-fn combined(left: Array<Int>, right: Array<Int>, labels: Map<Text, List<Label>>) -> List<Row> {
-  left_rows = rows_of(left)
-  right_rows = rows_of(right)
+fn expected_combination(
+  left: Array<Int>,
+  right: Array<Int>,
+  labels: Map<Text, List<Label>>,
+) -> List<Cell> {
+  left_cells = cells_of(left)
+  right_cells = cells_of(right)
   points_of(labels).map(point => {
-    value = digest([matching(left_rows, point) else 1000, matching(right_rows, point) else 2000])
-    Row { point, value }
+    value = digest([matching(left_cells, point) else 1000, matching(right_cells, point) else 2000])
+    Cell { point, value }
   })
 }
