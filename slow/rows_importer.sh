@@ -2,15 +2,9 @@
 # The same check as test/importer.sh, for the calls that take rows. It takes about a minute, so the
 # gate doesn't run it. Run it from the project's top.
 set -e
-package=$(pwd)
-work=$(mktemp -d)
-trap 'rm -rf "$work"' EXIT
-cd "$work"
-stet new . tool empty
-stet add "$package" local/labeled
-rm -f src/main.tests
+. test/importing.sh
 
-cat > src/main.stet <<'STET'
+check_importer 2 <<'STET'
 import local/labeled { Array, Axis, AxisPlan, Row }
 
 data Unwanted {}
@@ -32,6 +26,3 @@ fn main() {
   Console.print("{count_cells([:whole(sales.axes[0]), :named("month")], sales.rows())}")
 }
 STET
-
-stet prove --thorough
-test "$(stet run src/main.stet)" = 2

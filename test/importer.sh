@@ -3,15 +3,9 @@
 # again, for its own labels and closures. This checks that those don't stop it, even when its
 # closures can fail, panic or keep a count.
 set -e
-package=$(pwd)
-work=$(mktemp -d)
-trap 'rm -rf "$work"' EXIT
-cd "$work"
-stet new . tool empty
-stet add "$package" local/labeled
-rm -f src/main.tests
+. test/importing.sh
 
-cat > src/main.stet <<'STET'
+check_importer 1 <<'STET'
 import local/labeled { Array, AsLabel, Axis, Label }
 
 data Unwanted {}
@@ -50,6 +44,3 @@ fn main() {
   Console.print("{count_left(sales, Year { since_2000: 1 })}")
 }
 STET
-
-stet prove --thorough
-test "$(stet run src/main.stet)" = 1
