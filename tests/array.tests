@@ -1,5 +1,5 @@
 import labeled { Array, Axis, at }
-import ./samples { long_and_empty, long_axes, stock }
+import ./samples { Unwanted, long_and_empty, long_axes, refuse, stock }
 
 test "a cell is found by its labels, given in any order" {
   expect stock().get([at("region", "south"), at("month", "jan")]) == 4
@@ -36,4 +36,10 @@ test "too many cells are refused, unless an empty axis leaves none" {
 test "map changes the cells and keeps the axes" {
   shown = stock().map(cell => "${cell}")
   expect shown.axes == stock().axes and shown.cells[3] == "$4"
+}
+
+test "map passes on the closure's first failure" {
+  expect stock().map(cell => if cell >= 3 { refuse(cell) } else { cell }) fails Unwanted {
+    given: "3",
+  }
 }

@@ -126,3 +126,20 @@ test "a summary's failure is passed on, unless the call is refused first" {
   ) fails Unwanted { .. }
   expect Array.summarize_rows(by_name, log(), values => refuse(values[0])) fails :missing_row(_)
 }
+
+test "cells are summarized in their own order, and not the rows'" {
+  rows = [
+    sale("south", "feb", 5),
+    sale("north", "jan", 10),
+    sale("south", "feb", 7),
+    sale("south", "jan", 20),
+  ]
+  var given = List<List<Int>>()
+  counted = Array.summarize_rows_filled(by_name, rows, 0, values => {
+    given.push(values)
+    Int(given.size)
+  })
+
+  expect given == [[5, 7], [20], [10]]
+  expect counted == grid(["south", "north"], ["feb", "jan"], [1, 2, 0, 3])
+}

@@ -1,5 +1,5 @@
 import labeled { Array, Axis }
-import ./samples { add, long_and_empty, stock }
+import ./samples { Unwanted, add, grid, long_and_empty, refuse, stock, targets }
 
 test "shapes that happen to fit are still lined up by name and label" {
   trips = Array([Axis("from", ["a", "b"]), Axis("to", ["a", "b"])], [1, 2, 3, 4])
@@ -9,18 +9,18 @@ test "shapes that happen to fit are still lined up by name and label" {
   expect trips.combine_all(fares, -1, -1, add) == expected
 }
 
-fn targets() -> Array<Int> {
+fn monthly_targets() -> Array<Int> {
   Array([Axis("month", ["mar", "jan"]), Axis("region", ["west", "south"])], [50, 60, 70, 80])
 }
 
 test "only the shared labels are kept, in the first array's order" {
-  both = stock().combine_shared(targets(), (held, target) => (held, target))
+  both = stock().combine_shared(monthly_targets(), (held, target) => (held, target))
   expect both.axes == [Axis("region", ["south"]), Axis("month", ["jan", "mar"])]
   expect both.cells == [(4, 80), (6, 60)]
 }
 
 test "all labels are kept, and each array's fill stands in for its missing cells" {
-  either = stock().combine_all(targets(), -1, -2, (held, target) => (held, target))
+  either = stock().combine_all(monthly_targets(), -1, -2, (held, target) => (held, target))
   expect either.axes == [Axis("region", ["north", "south", "west"]), stock().axis("month")]
   expect either.select("region", "north").cells == [(1, -2), (2, -2), (3, -2)]
   expect either.select("region", "south").cells == [(4, 80), (5, -2), (6, 60)]
@@ -60,4 +60,19 @@ test "an empty axis that only one array has leaves no cells, unless it's reduced
 
   totals = returns.reduce("reason", cells => cells.sum())
   expect stock().combine_all(totals, 0, 0, (held, back) => held - back) == stock()
+}
+
+test "labels that differ only in case aren't matched" {
+  other = Array([Axis("region", ["North", "south"])], [10, 40])
+  months = ["jan", "feb", "mar"]
+  expect stock().combine_shared(other, add) == grid(["south"], months, [44, 45, 46])
+  expect stock().combine_all(other, 0, 0, add)
+    == grid(["north", "south", "North"], months, [1, 2, 3, 44, 45, 46, 10, 10, 10])
+}
+
+test "combining passes on the closure's first failure" {
+  north = targets().keep("region", ["north"])
+  expect stock().combine_all(north, 0, 0, (held, target) => {
+    if target == 0 { refuse(held) } else { held }
+  }) fails Unwanted { given: "4" }
 }

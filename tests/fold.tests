@@ -62,6 +62,19 @@ test "unfolding needs a folded axis, whose parts' names are still free" {
   expect taken.unfold("both") fails :duplicate_axis("0")
 }
 
+test "if both parts' names are taken, unfolding refuses the first that would be a repeat" {
+  taken = numbered([1, 1, 1, 1]).fold("0", "1", "both").rename("2", "0").rename("3", "1")
+  (order, repeat) = each(
+    (["1", "0", "both"], "0"),
+    (["1", "both", "0"], "1"),
+    (["0", "both", "1"], "0"),
+    (["both", "1", "0"], "1"),
+  )
+  expect taken.transpose(order).unfold("both") fails :duplicate_axis(name) and name == repeat
+  expect taken.transpose(order).unfold_filled("both", 0) fails :duplicate_axis(name)
+    and name == repeat
+}
+
 test "a fold with a part's name is matched by its pairs, like any other" {
   folded = stock().fold("region", "month", "region")
   expect folded.get([at("region", Label.of_pair("south", "feb"))]) == 5
@@ -74,4 +87,16 @@ test "a fold with a part's name is matched by its pairs, like any other" {
 test "an empty array can't be folded into too many labels" {
   empty = long_and_empty(4)
   expect empty.fold("a", "b", "ab").fold("c", "d", "cd").fold("ab", "cd", "all") fails :too_large
+}
+
+test "folds that are unfolded in the order that they were made can reorder the axes" {
+  axes = ["a", "b", "c", "d"].map(name => Axis(name, [0, 1]))
+  original = Array(axes, List.filled_by(16, cell => cell))
+  both = original.fold("a", "c", "ac").fold("b", "d", "bd")
+  expect both.unfold("bd").unfold("ac") == original
+
+  turned = both.unfold("ac").unfold("bd")
+  expect turned.axes.map(axis => axis.name) == ["a", "b", "d", "c"]
+  expect turned.cells == [0, 2, 1, 3, 4, 6, 5, 7, 8, 10, 9, 11, 12, 14, 13, 15]
+  expect turned.transpose(["a", "b", "c", "d"]) == original
 }

@@ -1,7 +1,7 @@
 // Selecting and combining between a fold and its unfold.
 
 import labeled { Array, Axis, Label }
-import ./samples { add, folded, grid, stock }
+import ./samples { add, entry, folded, grid, regions_twice, stock, targets }
 
 test "labels that no pair uses any more are gone after unfolding" {
   south = folded(stock()).keep_range("entry", 3, 6)
@@ -97,4 +97,20 @@ test "regrouping a folded axis gives a plain one" {
   expect folded(stock())
     .regroup("entry", "entry", pair => pair, cells => cells.sum())
     .unfold("entry") fails :not_folded("entry")
+}
+
+test "a regrouped fold's parts are no longer matched" {
+  expect folded(stock()).combine_shared(targets(), (held, target) => held - target) fails problem
+    and "{problem}" == "the axis region isn't folded the same way in both arrays"
+
+  plain = folded(stock()).regroup("entry", "entry", pair => pair, cells => cells.sum())
+  gaps = plain.combine_shared(targets(), (held, target) => held - target)
+  expect gaps.axes == [Axis("entry", folded(stock()).axes[0].labels()), stock().axis("region")]
+  expect gaps.cells == [-9, -39, -8, -38, -7, -37, -6, -36, -5, -35, -4, -34]
+}
+
+test "selecting acts on the axis that's on its own, and not on a part of the same name" {
+  north = regions_twice(["north", "south"], ["south", "north"]).select("region", "north")
+  expect north.rows() == [entry("north", "jan", 2), entry("south", "jan", 4)]
+  expect north.unfold("entry") == grid(["north", "south"], ["jan"], [2, 4])
 }

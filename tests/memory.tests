@@ -57,16 +57,30 @@ test "whole folds share their labels in the memory that it takes unfolded" (
   if not overlaps.has(:apart) { expect both == expected }
 }
 
-test "a taken name is refused before the gaps of a sparse fold are filled" {
+// Has 100,000 pairs (i, i) on a fold of shop and item, by another axis called item.
+fn diagonal_by_item() -> Array<Int> {
   rows = List.filled_by(100_000, i => Row([at("entry", Label.of_pair(i, i)), at("item", 0)], 1))
-  diagonal = Array<Int>.from_rows([:named("shop"), :named("item"), :named("other")], [])
+  Array<Int>.from_rows([:named("shop"), :named("item"), :named("other")], [])
     .fold("shop", "item", "entry")
     .rename("other", "item")
     .post_filled(rows, 0, add)
+}
+
+test "a taken name is refused before the gaps of a sparse fold are filled" {
+  diagonal = diagonal_by_item()
   expect within_memory(256 << 10, () => diagonal.unfold_filled("entry", 0)) fails :duplicate_axis(
     "item"
   )
   expect diagonal.unfold("entry") fails :missing_pairs("entry")
+}
+
+// A cell that takes no memory.
+data Blank {}
+
+test "too many cells are refused before a part's taken name" {
+  wide =
+    Array.filled([diagonal_by_item().axis("entry"), Axis("item", numbers(0, 30_000))], Blank {})
+  expect wide.unfold_filled("entry", Blank {}) fails :too_large
 }
 
 // Each call that gives an axis a name.

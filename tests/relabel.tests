@@ -1,5 +1,5 @@
 import labeled { Array, Axis, Label, at }
-import ./samples { Unwanted, folded, grid, stock, stock_corners }
+import ./samples { Unwanted, folded, grid, regions_twice, stock, stock_corners }
 
 table shorten(region: Label) -> Str {
   :text("north") => "N"
@@ -75,11 +75,6 @@ test "a name that's missing, or that only a fold has, is refused" {
   expect stock_corners().relabel("colour", shorten) fails :no_such_axis("colour")
   expect lines().relabel("entry", shorten) fails :folded_axis("entry")
   expect Array<Int>([], [1]).relabel("region", shorten) fails :no_such_axis("region")
-}
-
-fn regions_twice(regions: [Str], origins: [Str]) -> Array<Int> {
-  axes: List<Axis> = [Axis("region", regions), Axis("month", ["jan"]), Axis("origin", origins)]
-  folded(Array(axes, [1, 2, 3, 4])).rename("origin", "region")
 }
 
 test "a name is relabeled both inside a fold and on its own" {

@@ -37,6 +37,14 @@ pub fn stock() -> Array<Int> {
 // Has just the entries (south, mar) and (north, jan).
 pub fn stock_corners() -> Array<Int> { folded(stock()).keep_at("entry", [5, 0]) }
 
+pub fn targets() -> Array<Int> { Array([Axis("region", ["north", "south"])], [10, 40]) }
+
+// Has one axis called region inside the fold entry, and another on its own.
+pub fn regions_twice(regions: [Str], origins: [Str]) -> Array<Int> {
+  axes: List<Axis> = [Axis("region", regions), Axis("month", ["jan"]), Axis("origin", origins)]
+  folded(Array(axes, [1, 2, 3, 4])).rename("origin", "region")
+}
+
 pub fn sale(region: Str, month: Str, value: Int) -> Row<Int> {
   Row([at("region", region), at("month", month)], value)
 }

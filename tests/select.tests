@@ -1,5 +1,5 @@
 import labeled { Array, Axis, Label }
-import ./samples { stock }
+import ./samples { Unwanted, refuse, stock }
 
 test "selecting one label or position drops the axis" {
   february = Array([stock().axis("region")], [2, 5])
@@ -44,4 +44,11 @@ test "what isn't there can't be selected" {
 test "a selection can't repeat a label" {
   expect stock().keep("month", ["jan", "jan"]) fails :duplicate_label("month", :text("jan"))
   expect stock().keep_at("month", [0, 0]) fails :duplicate_label("month", :text("jan"))
+}
+
+test "keeping by a test passes on its first failure" {
+  expect stock()
+    .keep_where("month", month => month == Label("jan") or refuse(month) > 0) fails Unwanted {
+      given: "feb",
+    }
 }

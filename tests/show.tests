@@ -1,5 +1,5 @@
 import labeled { Array, Axis, Label, Problem, at }
-import ./samples { stock }
+import ./samples { stock, stock_corners }
 
 test "the last axis goes across, and the others down" {
   years = Array([Axis("year", [2025, 2026])], [1, 10])
@@ -74,6 +74,22 @@ test "a problem says what was wrong, and where" {
   expect "{Problem.missing_row([at("region", "south"), at("month", "mar")])}"
     == "there's no row for the cell at region south, month mar"
   expect "{Problem.missing_row([])}" == "there's no row for the only cell"
+}
+
+fn expect_refusal(sentence: Str, call: fn() -> Array<Int> fails Problem) {
+  expect call() fails problem and "{problem}" == sentence
+}
+
+test "a refused call prints as a sentence" {
+  expect_refusal("the axis month has no position -1", () => stock().select_at("month", -1))
+  expect_refusal("the axis month has no range 2..1", () => stock().keep_range("month", 2, 1))
+  expect_refusal("the axis month wasn't made by folding", () => stock().unfold("month"))
+  expect_refusal("the axis region was left out", () => stock().transpose(["month"]))
+  expect_refusal(
+    "the axis entry lacks some pairs, so unfolding it needs a fill value",
+    () => stock_corners().unfold("entry"),
+  )
+  expect_refusal("the axes need 1 cell, not 2", () => Array<Int>([], [1, 2]))
 }
 
 // Prints each problem that carries a name or a label, with one text in all of its names and another
