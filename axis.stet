@@ -1,6 +1,7 @@
-// An axis: a name, and a different label for each position.
+// An axis: a name, and a different label for each position. This file says what one is, and how
+// to read it. Each way to make one axis from others has a file in axis/.
 
-part relabel, proofs/axis_lemmas
+part axis/grow, axis/join, axis/narrow, relabel, proofs/axis_lemmas
 
 import ./label { AsLabel, Coordinate, Label }
 import ./listing { Listing, labels_differ, same_listing }
@@ -118,140 +119,11 @@ internal fn Axis.label_at(self, position: Int) -> Label {
 
 internal fn Axis.renamed(self, name: Str) -> Axis { Axis { ..self, name } }
 
-// Returns this axis with only these of its labels, in the order given.
-internal fn Axis.with_labels(self, take labels: List<Label>) -> Axis fails Problem {
-  @with_labels_of_either(labels, self)
-}
-
-// Returns an axis of the same name with these labels, each of which is from this axis or the other.
-// A folded axis stays folded, and each of its parts keeps the labels that are still in use: first
-// this axis's, in the order that it has them, and then the other's.
-fn Axis.with_labels_of_either(self, take labels: List<Label>, other: Axis) -> Axis fails Problem {
-  spec are_known = @folds_match(other)
-    and every label in old labels { @has(label) or other.has(label) }
-  claim if are_known { succeeds == labels_differ(old labels) }
-  claim if succeeds { result.folds_match(self) and result.lists(old labels) }
-  claim if succeeds and are_known { result.has_parts_in_order_of(self, other) }
-  claim never panics except ["deep recursion", "deep values"]
-
-  if @has_exactly(labels) { return self }
-  mine = @fold() else return Axis(@name, labels)
-  theirs = other.fold() else fail :folded_differently(@name)
-
-  var outer = Set<Int>(), inner = Set<Int>()
-  for position, label in labels {
-    invariant every seen in labels[..position] {
-      seen is :pair(a, b)
-        and outer.has(rank_of(a, mine.outer, theirs.outer))
-        and inner.has(rank_of(b, mine.inner, theirs.inner))
-    }
-
-    :pair(outer_label, inner_label) = label else fail :no_such_label(@name, label)
-    outer.add(find_rank(outer_label, mine.outer, theirs.outer))
-    inner.add(find_rank(inner_label, mine.inner, theirs.inner))
-  }
-
-  fold = Fold {
-    outer: mine.outer.with_ranks(outer, theirs.outer),
-    inner: mine.inner.with_ranks(inner, theirs.inner),
-    inner_shift: mine.inner_shift,
-  }
-
-  // The same parts and pairs always get the same layout, or `==` would tell them apart.
-  if fold.outer.size.checked_mul(fold.inner.size) == labels.size {
-    whole = Axis.of_fold(@name, fold)
-    if whole.has_exactly(labels) { return whole }
-  }
-
-  size = labels.size
-  Axis { name: @name, size, layout: Frozen.of(:listed_pairs(fold, Listing(@name, labels))) }
-}
-
-// A label's rank is where it first appears, if the second axis's labels follow the first's.
-fn find_rank(label: Label, first: Axis, second: Axis) -> Int fails Problem {
-  claim succeeds == (first.has(label) or second.has(label))
-  claim if succeeds {
-    result == rank_of(label, first, second) and is_rank(result, first, second)
-  }
-
-  first.find(label) else (first.size + second.locate(label))
-}
-
-// Returns this axis with the labels of these ranks, lowest first. It lists no others, since it may
-// be a fold whose pairs wouldn't fit in memory.
-fn Axis.with_ranks(self, ranks: Set<Int>, other: Axis) -> Axis fails Problem {
-  proved require every rank in ranks { is_rank(rank, self, other) }
-  claim if @folds_match(other) {
-    succeeds and result.is_in_order_of(self, other) and result.has_parts_in_order_of(self, other)
-  }
-
-  claim if succeeds {
-    result.folds_match(self)
-      and every label: Label { result.has(label) == ranks.has(rank_of(label, self, other)) }
-  }
-
-  claim never panics except ["deep recursion", "deep values"]
-
-  var sorted = ranks.keys()
-  sorted.sort_by_int(rank => rank)
-  labels =
-    sorted.map(rank => if rank < @size { @label_at(rank) } else { other.label_at(rank - @size) })
-  prove every at, label in labels { rank_of(label, self, other) == sorted[at] }
-  prove are_in_order(labels, self, other)
-  @with_labels_of_either(labels, other)
-}
-
-fn Axis.has_exactly(self, labels: [Label]) -> Bool {
-  claim if result { @lists(labels) }
-
-  if labels.size != @size { return false }
-  for position, label in labels {
-    if @find(label) != position { return false }
-  }
-
-  prove every label: Label {
-    if @has(label) { labels[@place(label)] == label }
-  }
-
-  true
-}
-
 // Returns an axis that has every pair of the fold's labels.
 internal fn Axis.of_fold(name: Str, take fold: Fold) -> Axis fails Problem {
   size = fold.outer.size.checked_mul(fold.inner.size) else fail :too_large
   if size > max_count { fail :too_large }
   Axis { name, size, layout: Frozen.of(:every_pair(fold)) }
-}
-
-// Returns a folded axis with no labels. Its parts keep theirs, unless both have some, which would
-// leave nothing but gaps to unfold.
-fn Axis.without_pairs(name: Str, take fold: Fold) -> Axis fails Problem {
-  claim succeeds and result.name == name and result.size == 0
-  claim if succeeds {
-    result.whole_fold() is some(kept)
-      and kept.outer.folds_match(old fold.outer)
-      and kept.inner.folds_match(old fold.inner)
-      and kept.outer.is_in_order_of(old fold.outer, old fold.outer)
-      and kept.inner.is_in_order_of(old fold.inner, old fold.inner)
-      and kept.outer.has_parts_in_order_of(old fold.outer, old fold.outer)
-      and kept.inner.has_parts_in_order_of(old fold.inner, old fold.inner)
-  }
-
-  // Neither part is favored, and labels are only dropped to avoid gaps.
-  claim if succeeds and result.fold() is some(kept) {
-    if old fold.outer.size * old fold.inner.size == 0 {
-      identical(kept, old fold)
-    } else {
-      kept.outer.size == 0 and kept.inner.size == 0
-    }
-  }
-
-  if fold.outer.size > 0 and fold.inner.size > 0 {
-    fold.outer = fold.outer.with_labels([])
-    fold.inner = fold.inner.with_labels([])
-  }
-
-  Axis.of_fold(name, fold)
 }
 
 // Returns what this axis was made of, if it's a folded one.
@@ -267,18 +139,6 @@ internal fn Axis.whole_fold(self) -> Fold? {
   if @layout is :every_pair(fold) { fold } else { none }
 }
 
-// Whether both are plain, or both were folded from axes of the same names in the same order.
-fn Axis.is_folded_like(self, other: Axis) -> Bool {
-  claim result == @folds_match(other)
-
-  @name == other.name and match (@fold(), other.fold()) {
-    (some(mine), some(theirs)) =>
-      mine.outer.is_folded_like(theirs.outer) and mine.inner.is_folded_like(theirs.inner)
-    (none, none) => true
-    else => false
-  }
-}
-
 // Returns this axis's name, and those of all the axes that were folded into it.
 internal fn Axis.all_names(self) -> List<Text> {
   claim every name: Text { result.has(name) == @involves(name) }
@@ -286,134 +146,6 @@ internal fn Axis.all_names(self) -> List<Text> {
   var names: List<Text> = [@name]
   if @fold() is some(fold) { names += fold.outer.all_names() + fold.inner.all_names() }
   names
-}
-
-// Which labels are kept when two axes of the same name are lined up.
-internal type Join = shared | all
-
-// This axis's labels come first, in their order, and then any that only the other has.
-internal fn Axis.joined(self, other: Axis, join: Join) -> Axis fails Problem {
-  claim succeeds == @folds_match(other)
-  claim if succeeds {
-    result.folds_match(self) and result.size == @joined_size(other, join)
-  }
-
-  claim if succeeds {
-    every label: Label {
-      result.has(label) == join.keeps(@has(label), other.has(label))
-    }
-  }
-
-  claim if succeeds { result.is_in_order_of(self, other) }
-  claim if succeeds { result.has_parts_in_order_of(self, other) }
-  claim never panics except ["deep recursion", "deep values"]
-
-  // The pair (Oslo, Rome) doesn't mean the same in a fold of from and to as in one of to and from.
-  if not @is_folded_like(other) { fail :folded_differently(@name) }
-  if @is_labeled_like(other) { return self }
-
-  has_nothing_to_match = match join {
-    :shared => @size == 0 or other.size == 0
-    :all => @size == 0 and other.size == 0
-  }
-
-  // A fold of regions and no months has no pairs, but its regions still have to be lined up.
-  if has_nothing_to_match and @fold() is some(mine) and other.fold() is some(theirs) {
-    outer = mine.outer.joined(theirs.outer, join)
-    inner = mine.inner.joined(theirs.inner, join)
-    return Axis.without_pairs(@name, Fold { ..mine, outer, inner })
-  }
-
-  // Whole folds share each pair of the labels that their parts share, so none has to be listed.
-  if join is :shared and @whole_fold() is some(mine) and other.whole_fold() is some(theirs) {
-    outer = mine.outer.joined(theirs.outer, join)
-    inner = mine.inner.joined(theirs.inner, join)
-    if outer.size == 0 or inner.size == 0 {
-      proof counts_shared(self, other, [])
-      return @with_labels_of_either([], other)
-    }
-
-    prove outer.size * inner.size <= mine.outer.size * mine.inner.size
-    whole = Axis.of_fold(@name, Fold { ..mine, outer, inner })
-    proof shared_parts_make_shared_pairs(whole, self, other)
-    return whole
-  }
-
-  labels = match join {
-    :shared => @shared_labels(other)
-    :all => @labels() + other.labels().filter(label => @find(label) is none)
-  }
-
-  prove are_in_order(labels, self, other)
-  @with_labels_of_either(labels, other)
-}
-
-// Returns the labels that both axes have, in this one's order. Only the shorter axis is listed,
-// since the other may be a fold whose pairs wouldn't fit in memory.
-fn Axis.shared_labels(self, other: Axis) -> List<Label> {
-  claim labels_differ(result) and result.size == @joined_size(other, :shared)
-  claim every label: Label { result.has(label) == (@has(label) and other.has(label)) }
-  claim are_in_order(result, self, other)
-
-  if @size <= other.size {
-    return @labels().filter(label => other.find(label) is not none)
-  }
-
-  var labels = other.labels().filter(label => @find(label) is not none)
-  labels.sort_by_int(label => @find(label) else panic("both axes have it"))
-  proof counts_shared(self, other, labels)
-  labels
-}
-
-// Whether the label is a pair wherever this axis has a fold, at any depth.
-internal fn Axis.can_hold(self, label: Label) -> Bool {
-  claim result == @fits(label)
-
-  match @layout {
-    :plain(_) => true
-    :every_pair(fold) | :listed_pairs(fold, _) =>
-      label is :pair(outer, inner) and fold.outer.can_hold(outer) and fold.inner.can_hold(inner)
-  }
-}
-
-// Returns this axis with these new labels at its end. If a fold gains any, each of its parts has
-// the labels in use: its own in their order, and then new ones in order of first appearance.
-internal fn Axis.extended(self, labels: [Label]) -> Axis fails Problem {
-  spec are_new = labels_differ(labels) and every label in labels { not @has(label) }
-  claim if are_new and (every label in labels { @fits(label) }) { succeeds }
-  claim if succeeds { result.extends(self, labels) }
-  claim never panics except ["deep recursion", "deep values"]
-
-  if labels.is_empty() { return self }
-  @with_labels_of_either(@labels() + labels, @holding(labels))
-}
-
-// Returns an axis that's folded like this one, but has just these labels, in order of first
-// appearance at every depth. It lists even a whole fold's pairs, so `==` can't be trusted on it.
-fn Axis.holding(self, labels: [Label]) -> Axis fails Problem {
-  claim if succeeds {
-    @folds_match(result) and every label: Label { result.has(label) == labels.has(label) }
-  }
-
-  claim if (every label in labels { @fits(label) }) { succeeds }
-  claim never panics except ["deep recursion", "deep values"]
-
-  distinct = Set.of(labels).keys()
-  mine = @fold() else return Axis(@name, distinct)
-
-  var outer = List<Label>(), inner = List<Label>()
-  for position, label in distinct {
-    invariant outer.size == position and inner.size == position
-    invariant every at in 0..position { distinct[at] == :pair(outer[at], inner[at]) }
-
-    :pair(outer_label, inner_label) = label else fail :pair_needed(@name, label)
-    outer.push(outer_label)
-    inner.push(inner_label)
-  }
-
-  fold = Fold { ..mine, outer: mine.outer.holding(outer), inner: mine.inner.holding(inner) }
-  size = distinct.size
-  Axis { name: @name, size, layout: Frozen.of(:listed_pairs(fold, Listing(@name, distinct))) }
 }
 
 // The claims are written in terms of these definitions.
@@ -442,105 +174,6 @@ pub spec fn Axis.lists(self, labels: [Label]) -> Bool {
     and every label: Label { @has(label) == labels.has(label) }
 }
 
-// This is -1 if neither axis has the label.
-spec fn rank_of(label: Label, first: Axis, second: Axis) -> Int {
-  if first.has(label) or not second.has(label) {
-    first.place(label)
-  } else {
-    first.size + second.place(label)
-  }
-}
-
-// Whether some label has this rank.
-spec fn is_rank(rank: Int, first: Axis, second: Axis) -> Bool {
-  0 <= rank < first.size + second.size
-    and (rank < first.size or not first.has(second.label_of(rank - first.size)))
-}
-
-// Whether a is before b, in a list of the first axis's labels and then those that only the second
-// has.
-spec fn comes_before(a: Label, b: Label, first: Axis, second: Axis) -> Bool {
-  if first.has(b) {
-    0 <= first.place(a) < first.place(b)
-  } else {
-    second.has(b) and (first.has(a) or 0 <= second.place(a) < second.place(b))
-  }
-}
-
-spec fn are_in_order(labels: [Label], first: Axis, second: Axis) -> Bool {
-  every later in 0..labels.size {
-    every earlier in 0..later { comes_before(labels[earlier], labels[later], first, second) }
-  }
-}
-
-// Whether this axis's labels from the first come in the first's order, and then those that only the
-// second has, in the second's.
-pub spec fn Axis.is_in_order_of(self, first: Axis, second: Axis) -> Bool {
-  every a: Label {
-    every b: Label {
-      if 0 <= @place(a) < @place(b) { comes_before(a, b, first, second) }
-    }
-  }
-}
-
-// Whether each part inside this axis, at every depth, is in the order of the same part of those
-// two, and is to be unfolded as far from its partner as the first's is.
-pub spec fn Axis.has_parts_in_order_of(self, first: Axis, second: Axis) -> Bool {
-  match @layout {
-    :plain(_) => true
-    :every_pair(fold) | :listed_pairs(fold, _) => first.fold() is some(a)
-      and second.fold() is some(b)
-      and fold.inner_shift == a.inner_shift
-      and fold.outer.is_in_order_of(a.outer, b.outer)
-      and fold.inner.is_in_order_of(a.inner, b.inner)
-      and fold.outer.has_parts_in_order_of(a.outer, b.outer)
-      and fold.inner.has_parts_in_order_of(a.inner, b.inner)
-  }
-}
-
-// Whether this axis is the original with these labels at its end, and is unchanged if there are
-// none.
-pub spec fn Axis.extends(self, original: Axis, labels: [Label]) -> Bool {
-  @folds_match(original)
-    and @lists(original.label_list() + labels)
-    and @has_parts_grown_from(original)
-    and (labels.size > 0 or identical(self, original))
-}
-
-// Whether the labels that the original also has come first, in its order.
-spec fn Axis.starts_like(self, original: Axis) -> Bool {
-  every a: Label {
-    every b: Label {
-      if 0 <= @place(a) < @place(b) and original.has(b) {
-        0 <= original.place(a) < original.place(b)
-      }
-    }
-  }
-}
-
-// Whether that's so of each part inside this axis, at every depth, and each is to be unfolded as
-// far from its partner as before.
-pub spec fn Axis.has_parts_grown_from(self, original: Axis) -> Bool {
-  match @layout {
-    :plain(_) => true
-    :every_pair(fold) | :listed_pairs(fold, _) => original.fold() is some(before)
-      and fold.inner_shift == before.inner_shift
-      and fold.outer.starts_like(before.outer)
-      and fold.inner.starts_like(before.inner)
-      and fold.outer.has_parts_grown_from(before.outer)
-      and fold.inner.has_parts_grown_from(before.inner)
-  }
-}
-
-// Whether the label is a pair wherever this axis has a fold.
-pub spec fn Axis.fits(self, label: Label) -> Bool {
-  match @layout {
-    :plain(_) => true
-    :every_pair(fold) | :listed_pairs(fold, _) =>
-      label is :pair(outer, inner) and fold.outer.fits(outer) and fold.inner.fits(inner)
-  }
-}
-
 // Whether this axis is the original under this name, with the same labels and folds.
 pub spec fn Axis.is_renaming(self, original: Axis, name: Str) -> Bool {
   @name == name and identical(@layout, original.layout)
@@ -561,20 +194,6 @@ internal spec fn Axis.label_list(self) -> [Label] {
   claim result.size == @size
 
   range_list(0, @size).map(position => @label_of(position))
-}
-
-internal spec fn Axis.joined_size(self, other: Axis, join: Join) -> Int {
-  match join {
-    :shared => @label_list().count(label => other.has(label))
-    :all => @size + other.label_list().count(label => not @has(label))
-  }
-}
-
-internal spec fn Join.keeps(self, in_left: Bool, in_right: Bool) -> Bool {
-  match self {
-    :shared => in_left and in_right
-    :all => in_left or in_right
-  }
 }
 
 // Whether this axis has the name, or one that's inside it does, at any depth.

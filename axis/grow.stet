@@ -1,0 +1,99 @@
+// Growing an axis by new labels at its end.
+
+part of axis
+
+// Returns this axis with these new labels at its end. If a fold gains any, each of its parts has
+// the labels in use: its own in their order, and then new ones in order of first appearance.
+internal fn Axis.extended(self, labels: [Label]) -> Axis fails Problem {
+  spec are_new = labels_differ(labels) and every label in labels { not @has(label) }
+  claim if are_new and (every label in labels { @fits(label) }) { succeeds }
+  claim if succeeds { result.extends(self, labels) }
+  claim never panics except ["deep recursion", "deep values"]
+
+  if labels.is_empty() { return self }
+  @with_labels_of_either(@labels() + labels, @holding(labels))
+}
+
+// Returns an axis that's folded like this one, but has just these labels, in order of first
+// appearance at every depth. It lists even a whole fold's pairs, so `==` can't be trusted on it.
+fn Axis.holding(self, labels: [Label]) -> Axis fails Problem {
+  claim if succeeds {
+    @folds_match(result) and every label: Label { result.has(label) == labels.has(label) }
+  }
+
+  claim if (every label in labels { @fits(label) }) { succeeds }
+  claim never panics except ["deep recursion", "deep values"]
+
+  distinct = Set.of(labels).keys()
+  mine = @fold() else return Axis(@name, distinct)
+
+  var outer = List<Label>(), inner = List<Label>()
+  for position, label in distinct {
+    invariant outer.size == position and inner.size == position
+    invariant every at in 0..position { distinct[at] == :pair(outer[at], inner[at]) }
+
+    :pair(outer_label, inner_label) = label else fail :pair_needed(@name, label)
+    outer.push(outer_label)
+    inner.push(inner_label)
+  }
+
+  fold = Fold { ..mine, outer: mine.outer.holding(outer), inner: mine.inner.holding(inner) }
+  size = distinct.size
+  Axis { name: @name, size, layout: Frozen.of(:listed_pairs(fold, Listing(@name, distinct))) }
+}
+
+// Whether the label is a pair wherever this axis has a fold, at any depth.
+internal fn Axis.can_hold(self, label: Label) -> Bool {
+  claim result == @fits(label)
+
+  match @layout {
+    :plain(_) => true
+    :every_pair(fold) | :listed_pairs(fold, _) =>
+      label is :pair(outer, inner) and fold.outer.can_hold(outer) and fold.inner.can_hold(inner)
+  }
+}
+
+// The claims are written in terms of these definitions.
+
+// Whether this axis is the original with these labels at its end, and is unchanged if there are
+// none.
+pub spec fn Axis.extends(self, original: Axis, labels: [Label]) -> Bool {
+  @folds_match(original)
+    and @lists(original.label_list() + labels)
+    and @has_parts_grown_from(original)
+    and (labels.size > 0 or identical(self, original))
+}
+
+// Whether the labels that the original also has come first, in its order.
+spec fn Axis.starts_like(self, original: Axis) -> Bool {
+  every a: Label {
+    every b: Label {
+      if 0 <= @place(a) < @place(b) and original.has(b) {
+        0 <= original.place(a) < original.place(b)
+      }
+    }
+  }
+}
+
+// Whether that's so of each part inside this axis, at every depth, and each is to be unfolded as
+// far from its partner as before.
+pub spec fn Axis.has_parts_grown_from(self, original: Axis) -> Bool {
+  match @layout {
+    :plain(_) => true
+    :every_pair(fold) | :listed_pairs(fold, _) => original.fold() is some(before)
+      and fold.inner_shift == before.inner_shift
+      and fold.outer.starts_like(before.outer)
+      and fold.inner.starts_like(before.inner)
+      and fold.outer.has_parts_grown_from(before.outer)
+      and fold.inner.has_parts_grown_from(before.inner)
+  }
+}
+
+// Whether the label is a pair wherever this axis has a fold.
+pub spec fn Axis.fits(self, label: Label) -> Bool {
+  match @layout {
+    :plain(_) => true
+    :every_pair(fold) | :listed_pairs(fold, _) =>
+      label is :pair(outer, inner) and fold.outer.fits(outer) and fold.inner.fits(inner)
+  }
+}
