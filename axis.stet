@@ -126,6 +126,39 @@ internal fn Axis.of_fold(name: Str, take fold: Fold) -> Axis fails Problem {
   Axis { name, size, layout: Frozen.of(:every_pair(fold)) }
 }
 
+// Returns an axis that has just these pairs of the fold's labels. The same parts and pairs always
+// get the same layout, or `==` would tell them apart.
+fn Axis.of_pairs(name: Str, take fold: Fold, take pairs: List<Label>) -> Axis fails Problem {
+  proved require every pair in pairs { fold.has(pair) }
+  claim succeeds == labels_differ(old pairs)
+  claim if succeeds {
+    result.name == name and result.lists(old pairs) and identical(result.fold(), some(old fold))
+  }
+
+  if fold.outer.size.checked_mul(fold.inner.size) == pairs.size {
+    whole = Axis.of_fold(name, fold)
+    if whole.has_exactly(pairs) { return whole }
+  }
+
+  size = pairs.size
+  Axis { name, size, layout: Frozen.of(:listed_pairs(fold, Listing(name, pairs))) }
+}
+
+fn Axis.has_exactly(self, labels: [Label]) -> Bool {
+  claim if result { @lists(labels) }
+
+  if labels.size != @size { return false }
+  for position, label in labels {
+    if @find(label) != position { return false }
+  }
+
+  prove every label: Label {
+    if @has(label) { labels[@place(label)] == label }
+  }
+
+  true
+}
+
 // Returns what this axis was made of, if it's a folded one.
 internal fn Axis.fold(self) -> Fold? {
   match @layout {

@@ -22,7 +22,7 @@ internal fn grown_axes<T: Owned + Copy>(axes: [Axis], rows: [Row<T>]) -> List<Ax
   sizes = List.filled_by(axes.size, index => axes[index].size + gains[index].size)
   prove sizes == axes.map(axis => axis.size + new_labels(rows, axis).size)
   _ = count_choices(sizes)
-  grown = List.filled_by(axes.size, index => axes[index].extended(gains[index]))
+  grown = List.filled_by(axes.size, index => axes[index].grown_by(gains[index]))
   proof total_is_product(grown, sizes)
   grown
 }

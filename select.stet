@@ -51,7 +51,7 @@ pub fn Array.keep(self, name: Str, labels: [any AsLabel]) -> Array<T> fails Prob
   kept = labels.map(label => Label(label))
   for label in kept { _ = @axes[index].locate(label) }
   proof no_more_than_size(@axes[index], kept)
-  axes = replaced(@axes, index, @axes[index].with_labels(kept))
+  axes = replaced(@axes, index, @axes[index].narrowed_to(kept))
   proof shrinking_an_axis(@axes, axes, index)
   prove every label: Label {
     if axes[index].has(label) { @axes[index].has(label) }

@@ -4,42 +4,46 @@ part of axis
 
 // Returns this axis with these new labels at its end. If a fold gains any, each of its parts has
 // the labels in use: its own in their order, and then new ones in order of first appearance.
-internal fn Axis.extended(self, labels: [Label]) -> Axis fails Problem {
+internal fn Axis.grown_by(self, labels: [Label]) -> Axis fails Problem {
   spec are_new = labels_differ(labels) and every label in labels { not @has(label) }
   claim if are_new and (every label in labels { @fits(label) }) { succeeds }
   claim if succeeds { result.extends(self, labels) }
   claim never panics except ["deep recursion", "deep values"]
 
   if labels.is_empty() { return self }
-  @with_labels_of_either(@labels() + labels, @holding(labels))
+  pick_from_both(@labels() + labels, self, fresh_axis_like(self, labels))
 }
 
-// Returns an axis that's folded like this one, but has just these labels, in order of first
-// appearance at every depth. It lists even a whole fold's pairs, so `==` can't be trusted on it.
-fn Axis.holding(self, labels: [Label]) -> Axis fails Problem {
+// Returns an axis that's folded like the original, but has just these labels, in order of first
+// appearance at every depth.
+fn fresh_axis_like(original: Axis, labels: [Label]) -> Axis fails Problem {
   claim if succeeds {
-    @folds_match(result) and every label: Label { result.has(label) == labels.has(label) }
+    original.folds_match(result) and every label: Label { result.has(label) == labels.has(label) }
   }
 
-  claim if (every label in labels { @fits(label) }) { succeeds }
+  claim if (every label in labels { original.fits(label) }) { succeeds }
   claim never panics except ["deep recursion", "deep values"]
 
   distinct = Set.of(labels).keys()
-  mine = @fold() else return Axis(@name, distinct)
+  fold = original.fold() else return Axis(original.name, distinct)
 
   var outer = List<Label>(), inner = List<Label>()
   for position, label in distinct {
     invariant outer.size == position and inner.size == position
     invariant every at in 0..position { distinct[at] == :pair(outer[at], inner[at]) }
 
-    :pair(outer_label, inner_label) = label else fail :pair_needed(@name, label)
+    :pair(outer_label, inner_label) = label else fail :pair_needed(original.name, label)
     outer.push(outer_label)
     inner.push(inner_label)
   }
 
-  fold = Fold { ..mine, outer: mine.outer.holding(outer), inner: mine.inner.holding(inner) }
-  size = distinct.size
-  Axis { name: @name, size, layout: Frozen.of(:listed_pairs(fold, Listing(@name, distinct))) }
+  fresh = Fold {
+    ..fold,
+    outer: fresh_axis_like(fold.outer, outer),
+    inner: fresh_axis_like(fold.inner, inner),
+  }
+
+  Axis.of_pairs(original.name, fresh, distinct)
 }
 
 // Whether the label is a pair wherever this axis has a fold, at any depth.

@@ -44,7 +44,7 @@ internal fn Axis.joined(self, other: Axis, join: Join) -> Axis fails Problem {
     inner = mine.inner.joined(theirs.inner, join)
     if outer.size == 0 or inner.size == 0 {
       proof counts_shared(self, other, [])
-      return @with_labels_of_either([], other)
+      return pick_from_both([], self, other)
     }
 
     prove outer.size * inner.size <= mine.outer.size * mine.inner.size
@@ -59,7 +59,7 @@ internal fn Axis.joined(self, other: Axis, join: Join) -> Axis fails Problem {
   }
 
   prove are_in_order(labels, self, other)
-  @with_labels_of_either(labels, other)
+  pick_from_both(labels, self, other)
 }
 
 // Returns a folded axis with no labels. Its parts keep theirs, unless both have some, which would
@@ -86,8 +86,8 @@ fn Axis.without_pairs(name: Str, take fold: Fold) -> Axis fails Problem {
   }
 
   if fold.outer.size > 0 and fold.inner.size > 0 {
-    fold.outer = fold.outer.with_labels([])
-    fold.inner = fold.inner.with_labels([])
+    fold.outer = fold.outer.narrowed_to([])
+    fold.inner = fold.inner.narrowed_to([])
   }
 
   Axis.of_fold(name, fold)

@@ -1,27 +1,27 @@
-// Narrowing an axis to some of its labels. Joining and growing use this too, to narrow the labels
-// of two axes to those that they keep.
+// Narrowing an axis to some of its labels. Joining and growing share `pick_from_both`, which does
+// that to the labels of two axes.
 
 part of axis
 
 // Returns this axis with only these of its labels, in the order given.
-internal fn Axis.with_labels(self, take labels: List<Label>) -> Axis fails Problem {
-  @with_labels_of_either(labels, self)
+internal fn Axis.narrowed_to(self, take labels: List<Label>) -> Axis fails Problem {
+  pick_from_both(labels, self, self)
 }
 
-// Returns an axis of the same name with these labels, each of which is from this axis or the other.
-// A folded axis stays folded, and each of its parts keeps the labels that are still in use: first
-// this axis's, in the order that it has them, and then the other's.
-fn Axis.with_labels_of_either(self, take labels: List<Label>, other: Axis) -> Axis fails Problem {
-  spec are_known = @folds_match(other)
-    and every label in old labels { @has(label) or other.has(label) }
+// Returns an axis like the first with these labels, each of which is from one of the two. A folded
+// axis stays folded, and each of its parts keeps the labels that are still in use: the first's, in
+// the order that it has them, and then the second's.
+fn pick_from_both(take labels: List<Label>, first: Axis, second: Axis) -> Axis fails Problem {
+  spec are_known = first.folds_match(second)
+    and every label in old labels { first.has(label) or second.has(label) }
   claim if are_known { succeeds == labels_differ(old labels) }
-  claim if succeeds { result.folds_match(self) and result.lists(old labels) }
-  claim if succeeds and are_known { result.has_parts_in_order_of(self, other) }
+  claim if succeeds { result.folds_match(first) and result.lists(old labels) }
+  claim if succeeds and are_known { result.has_parts_in_order_of(first, second) }
   claim never panics except ["deep recursion", "deep values"]
 
-  if @has_exactly(labels) { return self }
-  mine = @fold() else return Axis(@name, labels)
-  theirs = other.fold() else fail :folded_differently(@name)
+  if first.has_exactly(labels) { return first }
+  mine = first.fold() else return Axis(first.name, labels)
+  theirs = second.fold() else fail :folded_differently(first.name)
 
   var outer = Set<Int>(), inner = Set<Int>()
   for position, label in labels {
@@ -31,25 +31,18 @@ fn Axis.with_labels_of_either(self, take labels: List<Label>, other: Axis) -> Ax
         and inner.has(rank_of(b, mine.inner, theirs.inner))
     }
 
-    :pair(outer_label, inner_label) = label else fail :no_such_label(@name, label)
+    :pair(outer_label, inner_label) = label else fail :no_such_label(first.name, label)
     outer.add(find_rank(outer_label, mine.outer, theirs.outer))
     inner.add(find_rank(inner_label, mine.inner, theirs.inner))
   }
 
   fold = Fold {
-    outer: mine.outer.with_ranks(outer, theirs.outer),
-    inner: mine.inner.with_ranks(inner, theirs.inner),
+    outer: part_in_use(outer, mine.outer, theirs.outer),
+    inner: part_in_use(inner, mine.inner, theirs.inner),
     inner_shift: mine.inner_shift,
   }
 
-  // The same parts and pairs always get the same layout, or `==` would tell them apart.
-  if fold.outer.size.checked_mul(fold.inner.size) == labels.size {
-    whole = Axis.of_fold(@name, fold)
-    if whole.has_exactly(labels) { return whole }
-  }
-
-  size = labels.size
-  Axis { name: @name, size, layout: Frozen.of(:listed_pairs(fold, Listing(@name, labels))) }
+  Axis.of_pairs(first.name, fold, labels)
 }
 
 // A label's rank is where it first appears, if the second axis's labels follow the first's.
@@ -62,43 +55,35 @@ fn find_rank(label: Label, first: Axis, second: Axis) -> Int fails Problem {
   first.find(label) else (first.size + second.locate(label))
 }
 
-// Returns this axis with the labels of these ranks, lowest first. It lists no others, since it may
-// be a fold whose pairs wouldn't fit in memory.
-fn Axis.with_ranks(self, ranks: Set<Int>, other: Axis) -> Axis fails Problem {
-  proved require every rank in ranks { is_rank(rank, self, other) }
-  claim if @folds_match(other) {
-    succeeds and result.is_in_order_of(self, other) and result.has_parts_in_order_of(self, other)
+// Makes a part for `pick_from_both`, with the labels of these ranks, lowest first. It lists no
+// others, since it may be a fold whose pairs wouldn't fit in memory.
+fn part_in_use(ranks: Set<Int>, first: Axis, second: Axis) -> Axis fails Problem {
+  proved require every rank in ranks { is_rank(rank, first, second) }
+  claim if first.folds_match(second) {
+    succeeds
+      and result.is_in_order_of(first, second)
+      and result.has_parts_in_order_of(first, second)
   }
 
   claim if succeeds {
-    result.folds_match(self)
-      and every label: Label { result.has(label) == ranks.has(rank_of(label, self, other)) }
+    result.folds_match(first) and every label: Label {
+      result.has(label) == ranks.has(rank_of(label, first, second))
+    }
   }
 
   claim never panics except ["deep recursion", "deep values"]
 
   var sorted = ranks.keys()
   sorted.sort_by_int(rank => rank)
-  labels =
-    sorted.map(rank => if rank < @size { @label_at(rank) } else { other.label_at(rank - @size) })
-  prove every at, label in labels { rank_of(label, self, other) == sorted[at] }
-  prove are_in_order(labels, self, other)
-  @with_labels_of_either(labels, other)
-}
+  labels = sorted.map(rank => if rank < first.size {
+    first.label_at(rank)
+  } else {
+    second.label_at(rank - first.size)
+  })
 
-fn Axis.has_exactly(self, labels: [Label]) -> Bool {
-  claim if result { @lists(labels) }
-
-  if labels.size != @size { return false }
-  for position, label in labels {
-    if @find(label) != position { return false }
-  }
-
-  prove every label: Label {
-    if @has(label) { labels[@place(label)] == label }
-  }
-
-  true
+  prove every at, label in labels { rank_of(label, first, second) == sorted[at] }
+  prove are_in_order(labels, first, second)
+  pick_from_both(labels, first, second)
 }
 
 // The claims are written in terms of these definitions.
