@@ -1,7 +1,7 @@
 // An axis: a name, and a different label for each position. This file says what one is, and how
 // to read it. Each way to make one axis from others has a file in axis/.
 
-part axis/grow, axis/join, axis/narrow, relabel, proofs/axis_lemmas
+part axis/grow, axis/join, axis/narrow, axis/relabel, proofs/axis_lemmas
 
 import ./label { AsLabel, Coordinate, Label }
 import ./listing { Listing, labels_differ, same_listing }

@@ -1,270 +1,120 @@
-// Giving the plain axes of one name new labels, wherever they are in a fold.
+// Giving an axis's positions new labels. No cell moves, so the work is done on each axis, in
+// axis/relabel.stet.
 
-part of axis
+part of array
 
-// A plain axis that has been relabeled. It already has an index, so keeping the caller's answers
-// this way costs nothing for each label.
-internal type Answers { before: Axis, after: Axis } where before.size == after.size
-
-// Returns this axis with new labels on each plain axis of that name, whether that's this one or a
-// part of it. Every position stays where it was. Fails if two labels of one axis become the same.
-// change is only asked about a label that has no answer yet.
-internal fn Axis.relabeled<L: AsLabel, E>(
-  self,
-  name: Str,
-  change: fn(Label) -> L fails E,
-  edit answers: List<Answers>,
-) -> Axis fails Problem | E {
-  claim if E is nothing and are_answers(old answers, change) {
-    succeeds == @stays_distinct(name, change)
+// Gives each position of an axis a new label, which change makes from its old one. That's done to
+// every plain axis of the name, even inside a fold. Fails if two labels of one become the same.
+// change is asked about each different label once, and its answer is used in every place.
+pub fn Array.relabel<T, L: AsLabel, E>(self, name: Str, change: fn(Label) -> L fails E) -> Array<T>
+    fails Problem | E {
+  claim if E is nothing {
+    succeeds
+      == ((any axis in @axes { axis.involves_plain(name) })
+        and every axis in @axes { axis.stays_distinct(name, change) })
   }
 
-  claim if succeeds and are_answers(old answers, change) {
-    result.is_relabeling(self, name, change) and are_answers(answers, change)
-  }
+  claim if succeeds { result.is_relabeling(self, name, change) }
 
-  // These hold even if change's answers vary.
-  claim if succeeds { result.name == @name and result.size == @size }
+  // Each value is found under the new labels of its own old ones.
   claim if succeeds {
-    has_all_of(answers, old answers) and result.follows(self, name, answers)
-  }
-
-  proof others_are_unchanged(self, name, change)
-  if not @has_plain(name) { return self }
-  fold = @fold() else {
-    labels = @changed_labels(change, answers)
-    prove if are_answers(answers, change) {
-      labels == @label_list().map(label => @new_label(label, name, change))
-    }
-
-    after = Axis(@name, labels)
-    answers.push(Answers { before: self, after })
-    return after
-  }
-
-  outer = fold.outer.relabeled(name, change, edit answers)
-  inner = fold.inner.relabeled(name, change, edit answers)
-  @refolded(fold, Fold { ..fold, outer, inner })
-}
-
-fn Axis.changed_labels<L: AsLabel, E>(
-  self,
-  change: fn(Label) -> L fails E,
-  answers: [Answers],
-) -> List<Label> fails E {
-  claim if succeeds { result.size == @size and @keeps_answers(result, answers) }
-  claim if succeeds and are_answers(answers, change) {
-    every position, label in result { label == changed(@label_of(position), change) }
-  }
-
-  var labels = List<Label>()
-  labels.reserve(@size)
-  for position in 0..@size {
-    invariant labels.size == position and @keeps_answers(labels, answers)
-    invariant if are_answers(answers, change) {
-      every at, done in labels { done == changed(@label_of(at), change) }
-    }
-
-    label = @label_at(position)
-    labels.push(find_answer(answers, label) else Label(change(label)))
-  }
-
-  labels
-}
-
-fn find_answer(answers: [Answers], label: Label) -> Label? {
-  claim result == answer_to(answers, label)
-
-  for given in reverse answers {
-    if given.before.find(label) is some(position) { return given.after.label_at(position) }
-  }
-
-  none
-}
-
-// Returns this axis with other parts of the same sizes. Each of its pairs takes the labels that
-// they have at the same positions.
-fn Axis.refolded(self, before: Fold, after: Fold) -> Axis fails Problem {
-  proved require identical(@fold(), some(before)) and after.is_sized_like(before)
-  claim succeeds
-  claim if succeeds {
-    result.name == @name
-      and result.size == @size
-      and identical(result.fold(), some(after))
-      and (result.whole_fold() is none) == (@whole_fold() is none)
-      and every label: Label {
-        if @has(label) {
-          result.place(after.counterpart(label, before)) == @place(label)
+    every point: List<Coordinate> {
+      every new_point: List<Coordinate> {
+        if @has(point) and @relabels_to(point, new_point, name, change) {
+          result.agrees_at(new_point, self, point)
         }
       }
+    }
   }
 
-  :listed_pairs(_, listing) = @layout else return Axis.of_fold(@name, after)
-  pairs = listing.labels.map(pair => after.pair_in_place_of(pair, before))
-  Axis { ..self, layout: Frozen.of(:listed_pairs(after, Listing(@name, pairs))) }
-}
+  // This rules out the harm. No label gets two new ones, even if change's answers vary.
+  claim if succeeds {
+    every label: Label {
+      every a: Label {
+        every b: Label {
+          if result.replaces(self, name, label, a) and result.replaces(self, name, label, b) {
+            a == b
+          }
+        }
+      }
+    }
+  }
 
-// This goes by position, so that the caller's closure is only asked about each label once.
-fn Fold.pair_in_place_of(self, pair: Label, original: Fold) -> Label {
-  claim if @is_sized_like(original) { result == @counterpart(pair, original) }
+  if not @axes.any(axis => axis.has_plain(name)) {
+    if @axes.any(axis => axis.all_names().has(name)) { fail :folded_axis(name) }
+    fail :no_such_axis(name)
+  }
 
-  :pair(outer, inner) = pair else panic("a fold lists only pairs")
-  outer_position = original.outer.find(outer) else panic("the part has each label that's in use")
-  inner_position = original.inner.find(inner) else panic("the part has each label that's in use")
-  :pair(@outer.label_at(outer_position), @inner.label_at(inner_position))
-}
+  var axes = List<Axis>(), answers = List<RelabeledAxis>()
+  for index, axis in @axes {
+    invariant axes.size == index and every at, done in axes {
+      done.name == @axes[at].name
+        and done.size == @axes[at].size
+        and done.follows(@axes[at], name, answers)
+    }
 
-// Whether this is a plain axis of that name, or has one inside it, at any depth.
-internal fn Axis.has_plain(self, name: Str) -> Bool {
-  claim result == @involves_plain(name)
+    invariant are_answers(answers, change)
+      and every at, done in axes { done.is_relabeling(@axes[at], name, change) }
 
-  fold = @fold() else return @name == name
-  fold.outer.has_plain(name) or fold.inner.has_plain(name)
+    invariant if E is nothing {
+      every done in @axes[..index] { done.stays_distinct(name, change) }
+    }
+
+    axes.push(axis.relabeled(name, change, edit answers))
+  }
+
+  prove every index, axis in @axes { axes[index].name == axis.name }
+  prove names_differ(axes)
+  proof same_sizes(axes, @axes)
+  prove every point: List<Coordinate> {
+    every new_point: List<Coordinate> {
+      if @has(point) and @relabels_to(point, new_point, name, change) {
+        covers(axes, new_point) and offset_of(axes, new_point) == offset_of(@axes, point)
+      }
+    }
+  } by {
+    same_places(axes, new_point, @axes, point)
+  }
+
+  Array(axes, @cells)
 }
 
 // The claims are written in terms of these definitions.
 
-pub spec fn Axis.involves_plain(self, name: Str) -> Bool {
-  match @layout {
-    :plain(_) => @name == name
-    :every_pair(fold) | :listed_pairs(fold, _) =>
-      fold.outer.involves_plain(name) or fold.inner.involves_plain(name)
-  }
-}
-
-// A failure of change ends the relabeling, so what this gives for one doesn't matter.
-spec fn changed<L: AsLabel, E>(label: Label, change: fn(Label) -> L fails E) -> Label {
-  opaque
-
-  Label(change(label)) catch _ { label }
-}
-
-// What one of this axis's labels becomes. Only its halves on plain axes of that name are changed.
-pub spec fn Axis.new_label<L: AsLabel, E>(
+// Whether this array is the original, with only the labels of the plain axes of that name changed.
+pub spec fn Array.is_relabeling<T, L: AsLabel, E>(
   self,
-  label: Label,
-  name: Str,
-  change: fn(Label) -> L fails E,
-) -> Label {
-  match @layout {
-    :plain(_) => if @name == name { changed(label, change) } else { label }
-    :every_pair(fold) | :listed_pairs(fold, _) => {
-      :pair(outer, inner) = label else return label
-      :pair(fold.outer.new_label(outer, name, change), fold.inner.new_label(inner, name, change))
-    }
-  }
-}
-
-// Whether no plain axis of that name, here or inside, would have one label twice.
-pub spec fn Axis.stays_distinct<L: AsLabel, E>(
-  self,
+  original: Array<T>,
   name: Str,
   change: fn(Label) -> L fails E,
 ) -> Bool {
-  match @layout {
-    :plain(_) =>
-      @name != name or labels_differ(@label_list().map(label => @new_label(label, name, change)))
-    :every_pair(fold) | :listed_pairs(fold, _) =>
-      fold.outer.stays_distinct(name, change) and fold.inner.stays_distinct(name, change)
-  }
+  identical(@cells, original.cells)
+    and @axes.size == original.axes.size
+    and every index, axis in original.axes { @axes[index].is_relabeling(axis, name, change) }
 }
 
-// Whether this axis is folded as the original is, and has each label's new one in its position. So
-// does each part, at every depth, and a fold that didn't list its pairs still doesn't.
-pub spec fn Axis.is_relabeling<L: AsLabel, E>(
+// Whether some plain axis of that name has the replacement where the original's has the label.
+pub spec fn Array.replaces(
   self,
-  original: Axis,
-  name: Str,
-  change: fn(Label) -> L fails E,
-) -> Bool {
-  claim if result { @folds_match(original) }
-
-  @name == original.name
-    and @size == original.size
-    and (every label: Label {
-      if original.has(label) {
-        @place(original.new_label(label, name, change)) == original.place(label)
-      }
-    })
-    and (@whole_fold() is none) == (original.whole_fold() is none)
-    and match @layout {
-      :plain(_) => original.fold() is none
-      :every_pair(fold) | :listed_pairs(fold, _) => original.fold() is some(before)
-        and fold.inner_shift == before.inner_shift
-        and fold.outer.is_relabeling(before.outer, name, change)
-        and fold.inner.is_relabeling(before.inner, name, change)
-    }
-}
-
-// The latest new label that this one was given.
-spec fn answer_to(answers: [Answers], label: Label) -> Label? {
-  last = try answers.last()
-  if not last.before.has(label) { return answer_to(answers[..answers.size - 1], label) }
-  last.after.label_of(last.before.place(label))
-}
-
-// Whether each of these new labels is the answer that its old one already has, if any.
-spec fn Axis.keeps_answers(self, labels: [Label], answers: [Answers]) -> Bool {
-  require labels.size <= @size
-
-  every position, label in labels {
-    if answer_to(answers, @label_of(position)) is some(answer) { label == answer }
-  }
-}
-
-// Whether each answer is the one that change gives.
-internal spec fn are_answers<L: AsLabel, E>(
-  answers: [Answers],
-  change: fn(Label) -> L fails E,
-) -> Bool {
-  every label: Label {
-    if answer_to(answers, label) is some(answer) { answer == changed(label, change) }
-  }
-}
-
-spec fn has_all_of(answers: [Answers], earlier: [Answers]) -> Bool {
-  every label: Label {
-    if answer_to(earlier, label) is some(answer) { answer_to(answers, label) == answer }
-  }
-}
-
-// Whether each label that was replaced got its answer.
-internal spec fn Axis.follows(self, original: Axis, name: Str, answers: [Answers]) -> Bool {
-  every label: Label {
-    every replacement: Label {
-      if @replaces(original, name, label, replacement) { answer_to(answers, label) == replacement }
-    }
-  }
-}
-
-// Whether some plain axis of that name, here or inside, has the replacement where the original's
-// has the label.
-pub spec fn Axis.replaces(
-  self,
-  original: Axis,
+  original: Array<T>,
   name: Str,
   label: Label,
   replacement: Label,
 ) -> Bool {
-  claim if result { original.involves_plain(name) }
+  @axes.size == original.axes.size
+    and any index, axis in original.axes { @axes[index].replaces(axis, name, label, replacement) }
+}
 
-  match original.layout {
-    :plain(_) =>
-      original.name == name and original.has(label) and @place(replacement) == original.place(label)
-    :every_pair(before) | :listed_pairs(before, _) => @fold() is some(fold)
-      and (fold.outer.replaces(before.outer, name, label, replacement)
-        or fold.inner.replaces(before.inner, name, label, replacement))
+// Whether the second point has what each of the first's labels becomes.
+pub spec fn Array.relabels_to<T, L: AsLabel, E>(
+  self,
+  point: [Coordinate],
+  new_point: [Coordinate],
+  name: Str,
+  change: fn(Label) -> L fails E,
+) -> Bool {
+  every axis in @axes {
+    label_in(point, axis.name) is some(label)
+      and label_in(new_point, axis.name) == axis.new_label(label, name, change)
   }
-}
-
-spec fn Fold.is_sized_like(self, other: Fold) -> Bool {
-  @outer.size == other.outer.size and @inner.size == other.inner.size
-}
-
-// The pair of the labels that this fold's parts have where the original's have this pair's.
-spec fn Fold.counterpart(self, pair: Label, original: Fold) -> Label {
-  require @is_sized_like(original), original.has(pair)
-
-  :pair(outer, inner) = pair else return pair
-  :pair(@outer.label_of(original.outer.place(outer)), @inner.label_of(original.inner.place(inner)))
 }
