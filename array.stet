@@ -6,7 +6,7 @@ part proofs/array_lemmas, proofs/reduce_lemmas, proofs/relabel_lemmas
 import unicode
 import ./alignment { Alignment }
 import ./axis {
-  RelabeledAxis, Axis, Fold, Join, are_answers, gap_stays, matching_folds_say_the_same,
+  RelabeledAxis, Axis, Fold, Join, are_answers, same_axis, matching_folds_say_the_same,
   no_more_than_size, same_size_has_all,
 }
 import ./label { AsLabel, Coordinate, Label }

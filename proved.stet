@@ -4,8 +4,7 @@
 // which shows exactly which two were combined. The claims about panics are here for the same
 // reason, since a caller's own closure may panic.
 
-import ./array { Array, unfolding_keeps_relabeling }
-import ./axis { relabelings_are_equal }
+import ./array { Array, relabelings_are_equal, unfolding_keeps_relabeling }
 import ./label { Label }
 import ./row { AxisPlan, Row, own_rows_are_accepted, values_at }
 

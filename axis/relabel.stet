@@ -29,7 +29,6 @@ internal fn Axis.relabeled<L: AsLabel, E>(
     has_all_of(answers, old answers) and result.follows(self, name, answers)
   }
 
-  proof others_are_unchanged(self, name, change)
   if not @has_plain(name) { return self }
   fold = @fold() else {
     labels = @changed_labels(change, answers)
@@ -146,6 +145,8 @@ pub spec fn Axis.new_label<L: AsLabel, E>(
   name: Str,
   change: fn(Label) -> L fails E,
 ) -> Label {
+  claim @involves_plain(name) or result == label
+
   match @layout {
     :plain(_) => if @name == name { changed(label, change) } else { label }
     :every_pair(fold) | :listed_pairs(fold, _) => {
@@ -161,6 +162,8 @@ pub spec fn Axis.stays_distinct<L: AsLabel, E>(
   name: Str,
   change: fn(Label) -> L fails E,
 ) -> Bool {
+  claim @involves_plain(name) or result
+
   match @layout {
     :plain(_) =>
       @name != name or labels_differ(@label_list().map(label => @new_label(label, name, change)))
@@ -178,6 +181,9 @@ pub spec fn Axis.is_relabeling<L: AsLabel, E>(
   change: fn(Label) -> L fails E,
 ) -> Bool {
   claim if result { @folds_match(original) }
+
+  // An axis that has no plain one of the name in it is its own relabeling.
+  claim if identical(self, original) and not @involves_plain(name) { result }
 
   @name == original.name
     and @size == original.size

@@ -181,59 +181,12 @@ proof fn extends_itself(axis: Axis, labels: [Label]) {
   lists_its_labels(axis)
 }
 
-// An axis that has no plain one of the name in it is its own relabeling.
-proof fn others_are_unchanged<L: AsLabel, E>(
-  axis: Axis,
-  name: Str,
-  change: fn(Label) -> L fails E,
-) {
-  claim if not axis.involves_plain(name) {
-    axis.stays_distinct(name, change)
-      and (every label: Label { axis.new_label(label, name, change) == label })
-      and axis.is_relabeling(axis, name, change)
-  }
-
-  if axis.fold() is some(fold) {
-    others_are_unchanged(fold.outer, name, change)
-    others_are_unchanged(fold.inner, name, change)
-  }
-}
-
-// A pair of the parts' labels is missing after relabeling if it was before.
-internal proof fn gap_stays<L: AsLabel, E>(
-  axis: Axis,
-  relabeled: Axis,
-  pair: Label,
-  name: Str,
-  change: fn(Label) -> L fails E,
-) {
-  require relabeled.is_relabeling(axis, name, change), axis.fold() is some(fold) and fold.has(pair)
-  claim relabeled.place(axis.new_label(pair, name, change)) == axis.place(pair)
-
-  position = relabeled.place(axis.new_label(pair, name, change))
-  if position >= 0 {
-    listed = axis.label_of(position)
-    prove relabeled.place(axis.new_label(listed, name, change)) == position
-    prove axis.new_label(listed, name, change) == axis.new_label(pair, name, change)
-    prove listed == pair
-  }
-}
-
-// `is_relabeling` leaves nothing open.
-internal proof fn relabelings_are_equal<L: AsLabel, E>(
-  a: Axis,
-  b: Axis,
-  original: Axis,
-  name: Str,
-  change: fn(Label) -> L fails E,
-) {
-  require a.is_relabeling(original, name, change), b.is_relabeling(original, name, change)
+// An axis is settled by its name, its labels and its fold, and whether that lists its pairs.
+internal proof fn same_axis(a: Axis, b: Axis) {
+  require a.name == b.name, a.size == b.size, identical(a.fold(), b.fold())
+  require (a.whole_fold() is none) == (b.whole_fold() is none)
+  require every position in 0..a.size { a.label_of(position) == b.label_of(position) }
   claim identical(a, b)
-
-  prove every position in 0..a.size { a.label_of(position) == b.label_of(position) } by {
-    label = original.new_label(original.label_of(position), name, change)
-    prove a.place(label) == position and b.place(label) == position
-  }
 
   if a.layout is :plain(listing) | :listed_pairs(_, listing)
       and b.layout is :plain(other) | :listed_pairs(_, other) {
@@ -242,10 +195,5 @@ internal proof fn relabelings_are_equal<L: AsLabel, E>(
     }
 
     same_listing(listing, other)
-  }
-
-  if a.fold() is some(mine) and b.fold() is some(theirs) and original.fold() is some(before) {
-    relabelings_are_equal(mine.outer, theirs.outer, before.outer, name, change)
-    relabelings_are_equal(mine.inner, theirs.inner, before.inner, name, change)
   }
 }

@@ -30,7 +30,7 @@ pub proof fn unfolding_keeps_relabeling<T: Owned + Copy, L: AsLabel, E>(
       new_paired = paired_up(folded.axes, index, fold, new_point)
       pairs_have_new_labels(folded, apart, index, fold, point, new_point, name, change)
       same_names_unfold_alike(folded, new_folded, fold_name, new_paired, new_point)
-      gaps_stay(folded, new_folded, index, paired, new_paired, name, change)
+      cell_or_gap_is_kept(folded, new_folded, index, paired, new_paired, name, change)
       unfolded_cell(folded, apart, fold_name, fill, paired, cell)
       unfolded_cell(new_folded, new_apart, fold_name, fill, new_paired, cell)
     }
@@ -144,7 +144,7 @@ proof fn same_names_unfold_alike<T: Owned + Copy>(
 }
 
 // A pair of the parts' labels has a cell after relabeling just if it had one before.
-proof fn gaps_stay<T: Owned + Copy, L: AsLabel, E>(
+proof fn cell_or_gap_is_kept<T: Owned + Copy, L: AsLabel, E>(
   array: Array<T>,
   relabeled: Array<T>,
   index: Int,
@@ -163,8 +163,52 @@ proof fn gaps_stay<T: Owned + Copy, L: AsLabel, E>(
   claim relabeled.agrees_at(new_point, array, point)
 
   if label_in(point, array.axes[index].name) is some(pair) {
-    gap_stays(array.axes[index], relabeled.axes[index], pair, name, change)
+    pair_keeps_its_position(array.axes[index], relabeled.axes[index], pair, name, change)
   }
 
   same_places(relabeled.axes, new_point, array.axes, point)
+}
+
+// A pair of the parts' labels is missing after relabeling if it was before.
+proof fn pair_keeps_its_position<L: AsLabel, E>(
+  axis: Axis,
+  relabeled: Axis,
+  pair: Label,
+  name: Str,
+  change: fn(Label) -> L fails E,
+) {
+  require relabeled.is_relabeling(axis, name, change), axis.fold() is some(fold) and fold.has(pair)
+  claim relabeled.place(axis.new_label(pair, name, change)) == axis.place(pair)
+
+  position = relabeled.place(axis.new_label(pair, name, change))
+  if position >= 0 {
+    listed = axis.label_of(position)
+    prove relabeled.place(axis.new_label(listed, name, change)) == position
+    prove axis.new_label(listed, name, change) == axis.new_label(pair, name, change)
+    prove listed == pair
+  }
+}
+
+// `is_relabeling` leaves nothing open.
+internal proof fn relabelings_are_equal<L: AsLabel, E>(
+  a: Axis,
+  b: Axis,
+  original: Axis,
+  name: Str,
+  change: fn(Label) -> L fails E,
+) {
+  require a.is_relabeling(original, name, change), b.is_relabeling(original, name, change)
+  claim identical(a, b)
+
+  prove every position in 0..a.size { a.label_of(position) == b.label_of(position) } by {
+    label = original.new_label(original.label_of(position), name, change)
+    prove a.place(label) == position and b.place(label) == position
+  }
+
+  if a.fold() is some(mine) and b.fold() is some(theirs) and original.fold() is some(before) {
+    relabelings_are_equal(mine.outer, theirs.outer, before.outer, name, change)
+    relabelings_are_equal(mine.inner, theirs.inner, before.inner, name, change)
+  }
+
+  same_axis(a, b)
 }
