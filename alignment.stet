@@ -1,5 +1,8 @@
 // Lines up the cells of one list of axes, the source, with those of another, the target.
-// Everything that moves or matches cells by label goes through here.
+// Combining uses this, and so does each call that lays a whole array out on other axes. A single
+// point, as `get` and each row have, is looked up by `shape.locate` instead.
+
+part proofs/alignment_lemmas
 
 import ./axis { Axis, max_count }
 import ./label { Coordinate, Label }
@@ -9,26 +12,35 @@ import ./shape {
   offset_of, place_on, point_of, position_is_digit, same_places, total, total_splits,
 }
 
-// There's a route for each of the source's axes, or for each of its parts. There are none if no
-// cell has to move.
-internal type Alignment { internal readonly cell_count: Size, routes: List<Route>? }
-  claim if @routes is some(routes) {
+internal type Alignment { internal readonly cell_count: Size, lookup: Lookup }
+  claim if @lookup is :by_routes(routes) {
     every count in 0..=routes.size { span(routes[..count]) <= max_count }
   }
+
+// How to find the source's cell for one of the target's.
+type Lookup =
+  | in_place                // No cell has to move.
+  | empty_source            // There's no cell to find.
+  | by_routes(List<Route>)  // One for each of the source's axes, or for each of its parts.
 
 // Leads from a cell of the target to a position on one of the source's axes, or on a part of one.
 type Route {
   stride: Size,  // How far apart the target's cells are, along its matching axis or part.
   target_size: Size,
   source_size: Size,
-  positions: List<Size?>?,  // Where the source has each of the target's labels, if they differ.
+  labels: LabelMatch,
 } where stride > 0 and target_size > 0
-  claim if @positions is some(positions) {
+  claim if @labels is :differ(positions) {
     positions.size == @target_size
       and every position in positions { (position else -1) < @source_size }
   } else {
     @source_size == @target_size
   }
+
+type LabelMatch =
+  | same  // Both have the same labels, in the same order.
+  // Where the source has each of the target's labels, or none if it lacks it.
+  | differ(List<Size?>)
 
 // The target has to have each of the source's axes, with any labels, and may have others.
 internal fn Alignment.new(source: [Axis], target: [Axis]) -> Alignment fails Problem {
@@ -44,21 +56,18 @@ internal fn Alignment.new(source: [Axis], target: [Axis]) -> Alignment fails Pro
 
   cell_count = count_cells(target)
   if cell_count == 0 or is_lined_up(source, target) {
-    return Alignment { cell_count, routes: none }
+    return Alignment { cell_count, lookup: :in_place }
   }
 
   // An empty axis already rules out every cell, and the sizes before it could overflow an offset.
-  if count_cells(source) == 0 {
-    nowhere = Route { stride: 1, target_size: 1, source_size: 0, positions: some([none]) }
-    return Alignment { cell_count, routes: [nowhere] }
-  }
+  if count_cells(source) == 0 { return Alignment { cell_count, lookup: :empty_source } }
 
   var routes = List<Route>()
   for index, axis in source {
     // The routes so far line up the axes so far.
-    invariant lead_along(routes, source[..index], target)
+    invariant are_right_for(routes, source[..index], target)
 
-    added = routes_along(axis, target)
+    added = find_routes(axis, target)
     proof one_more_axis(routes, added, source, index, target)
     routes += added
   }
@@ -67,7 +76,7 @@ internal fn Alignment.new(source: [Axis], target: [Axis]) -> Alignment fails Pro
     span_grows(routes, count)
   }
 
-  Alignment { cell_count, routes }
+  Alignment { cell_count, lookup: :by_routes(routes) }
 }
 
 fn is_lined_up(source: [Axis], target: [Axis]) -> Bool {
@@ -88,7 +97,8 @@ fn is_lined_up(source: [Axis], target: [Axis]) -> Bool {
   true
 }
 
-fn routes_along(axis: Axis, target: [Axis]) -> List<Route> fails Problem {
+// Returns the routes to one of the source's axes, from the target's of the same name.
+fn find_routes(axis: Axis, target: [Axis]) -> List<Route> fails Problem {
   proved require can_be_array(target) and total(target) > 0
   claim succeeds == has_axis(target, axis.name)
   claim if succeeds { span(result) == axis.size }
@@ -113,11 +123,12 @@ fn routes_along(axis: Axis, target: [Axis]) -> List<Route> fails Problem {
     position_is_digit(target, point, index)
   }
 
-  routes_between(axis, target[index], count_cells(target[index + 1..]))
+  match_labels(axis, target[index], count_cells(target[index + 1..]))
 }
 
-// Whole folds that differ get routes for their parts, since one route would list every pair.
-fn routes_between(source: Axis, target: Axis, stride: Size) -> List<Route> {
+// Returns one route for two axes of one name. But whole folds that differ get routes for their
+// parts, since one route would list every pair.
+fn match_labels(source: Axis, target: Axis, stride: Size) -> List<Route> {
   proved require 0 < stride * target.size <= max_count
   claim span(result) == source.size
   claim every cell: Size {
@@ -132,8 +143,8 @@ fn routes_between(source: Axis, target: Axis, stride: Size) -> List<Route> {
 
   is_alike = source.is_labeled_like(target)
   if not is_alike and source.whole_fold() is some(from) and target.whole_fold() is some(to) {
-    outer = routes_between(from.outer, to.outer, stride * to.inner.size)
-    inner = routes_between(from.inner, to.inner, stride)
+    outer = match_labels(from.outer, to.outer, stride * to.inner.size)
+    inner = match_labels(from.inner, to.inner, stride)
     proof routes_join(outer, inner)
     prove every cell: Size {
       every label: Label {
@@ -148,8 +159,8 @@ fn routes_between(source: Axis, target: Axis, stride: Size) -> List<Route> {
     return outer + inner
   }
 
-  positions = if is_alike { none } else { some(source.find_each(target)) }
-  [Route { stride, target_size: target.size, source_size: source.size, positions }]
+  labels: LabelMatch = if is_alike { :same } else { :differ(source.find_each(target)) }
+  [Route { stride, target_size: target.size, source_size: source.size, labels }]
 }
 
 // Returns the source's cell that has the same labels as this cell of the target, if there is one.
@@ -157,14 +168,19 @@ internal fn Alignment.source_of(self, cell: Size) -> Size? {
   claim (result else -1) == @leads_to(cell)
   claim never panics
 
-  routes = @routes else return cell
+  routes = match @lookup {
+    :in_place => return cell
+    :empty_source => return none
+    :by_routes(routes) => routes
+  }
+
   var offset = 0
   for done, route in routes {
     invariant offset == follow(routes[..done], cell) and offset < span(routes[..done])
 
     prove span(routes[..done + 1]) == span(routes[..done]) * route.source_size
     var position = cell / route.stride % route.target_size
-    if route.positions is some(positions) { position = try positions[position] }
+    if route.labels is :differ(positions) { position = try positions[position] }
     offset = offset * route.source_size + position
   }
 
@@ -197,13 +213,17 @@ internal spec fn Alignment.stays_in(self, source: [Axis], target: [Axis]) -> Boo
 }
 
 internal spec fn Alignment.leads_to(self, cell: Int) -> Int {
-  if @routes is some(routes) { follow(routes, cell) } else { cell }
+  match @lookup {
+    :in_place => cell
+    :empty_source => -1
+    :by_routes(routes) => follow(routes, cell)
+  }
 }
 
 spec fn Route.leads_to(self, cell: Int) -> Int {
   if cell < 0 { return -1 }
   position = cell / @stride % @target_size
-  if @positions is some(positions) { positions[position] else -1 } else { position }
+  if @labels is :differ(positions) { positions[position] else -1 } else { position }
 }
 
 spec fn follow(routes: [Route], cell: Int) -> Int {
@@ -226,90 +246,11 @@ spec fn span(routes: [Route]) -> Int {
 }
 
 // Whether the routes lead from each of the target's cells to the source's that has its labels.
-spec fn lead_along(routes: [Route], source: [Axis], target: [Axis]) -> Bool {
+spec fn are_right_for(routes: [Route], source: [Axis], target: [Axis]) -> Bool {
   span(routes) == total(source) and every point: List<Coordinate> {
     if covers(target, point) {
       follow(routes, offset_of(target, point))
         == if covers(source, point) { offset_of(source, point) } else { -1 }
     }
-  }
-}
-
-proof fn routes_join(first: [Route], second: [Route]) {
-  claim span(first + second) == span(first) * span(second)
-  claim every cell: Int {
-    follow(first + second, cell)
-      == if follow(first, cell) < 0 or follow(second, cell) < 0 {
-        -1
-      } else {
-        follow(first, cell) * span(second) + follow(second, cell)
-      }
-  }
-
-  if second.size > 0 {
-    routes_join(first, second[..second.size - 1])
-    prove identical(
-      (first + second)[..first.size + second.size - 1],
-      first + second[..second.size - 1],
-    )
-  }
-}
-
-proof fn span_grows(routes: [Route], count: Int) {
-  require 0 <= count <= routes.size, span(routes) > 0
-  claim span(routes[..count]) <= span(routes)
-
-  if count < routes.size { span_grows(routes[..routes.size - 1], count) }
-}
-
-proof fn one_more_axis(
-  routes: [Route],
-  added: [Route],
-  source: [Axis],
-  index: Int,
-  target: [Axis],
-) {
-  require 0 <= index < source.size,
-    lead_along(routes, source[..index], target),
-    total(target) <= max_count
-  require span(added) == source[index].size and every point: List<Coordinate> {
-    if covers(target, point) {
-      follow(added, offset_of(target, point)) == place_on(source[index], point)
-    }
-  }
-
-  claim lead_along(routes + added, source[..index + 1], target)
-
-  routes_join(routes, added)
-}
-
-// A cell's position on a whole fold is made of one on each part, as if it weren't folded.
-proof fn pair_is_two_digits(axis: Axis, label: Label, cell: Int, stride: Int) {
-  require cell >= 0, stride > 0, axis.size > 0, axis.place(label) == cell / stride % axis.size
-  claim if axis.whole_fold() is some(fold) {
-    label is :pair(outer, inner)
-      and fold.outer.place(outer) == cell / (stride * fold.inner.size) % fold.outer.size
-      and fold.inner.place(inner) == cell / stride % fold.inner.size
-  }
-
-  if axis.whole_fold() is some(fold) and label is :pair(outer, inner) {
-    rounds = cell / stride / axis.size
-    above = rounds * fold.outer.size + fold.outer.place(outer)
-    prove cell / stride == above * fold.inner.size + fold.inner.place(inner)
-    prove cell / stride / fold.inner.size == above
-    prove cell / (stride * fold.inner.size) == above
-  }
-}
-
-// What holds for every point of the target holds for each of its cells.
-proof fn leads_into_source(alignment: Alignment, source: [Axis], target: [Axis]) {
-  require names_differ(target), target.size <= max_count, alignment.lines_up(source, target)
-  claim alignment.stays_in(source, target)
-
-  prove every cell in 0..total(target) {
-    alignment.leads_to(cell) < total(source)
-      and (alignment.leads_to(cell) >= 0 or not is_within(target, source))
-  } by {
-    prove covers(target, point_of(target, cell))
   }
 }
