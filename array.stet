@@ -19,12 +19,13 @@ import ./row {
 }
 import ./safe_text { as_in_table }
 import ./shape {
-  agree, agree_except, can_be_array, changing_an_axis, check_names, check_names_differ, count_cells,
-  covers, covers_others, dropping_an_axis, find_axis, grouped_offset, has_axis, has_names_of,
-  is_point_at, is_within, label_in, moved_to, names_a_cell, names_differ, names_each_once,
-  offset_around, offset_of, offset_of_pair, offset_without, place_on, point_at, point_of, product,
-  replaced, same_digits, same_offset, same_places, same_sizes, shrinking_an_axis, total,
-  total_around, total_in_any_order, total_is_product, total_of_pair, total_splits, total_without,
+  agree, agree_except, can_be_array, changing_an_axis, check_can_be_array, check_each_axis_once,
+  count_cells, covers, covers_others, dropping_an_axis, find_axis, grouped_offset, has_axis,
+  has_names_of, is_point_at, is_within, label_in, moved_to, names_a_cell, names_differ,
+  names_each_once, offset_around, offset_of, offset_of_pair, offset_without, place_on, point_at,
+  point_of, product, replaced, same_digits, same_offset, same_places, same_sizes, shrinking_an_axis,
+  taken_name, total, total_around, total_in_any_order, total_is_product, total_of_pair,
+  total_splits, total_without,
 }
 
 // There's one cell for each choice of labels, and the last axis changes fastest. An array with no
@@ -96,8 +97,10 @@ pub fn Array.rename(self, name: Str, new_name: Str) -> Array<T> fails Problem {
   }
 
   index = find_axis(@axes, name)
+
+  // `Array(…)` would refuse this too, but only after the cells were copied.
+  if taken_name(@axes, index, [new_name]) is some(taken) { fail :duplicate_axis(taken) }
   axes = replaced(@axes, index, @axes[index].renamed(new_name))
-  check_names_differ(axes)
   proof total_without(@axes, index)
   proof total_without(axes, index)
   prove identical(axes.without(index), @axes.without(index))
@@ -134,7 +137,7 @@ pub fn Array.transpose(self, names: [Str]) -> Array<T> fails Problem {
 
   claim never panics except ["deep recursion", "deep values"]
 
-  check_names(@axes, names)
+  check_each_axis_once(@axes, names)
   axes = names.map(name => @axis(name))
   proof total_in_any_order(axes, @axes)
   @gather(axes)

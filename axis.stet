@@ -172,6 +172,8 @@ internal fn Axis.whole_fold(self) -> Fold? {
   if @layout is :every_pair(fold) { fold } else { none }
 }
 
+internal fn Fold.part_names(self) -> [Str; 2] { [@outer.name, @inner.name] }
+
 // Returns this axis's name, and those of all the axes that were folded into it.
 internal fn Axis.all_names(self) -> List<Text> {
   claim every name: Text { result.has(name) == @involves(name) }

@@ -38,7 +38,10 @@ pub fn Array.fold(self, outer_name: Str, inner_name: Str, name: Str) -> Array<T>
 
   fold = Fold { outer: axes[index], inner, inner_shift: inner_index - index }
   axes[index] = Axis.of_fold(name, fold)
-  check_names_differ(axes)
+
+  // `Array(…)` would refuse this too, but only after the cells were gathered.
+  if taken_name(axes, index, [name]) is some(taken) { fail :duplicate_axis(taken) }
+  prove names_differ(axes)
   proof total_of_pair(neighbors, axes, index)
   prove every point: List<Coordinate> {
     every paired: List<Coordinate> {
@@ -80,7 +83,7 @@ pub fn Array.unfold(self, name: Str) -> Array<T> fails Problem {
   fold = @axes[index].fold() else fail :not_folded(name)
   whole = Axis.of_fold(name, fold)
   if whole.size != @axes[index].size { fail :missing_pairs(name) }
-  check_part_names(@axes, index, fold)
+  if taken_name(@axes, index, fold.part_names()) is some(taken) { fail :duplicate_axis(taken) }
   proof same_size_has_all(@axes[index], whole)
   prove is_within(@axes.with_item_at(index, whole), @axes)
   ordered = @gather(replaced(@axes, index, whole))
@@ -114,9 +117,10 @@ pub fn Array.unfold_filled(self, name: Str, fill: T) -> Array<T> fails Problem {
   fold = @axes[index].fold() else fail :not_folded(name)
   axes = replaced(@axes, index, Axis.of_fold(name, fold))
 
-  // Both refusals come before the gaps are filled, since those may not fit in memory.
-  _ = count_cells(axes)
-  check_part_names(@axes, index, fold)
+  // Too many cells are refused first, and then a taken name. Both come before the gaps are filled,
+  // since those may not fit in memory.
+  check_can_be_array(axes)
+  if taken_name(@axes, index, fold.part_names()) is some(taken) { fail :duplicate_axis(taken) }
   filled = @gather_filled(axes, fill)
   proof every_pair_covers(self, filled, index, fold)
   prove every point: List<Coordinate> {
@@ -129,14 +133,6 @@ pub fn Array.unfold_filled(self, name: Str, fill: T) -> Array<T> fails Problem {
   }
 
   filled.split(index, fold)
-}
-
-// Fails if another axis has taken the name of a part of the fold at index.
-fn check_part_names(axes: [Axis], index: Size, fold: Fold) fails Problem {
-  require index < axes.size
-  claim succeeds == names_differ(side_by_side(axes, index, fold))
-
-  check_names_differ(axes[..index] + [fold.outer, fold.inner] + axes[index + 1..])
 }
 
 // Unfolds the axis at index, which has every pair of the fold in order.

@@ -37,7 +37,7 @@ fn labels_gained<T: Owned + Copy>(rows: [Row<T>], axis: Axis) -> List<Label> fai
 fn check_new_point(axes: [Axis], point: [Coordinate]) fails Problem {
   claim succeeds == can_gain(axes, point)
 
-  check_names(axes, point.map(coordinate => coordinate.axis[..]))
+  check_each_axis_once(axes, point.map(coordinate => coordinate.axis[..]))
   for axis in axes {
     label = label_on(point, axis.name)
     if not axis.can_hold(label) { fail :pair_needed(axis.name, label) }

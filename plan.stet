@@ -60,7 +60,7 @@ internal fn planned_axes<T: Owned + Copy>(
 fn check_point(plans: [AxisPlan], bare_axes: [Axis], point: [Coordinate]) fails Problem {
   claim if have_names_of(bare_axes, plans) { succeeds == suits(plans, point) }
 
-  check_names(bare_axes, point.map(coordinate => coordinate.axis[..]))
+  check_each_axis_once(bare_axes, point.map(coordinate => coordinate.axis[..]))
   for plan in plans {
     if plan is :whole(axis) { _ = axis.locate(label_on(point, axis.name)) }
   }

@@ -68,10 +68,10 @@ pub fn Array.regroup<T, G: AsLabel, U: Owned + Copy, E>(
   }
 
   index = find_axis(@axes, name)
-  check_names_differ(replaced(@axes, index, @axes[index].renamed(new_name))) catch taken {
+  if taken_name(@axes, index, [new_name]) is some(taken) {
     // A failure of group_of comes before this refusal, but there's no need to keep its groups.
     for position in 0..@axes[index].size { _ = group_of(@axes[index].label_at(position)) }
-    fail taken
+    fail :duplicate_axis(taken)
   }
 
   groups = positions_by_group(@axes[index], group_of)

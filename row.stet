@@ -7,9 +7,9 @@ import ./label { Coordinate, Label }
 import ./listing { labels_differ }
 import ./problem { Problem }
 import ./shape {
-  agree, can_be_array, check_names, check_names_differ, count_choices, covers, has_names_of,
-  is_point_at, is_within, label_in, label_on, locate, names_a_cell, names_differ, names_each_once,
-  offset_of, point_of, product, same_offset, total, total_is_product,
+  agree, can_be_array, check_each_axis_once, check_names_differ, count_choices, covers,
+  has_names_of, is_point_at, is_within, label_in, label_on, locate, names_a_cell, names_differ,
+  names_each_once, offset_of, point_of, product, same_offset, total, total_is_product,
 }
 
 // A value, and the cell that it's for. The point names each axis once, in any order.

@@ -24,6 +24,23 @@ internal fn check_names_differ(axes: [Axis]) fails Problem {
   }
 }
 
+// Returns the first name that would be repeated, if axes with the new names took the place of the
+// one at index. A call that names an axis asks this before it makes any cells, since `Array(…)`
+// could only refuse once they had taken their memory.
+internal fn taken_name(axes: [Axis], index: Size, new_names: [Str]) -> Text? {
+  require index < axes.size
+  claim (result is none) == every at, axis in axes { at == index or not new_names.has(axis.name) }
+
+  for name in new_names {
+    if axes[..index].any(axis => axis.name == name) { return name }
+  }
+
+  axes[index + 1..].first_where(axis => new_names.has(axis.name))?.name
+}
+
+// Fails if there can be no array with these axes, as when it would have too many cells.
+internal fn check_can_be_array(axes: [Axis]) fails Problem { _ = count_cells(axes) }
+
 // Returns how many cells an array with these axes has, or fails if there can be no such array.
 internal fn count_cells(axes: [Axis]) -> Size fails Problem {
   claim succeeds == can_be_array(axes)
@@ -56,7 +73,7 @@ internal fn count_choices(sizes: [Int]) -> Size fails Problem {
 }
 
 // Fails unless the names are those of the axes, once each, in any order.
-internal fn check_names(axes: [Axis], names: [Str]) fails Problem {
+internal fn check_each_axis_once(axes: [Axis], names: [Str]) fails Problem {
   claim succeeds == names_each_once(axes, names)
 
   for index, name in names {
@@ -85,7 +102,7 @@ internal fn locate(axes: [Axis], point: [Coordinate]) -> Size fails Problem {
   claim if succeeds { result == offset_of(axes, point) }
   claim never panics except ["deep recursion", "deep values"]
 
-  check_names(axes, point.map(coordinate => coordinate.axis[..]))
+  check_each_axis_once(axes, point.map(coordinate => coordinate.axis[..]))
 
   // Every label is looked up first, since the sizes before an empty axis could overflow.
   positions = axes.map(axis => axis.locate(label_on(point, axis.name)))
