@@ -14,19 +14,11 @@ pub fn Array.post<T, V: Owned + Copy, E>(
   claim if first_bad is some(first) { fails :bad_row(number, _) and number == first }
   claim if succeeds { identical(result.axes, @axes) }
 
-  // Each cell goes through a chain of states, with one update for each of its own rows, in order.
+  // Each cell has one update for each of its own rows, in order.
   claim if succeeds {
     every point: List<Coordinate> {
-      values = values_at(@axes, rows, point)
-      every states: List<T> {
-        if result.has(point)
-            and states.size > values.size
-            and identical(states[0], @at(point))
-            and (every at, value in values {
-              identical(states[at + 1], update(states[at], value))
-            }) {
-          identical(result.at(point), states[values.size])
-        }
+      if result.has(point) {
+        is_updated(result.at(point), @at(point), values_at(@axes, rows, point), update)
       }
     }
   }
@@ -57,16 +49,13 @@ pub fn Array.post_filled<T, V: Owned + Copy, E>(
 
   claim if succeeds {
     every point: List<Coordinate> {
-      values = values_at(result.axes, rows, point)
-      every states: List<T> {
-        if result.has(point)
-            and states.size > values.size
-            and identical(states[0], @at_or(point, fill))
-            and (every at, value in values {
-              identical(states[at + 1], update(states[at], value))
-            }) {
-          identical(result.at(point), states[values.size])
-        }
+      if result.has(point) {
+        is_updated(
+          result.at(point),
+          @at_or(point, fill),
+          values_at(result.axes, rows, point),
+          update,
+        )
       }
     }
   }
@@ -96,19 +85,10 @@ fn Array.updated<T, V: Owned + Copy, E>(
     identical(result.axes, start.axes) and result.spares_unnamed_cells(start, rows)
   }
 
-  // This can't be a spec function, whose closure must never panic. A caller's sum may overflow.
   claim if succeeds {
     every point: List<Coordinate> {
-      values = values_at(start.axes, rows, point)
-      every states: List<T> {
-        if start.has(point)
-            and states.size > values.size
-            and identical(states[0], start.at(point))
-            and (every at, value in values {
-              identical(states[at + 1], update(states[at], value))
-            }) {
-          identical(result.at(point), states[values.size])
-        }
+      if start.has(point) {
+        is_updated(result.at(point), start.at(point), values_at(start.axes, rows, point), update)
       }
     }
   }
@@ -122,16 +102,13 @@ fn Array.updated<T, V: Owned + Copy, E>(
     }
 
     invariant every point: List<Coordinate> {
-      values = values_at(start.axes, rows[..number], point)
-      every states: List<T> {
-        if start.has(point)
-            and states.size > values.size
-            and identical(states[0], start.at(point))
-            and (every at, value in values {
-              identical(states[at + 1], update(states[at], value))
-            }) {
-          identical(@cells[offset_of(start.axes, point)], states[values.size])
-        }
+      if start.has(point) {
+        is_updated(
+          @cells[offset_of(start.axes, point)],
+          start.at(point),
+          values_at(start.axes, rows[..number], point),
+          update,
+        )
       }
     }
 
@@ -140,6 +117,28 @@ fn Array.updated<T, V: Owned + Copy, E>(
   }
 
   self
+}
+
+// The claims are written in terms of these definitions.
+
+// Whether a cell is the end of a chain of states, which goes from start with one update for each
+// value, in order. Asking what each update `returns` lets this cover a closure that may panic, as a
+// caller's sum does if it overflows. A spec function can't call one of those plainly.
+pub spec fn is_updated<T: Owned + Copy, V: Owned + Copy, E>(
+  cell: T,
+  start: T,
+  values: [V],
+  update: fn(T, V) -> T fails E,
+) -> Bool {
+  every states: List<T> {
+    if states.size > values.size
+        and identical(states[0], start)
+        and (every at, value in values {
+          update(states[at], value) returns next and identical(states[at + 1], next)
+        }) {
+      identical(cell, states[values.size])
+    }
+  }
 }
 
 // This rules out the harm. Every cell of the original is still here, and has its old value unless a
