@@ -19,9 +19,9 @@ internal type Alignment { internal readonly cell_count: Size, lookup: Lookup }
 
 // How to find the source's cell for one of the target's.
 type Lookup =
+  | by_routes(List<Route>)  // One for each of the source's axes, or for each of its parts.
   | in_place                // No cell has to move.
   | empty_source            // There's no cell to find.
-  | by_routes(List<Route>)  // One for each of the source's axes, or for each of its parts.
 
 // Leads from a cell of the target to a position on one of the source's axes, or on a part of one.
 type Route {
@@ -38,9 +38,8 @@ type Route {
   }
 
 type LabelMatch =
-  | same  // Both have the same labels, in the same order.
-  // Where the source has each of the target's labels, or none if it lacks it.
-  | differ(List<Size?>)
+  | same                 // Both have the same labels, in the same order.
+  | differ(List<Size?>)  // Where the source has each of the target's labels, if it does.
 
 // The target has to have each of the source's axes, with any labels, and may have others.
 internal fn Alignment.new(source: [Axis], target: [Axis]) -> Alignment fails Problem {

@@ -14,23 +14,22 @@ internal fn Axis.grown_by(self, labels: [Label]) -> Axis fails Problem {
   pick_from_both(@labels() + labels, self, fresh_axis_like(self, labels))
 }
 
-// Returns an axis that's folded like the original, but has just these labels, in order of first
-// appearance at every depth.
+// Returns an axis that's folded like the original, but has just these labels. Its parts have
+// theirs in order of first appearance, at every depth.
 fn fresh_axis_like(original: Axis, labels: [Label]) -> Axis fails Problem {
   claim if succeeds {
     original.folds_match(result) and every label: Label { result.has(label) == labels.has(label) }
   }
 
-  claim if (every label in labels { original.fits(label) }) { succeeds }
+  claim if labels_differ(labels) and (every label in labels { original.fits(label) }) { succeeds }
   claim never panics except ["deep recursion", "deep values"]
 
-  distinct = Set.of(labels).keys()
-  fold = original.fold() else return Axis(original.name, distinct)
+  fold = original.fold() else return Axis(original.name, labels)
 
   var outer = List<Label>(), inner = List<Label>()
-  for position, label in distinct {
+  for position, label in labels {
     invariant outer.size == position and inner.size == position
-    invariant every at in 0..position { distinct[at] == :pair(outer[at], inner[at]) }
+    invariant every at in 0..position { labels[at] == :pair(outer[at], inner[at]) }
 
     :pair(outer_label, inner_label) = label else fail :pair_needed(original.name, label)
     outer.push(outer_label)
@@ -39,11 +38,11 @@ fn fresh_axis_like(original: Axis, labels: [Label]) -> Axis fails Problem {
 
   fresh = Fold {
     ..fold,
-    outer: fresh_axis_like(fold.outer, outer),
-    inner: fresh_axis_like(fold.inner, inner),
+    outer: fresh_axis_like(fold.outer, Set.of(outer).keys()),
+    inner: fresh_axis_like(fold.inner, Set.of(inner).keys()),
   }
 
-  Axis.of_pairs(original.name, fresh, distinct)
+  Axis.of_pairs(original.name, fresh, labels)
 }
 
 // Whether the label is a pair wherever this axis has a fold, at any depth.
