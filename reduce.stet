@@ -79,6 +79,13 @@ pub fn Array.regroup<T, G: AsLabel, U: Owned + Copy, E>(
   proof changing_an_axis(@axes, axes, index)
   proof pigeonhole(groups.keys(), group => group, grouping)
   proof shrinking_an_axis(@axes, axes, index)
+  prove every point: List<Coordinate> {
+    if covers(axes, point) and label_in(point, new_name) is some(group) {
+      0 <= place_on(axes[index], point) < groups.size
+        and groups.values()[place_on(axes[index], point)] == in_group(grouping, group)
+    }
+  }
+
   Array(axes, @summaries(index, groups.values(), count_cells(axes), summarize))
 }
 
