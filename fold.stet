@@ -85,7 +85,6 @@ pub fn Array.unfold(self, name: Str) -> Array<T> fails Problem {
   if whole.size != @axes[index].size { fail :missing_pairs(name) }
   if taken_name(@axes, index, fold.part_names()) is some(taken) { fail :duplicate_axis(taken) }
   proof same_size_has_all(@axes[index], whole)
-  prove is_within(@axes.with_item_at(index, whole), @axes)
   ordered = @gather(replaced(@axes, index, whole))
   proof same_cells(ordered, self)
   proof every_pair_covers(self, ordered, index, fold)

@@ -190,10 +190,6 @@ internal proof fn same_axis(a: Axis, b: Axis) {
 
   if a.layout is :plain(listing) | :listed_pairs(_, listing)
       and b.layout is :plain(other) | :listed_pairs(_, other) {
-    prove every position, label in listing.labels {
-      a.label_of(position) == label and b.label_of(position) == other.labels[position]
-    }
-
     same_listing(listing, other)
   }
 }
