@@ -34,7 +34,7 @@ None.
 ## Other rules
 Arrays and labels:
 - The number 1 and the text "1" are different labels. Texts are compared exactly, including case.
-- An array with no axes has one cell.
+- An axis may be empty, and an array with no axes has one cell.
 - A negative position is refused, and doesn't count from the end.
 - `==` on arrays also compares the order of their axes and labels, and how they would unfold.
 - Groups are in order of first appearance. Reducing an empty axis summarizes empty lists.

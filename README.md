@@ -141,10 +141,10 @@ The code is the same for any cells and closures, but it's proved for the samples
 - **Arrays are well formed.** No axis has a label twice, no array has two axes of one name, and there's one cell for each choice of labels.
 - **Combining matches by label.** Each cell comes from the two with its labels, even inside folds, and a fill is used only where an array has no such cell. A shared axis keeps exactly the shared labels, or exactly all of them. On a fold, that means its pairs.
 - **Values stay under their labels** in `get`, selections, `transpose` and `rename`, and under the matching pair or new labels in folding, unfolding and `relabel`. One `relabel` never gives a label two new ones, even with a counter.
-- **Unfolding straight after a fold gives the original array,** and is never refused. Nor is building from an array's rows on its own whole axes, which also gives the original.
+- **Unfolding straight after a fold gives the original array,** and so does building from an array's rows on its own whole axes. Neither is ever refused.
 - **Everything is counted once.** `reduce` and `regroup` give each summary just its own cells, in the axis's order. Building and posting use each row once, in order, for its own cell, and posting changes no other.
 - **Labels stay in order.** Combining keeps the order of the first array's labels, posting keeps that of the old ones, and selecting keeps that of a fold's parts, all at every depth.
-- **Valid calls are accepted,** within the limits on size, if your closure can't fail. That's proved of making an axis or an array, and of each call in the next item, except for unfolding after other steps.
+- **Valid calls are accepted,** within the limits on size, if your closure can't fail. A call is valid if it names just what it needs, repeats no name or label, and has no bad row or unfilled gap. Arrays to be combined also have to be folded alike, with any shared name in the same places. That's proved of each call in the next item, except for unfolding after other steps.
 - **These calls can't panic:** `get`, the `select` and `keep` calls, `transpose`, `rename`, `relabel`, `reduce`, `regroup`, `fold`, the `unfold` and `combine` calls, `rows`, and the calls that build from rows or post them. That supposes that your own closure or `AsLabel` doesn't, and that memory and the stack don't run out.
 
 ## What's only tested
