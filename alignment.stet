@@ -178,7 +178,10 @@ internal fn Alignment.source_of(self, cell: Size) -> Size? {
     invariant offset == follow(routes[..done], cell) and offset < span(routes[..done])
 
     prove span(routes[..done + 1]) == span(routes[..done]) * route.source_size
-    var position = cell / route.stride % route.target_size
+
+    // Dividing is slow, and the last axis doesn't need it.
+    steps = if route.stride == 1 { cell } else { cell / route.stride }
+    var position = steps % route.target_size
     if route.labels is :differ(positions) { position = try positions[position] }
     offset = offset * route.source_size + position
   }
