@@ -1,5 +1,5 @@
 // An axis: a name, and a different label for each position. This file says what one is, and how
-// to read it. Each way to make one axis from others has a file in axis/.
+// to read it. Narrowing, joining, growing and relabeling one each have a file in axis/.
 
 part axis/grow, axis/join, axis/narrow, axis/relabel, proofs/axis_lemmas
 
